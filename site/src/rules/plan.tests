@@ -1,0 +1,37 @@
+import ./fixtures { hire, paint_of, plan_needing }
+
+fn small_plan() -> Plan {
+  var plan = plan_needing([(5, 5, 5), (0, 2.5, 0)])
+  hire(edit plan, "Ann", [:design], "1 12 2 off . 1")
+  plan
+}
+
+test "removing a project takes away its paint, and nobody knows the next one with its id" {
+  var plan = small_plan()
+  plan.remove_project(2)
+  expect paint_of(plan, 0) == "1 1 . off . 1 . ."
+  expect plan.unused_project_id() == 2 and not plan.rows[0].person.knows.has(2)
+}
+
+test "changing a person keeps their paint" {
+  var plan = small_plan()
+  plan.put_person(Person { ..plan.rows[0].person, name: "Anna" })
+  expect plan.rows.map(row => row.person.name) == ["Anna"]
+  expect paint_of(plan, 0) == "1 12 2 off . 1 . ."
+}
+
+test "paint that a shorter plan dropped doesn't come back" {
+  var plan = small_plan()
+  start = plan.start
+  plan.set_calendar(start, 1)
+  plan.set_calendar(start, 3)
+  expect paint_of(plan, 0) == "1 12 . . . ."
+}
+
+test "a saved plan reads back, unless it breaks a rule" {
+  text = json.encode(small_plan())
+  expect json.try_decode<Plan>(text) == small_plan()
+  expect json.try_decode<Plan>(text.replace(`"weeks":4`, `"weeks":5`)) is none
+  expect json.try_decode<Plan>(text.replace(`"projects":[2]`, `"projects":[7]`)) is none
+  expect json.try_decode<Plan>(text.replace(`"projects":[2]`, `"projects":[2,2]`)) is none
+}
