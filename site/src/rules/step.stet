@@ -1,0 +1,106 @@
+// What one project gets done in one half week.
+import ./account { Account }
+import ./work { Minutes, Skill, Work }
+
+// What one person brings to a project in a half week. `share` is the time that's painted,
+// `focused` is what switching leaves of that, and `effort` is what learning leaves of that.
+pub data Offer { skills: List<Skill>, share: Minutes, focused: Minutes, effort: Minutes }
+  where effort <= focused and focused <= share
+
+// The work that was left before and after the half week, and an account for each offer.
+pub data Step { before: Work, after: Work, accounts: List<Account> }
+
+pub fn Offer.can_work_on(self, left: Work) -> Bool {
+  left.open_stage() is some(stage) and @skills.has(stage)
+}
+
+// The brief's first rule, worded without any of the code that applies it: there's work left in
+// this stage, and none in an earlier one.
+pub spec fn is_ready(left: Work, stage: Skill) -> Bool {
+  match stage {
+    :design => left.design > 0
+    :build => left.design == 0 and left.build > 0
+    :test => left.design == 0 and left.build == 0 and left.test > 0
+  }
+}
+
+pub spec fn has_ready_skill(skills: [Skill], left: Work) -> Bool {
+  any skill in skills { is_ready(left, skill) }
+}
+
+// They can't do the stage that's ready, but could do a later one.
+pub spec fn is_too_early(skills: [Skill], left: Work) -> Bool {
+  not has_ready_skill(skills, left) and any skill in skills { left.at(skill) > 0 }
+}
+
+// The stage that's ready goes down by just the productive time, and no other stage changes.
+pub spec fn burns_only_ready_work(step: Step) -> Bool {
+  done = step.accounts.sum(it => it.productive)
+  step.after.design + step.after.build + step.after.test + done
+      == step.before.design + step.before.build + step.before.test
+    and every stage: Skill {
+      is_ready(step.before, stage) or step.after.at(stage) == step.before.at(stage)
+    }
+}
+
+// Only the stage that's open at the start is worked on, so a handover waits for the next half
+// week. If that stage needs less than is offered, the earlier offers are the ones that count.
+pub fn take_step(before: Work, offers: [Offer]) -> Step {
+  claim result.before == before and result.accounts.size == offers.size
+  claim burns_only_ready_work(result)
+  claim every at in 0..offers.size {
+    is_fair(result.accounts[at], offers[at].share, offers[at].skills, before)
+  }
+
+  // Effort that could be used is never thrown away.
+  claim if before.open_stage() is some(stage) {
+    result.after.at(stage) == max(0, before.at(stage) - offers.sum(it => effort_for(it, stage)))
+  }
+
+  stage = before.open_stage() else return Step {
+    before,
+    after: before,
+    accounts: offers.map(it => Account { spare: it.share }),
+  }
+
+  var accounts = List<Account>(), done = 0
+  for offer in offers {
+    account = spend(offer, before, before.at(stage) - done)
+    done += account.productive
+    accounts.push(account)
+  }
+
+  Step { before, after: before.less(stage, done), accounts }
+}
+
+spec fn effort_for(offer: Offer, stage: Skill) -> Int {
+  if offer.skills.has(stage) { offer.effort } else { 0 }
+}
+
+// The account covers the whole share. None of it is productive unless the person can do the stage
+// that's ready, and it's put down to waiting just when they've come too early.
+pub spec fn is_fair(account: Account, share: Int, skills: [Skill], left: Work) -> Bool {
+  account.total() == share
+    and (account.productive == 0 or has_ready_skill(skills, left))
+    and account.waiting == (if is_too_early(skills, left) { share } else { 0 })
+}
+
+// `room` is how much more the open stage can take in this half week.
+fn spend(offer: Offer, left: Work, room: Minutes) -> Account {
+  if not offer.can_work_on(left) {
+    has_later_work = offer.skills.any(skill => left.at(skill) > 0)
+    return if has_later_work {
+      Account { waiting: offer.share }
+    } else {
+      Account { unskilled: offer.share }
+    }
+  }
+
+  productive = min(offer.effort, room)
+  Account {
+    productive,
+    switching: offer.share - offer.focused,
+    learning: offer.focused - offer.effort,
+    spare: offer.effort - productive,
+  }
+}
