@@ -1,6 +1,6 @@
 // What one project gets done in one half week.
 import ./account { Account }
-import ./work { Minutes, Skill, Work }
+import ./work { Minutes, Skill, Work, amount }
 
 // What one person brings to a project in a half week. `share` is the time that's painted,
 // `focused` is what switching leaves of that, and `effort` is what learning leaves of that.
@@ -36,11 +36,9 @@ pub spec fn is_too_early(skills: [Skill], left: Work) -> Bool {
 // The stage that's ready goes down by just the productive time, and no other stage changes.
 pub spec fn burns_only_ready_work(step: Step) -> Bool {
   done = step.accounts.sum(it => it.productive)
-  step.after.design + step.after.build + step.after.test + done
-      == step.before.design + step.before.build + step.before.test
-    and every stage: Skill {
-      is_ready(step.before, stage) or step.after.at(stage) == step.before.at(stage)
-    }
+  amount(step.after) == amount(step.before) - done and every stage: Skill {
+    is_ready(step.before, stage) or step.after.at(stage) == step.before.at(stage)
+  }
 }
 
 // Only the stage that's open at the start is worked on, so a handover waits for the next half

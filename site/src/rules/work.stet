@@ -29,9 +29,12 @@ pub fn Work.at(self, stage: Skill) -> Minutes {
 
 pub fn Work.total(self) -> Minutes { @design + @build + @test }
 
+// The total as claims use it, where it can't overflow.
+pub spec fn amount(work: Work) -> Int { work.design + work.build + work.test }
+
 // The one stage that can be worked on. A stage that needs no work is passed over.
 pub fn Work.open_stage(self) -> Skill? {
-  claim (result is none) == (@total() == 0)
+  claim (result is none) == (amount(self) == 0)
   claim if result is some(open) {
     @at(open) > 0 and every stage: Skill { Int(stage) >= Int(open) or @at(stage) == 0 }
   }

@@ -1,0 +1,116 @@
+// One project's work, burned down a half week at a time.
+import ./account { Account }
+import ./assumptions { Assumptions }
+import ./cell { ProjectId }
+import ./plan { Project, Row }
+import ./step { Offer, Step, burns_only_ready_work, is_fair, take_step }
+import ./work { Minutes, Skill, Work, amount }
+
+// There's a step for each half week, and `shortfall` is the work that's left after the last.
+pub data Burndown { need: Work, steps: List<Step>, shortfall: Work }
+
+pub fn burn_down(
+  project: Project,
+  rows: [Row],
+  halves: Size,
+  assumptions: Assumptions,
+) -> Burndown {
+  proved require every row in rows { row.cells.size == halves }
+  claim result.need == project.need() and result.steps.size == halves
+  claim is_unbroken(result) and accounts_for(result, project.id, rows)
+
+  need = project.need()
+  var left = need, steps = List<Step>()
+  var practice: List<Minutes> = List.filled(rows.size, 0)
+  for half in 0..halves {
+    offers =
+      List.filled_by(rows.size, at => offer(rows[at], half, project.id, practice[at], assumptions))
+    step = take_step(left, offers)
+    gain_practice(edit practice, offers, left)
+    left = step.after
+    steps.push(step)
+  }
+
+  Burndown { need, steps, shortfall: left }
+}
+
+// Each half week takes up where the last left off, and only productive time brings the work down.
+pub spec fn is_unbroken(burndown: Burndown) -> Bool {
+  (need, steps, left) = (burndown.need, burndown.steps, burndown.shortfall)
+  left == left_before(need, steps, steps.size)
+    and amount(left) == amount(need) - productive_time(steps)
+    and every half in 0..steps.size {
+      steps[half].before == left_before(need, steps, half) and burns_only_ready_work(steps[half])
+    }
+}
+
+spec fn left_before(need: Work, steps: [Step], half: Int) -> Work {
+  if half == 0 { need } else { steps[half - 1].after }
+}
+
+pub spec fn productive_time(steps: [Step]) -> Int {
+  steps.sum(step => step.accounts.sum(it => it.productive))
+}
+
+// In every half week, each row has a fair account of the time that it's painted with the project.
+pub spec fn accounts_for(burndown: Burndown, project: ProjectId, rows: [Row]) -> Bool {
+  every half in 0..burndown.steps.size {
+    step_accounts_for(burndown.steps[half], half, project, rows)
+  }
+}
+
+spec fn step_accounts_for(step: Step, half: Int, project: ProjectId, rows: [Row]) -> Bool {
+  step.accounts.size == rows.size and every at in 0..rows.size {
+    half < rows[at].cells.size
+      and 0 <= half
+      and is_fair(
+        step.accounts[at],
+        rows[at].cells[half].share(project),
+        rows[at].person.skills,
+        step.before,
+      )
+  }
+}
+
+fn offer(
+  row: Row,
+  half: Size,
+  project: ProjectId,
+  practice: Minutes,
+  assumptions: Assumptions,
+) -> Offer {
+  (cell, skills) = (row.cells[half], row.person.skills)
+  share = cell.share(project)
+  if share == 0 { return Offer { skills, share, focused: 0, effort: 0 } }
+
+  focused = assumptions.after_switching(share, cell.projects.size)
+  is_newcomer = not row.person.knows.has(project)
+  effort = if is_newcomer { assumptions.after_learning(focused, practice) } else { focused }
+  Offer { skills, share, focused, effort }
+}
+
+// People learn a project by working on it, so time spent waiting teaches them nothing.
+fn gain_practice(edit practice: [Minutes], offers: [Offer], left: Work) {
+  for at, each in offers {
+    if each.can_work_on(left) { practice[at] += each.share }
+  }
+}
+
+// The half week in which the last of the work is done.
+pub fn Burndown.finish(self) -> Size? { @steps.find_where(step => step.after.open_stage() is none) }
+
+// The half weeks from `first` up to `end`, which is just past the last of them.
+pub data Span { key stage: Skill, first: Size, end: Size }
+
+// When each stage was the open one. A stage that's skipped, or never reached, has no span.
+pub fn Burndown.spans(self) -> List<Span> {
+  Skill.all.filter_map(stage => {
+    first = try @steps.find_where(step => step.before.open_stage() == stage)
+    last = try @steps.find_last_where(step => step.before.open_stage() == stage)
+    Span { stage, first, end: last + 1 }
+  })
+}
+
+pub fn Burndown.account(self) -> Account {
+  account.sum(@steps.map(step => account.sum(step.accounts)))
+}
