@@ -97,7 +97,23 @@ fn gain_practice(edit practice: [Minutes], offers: [Offer], left: Work) {
 }
 
 // The half week in which the last of the work is done.
-pub fn Burndown.finish(self) -> Size? { @steps.find_where(step => step.after.open_stage() is none) }
+pub fn Burndown.finish(self) -> Size? {
+  claim if is_unbroken(self) and amount(@need) > 0 { is_finish(result, self) }
+
+  @steps.find_where(step => step.after.open_stage() is none)
+}
+
+// There's a finish just when the productive time covers all that's needed, and it's the first half
+// week to leave nothing undone.
+pub spec fn is_finish(finish: Size?, burndown: Burndown) -> Bool {
+  steps = burndown.steps
+  (finish is none) == (productive_time(steps) < amount(burndown.need))
+    and if finish is some(last) {
+      last < steps.size
+        and amount(steps[last].after) == 0
+        and every half in 0..last { amount(steps[half].after) > 0 }
+    }
+}
 
 // The half weeks from `first` up to `end`, which is just past the last of them.
 pub data Span { key stage: Skill, first: Size, end: Size }

@@ -1,5 +1,6 @@
 // Small plans for tests, drawn as text.
 import time
+import ./assumptions { Assumptions }
 import ./cell { ProjectId }
 import ./plan { Days, Person, Plan, PlanDate, Project }
 import ./work { Skill }
@@ -52,4 +53,32 @@ pub fn paint_of(plan: Plan, row: Size) -> Text {
   })
 
   words.join(" ")
+}
+
+type SmallNeed = Int where 0 <= it <= 40
+type ProjectSet = Int where 0 <= it <= 8  // A bit for each project, or 8 for time off.
+
+// What a generated plan is made from. It's kept small, so that many of its projects finish.
+pub data Sketch { needs: [[SmallNeed; 3]; 3], people: List<PersonSketch>, assumptions: Assumptions }
+
+pub data PersonSketch { skills: List<Skill>, knows: ProjectSet, cells: [ProjectSet; 8] }
+
+fn ids_in(set: ProjectSet) -> List<ProjectId> {
+  [1, 2, 3].filter(id => ((set >> (id - 1)) & 1) == 1)
+}
+
+pub fn Sketch.plan(self) -> Plan {
+  var plan = plan_needing(@needs.map(need => {
+    tenths = if need.sum() == 0 { 1 } else { need[2] }
+    (Days.units(need[0]), Days.units(need[1]), Days.units(tenths))
+  }))
+
+  plan.set_assumptions(@assumptions)
+  for at, person in @people {
+    words =
+      person.cells.map(set => if set == 8 { "off" } else { ids_in(set).map(id => "{id}").join("") })
+    hire(edit plan, "Person {at}", person.skills, words.join(" "), knows: ids_in(person.knows))
+  }
+
+  plan
 }

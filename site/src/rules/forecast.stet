@@ -1,0 +1,122 @@
+// All that the page predicts from a plan. The brief's rules are the claims on `predict`.
+import ./account { Account }
+import ./burndown { Burndown, accounts_for, burn_down, is_finish, is_unbroken }
+import ./cell { Cell, ProjectId }
+import ./holdup { Holdup, find_holdup }
+import ./plan { Plan, Project }
+import ./work { Work, amount, minutes_a_cell }
+
+// `finish` is the half week in which the project's last work is done.
+pub data Outlook { project: Project, burndown: Burndown, finish: Size?, holdup: Holdup }
+
+// One project's part of a cell. `left` is that project's work as the half week began.
+pub data Share { project: Project, left: Work, account: Account }
+
+// `cells` has each cell's shares, by row and then by half week.
+pub data Forecast { outlooks: List<Outlook>, cells: List<List<List<Share>>> }
+
+pub fn predict(plan: Plan) -> Forecast {
+  claim are_sound(result.outlooks, plan)
+  claim result.cells.size == plan.rows.size
+  claim every row in 0..plan.rows.size {
+    explain_row(result.cells[row], plan, result.outlooks, row)
+  }
+
+  outlooks = plan.projects.map(project => outlook_for(plan, project))
+  cells = List.filled_by(plan.rows.size, row => shares_in_row(plan, outlooks, row))
+  Forecast { outlooks, cells }
+}
+
+spec fn are_sound(outlooks: [Outlook], plan: Plan) -> Bool {
+  outlooks.size == plan.projects.size and every at in 0..outlooks.size {
+    outlooks[at].project == plan.projects[at] and is_sound(outlooks[at], plan)
+  }
+}
+
+// Work is burned down only by people who have the skill for a stage that's ready, and the
+// finish follows from that work.
+spec fn is_sound(outlook: Outlook, plan: Plan) -> Bool {
+  burndown = outlook.burndown
+  burndown.need == outlook.project.need()
+    and burndown.steps.size == plan.weeks * 2
+    and is_unbroken(burndown)
+    and accounts_for(burndown, outlook.project.id, plan.rows)
+    and is_finish(outlook.finish, burndown)
+}
+
+spec fn explain_row(cells: [List<Share>], plan: Plan, outlooks: [Outlook], row: Int) -> Bool {
+  cells.size == plan.weeks * 2 and every half in 0..cells.size {
+    fill_cell(cells[half], plan.rows[row].cells[half])
+      and every share in cells[half] { is_from_burndown(share, outlooks, row, half) }
+  }
+}
+
+// There's a share for each of the cell's projects, and they add up to the whole half week.
+spec fn fill_cell(shares: [Share], cell: Cell) -> Bool {
+  shares.size == cell.projects.size
+    and (shares.is_empty() or shares.sum(it => it.account.total()) == minutes_a_cell)
+    and every at in 0..shares.size { shares[at].project.id == cell.projects[at] }
+}
+
+// A cell tells the same story as the burndown that gave its project's date.
+spec fn is_from_burndown(share: Share, outlooks: [Outlook], row: Int, half: Int) -> Bool {
+  any outlook in outlooks {
+    step = outlook.burndown.steps[half]
+    outlook.project == share.project
+      and share.left == step.before
+      and share.account == step.accounts[row]
+  }
+}
+
+fn outlook_for(plan: Plan, project: Project) -> Outlook {
+  claim result.project == project and is_sound(result, plan)
+
+  burndown = burn_down(project, plan.rows, plan.halves(), plan.assumptions)
+  Outlook {
+    project,
+    burndown,
+    finish: burndown.finish(),
+    holdup: find_holdup(plan, project, burndown),
+  }
+}
+
+fn shares_in_row(plan: Plan, outlooks: [Outlook], row: Size) -> List<List<Share>> {
+  proved require are_sound(outlooks, plan) and row < plan.rows.size
+  claim explain_row(result, plan, outlooks, row)
+
+  List.filled_by(plan.halves(), half => shares_in_cell(plan, outlooks, row, half))
+}
+
+fn shares_in_cell(plan: Plan, outlooks: [Outlook], row: Size, half: Size) -> List<Share> {
+  proved require are_sound(outlooks, plan) and row < plan.rows.size and half < plan.weeks * 2
+  claim fill_cell(result, plan.rows[row].cells[half])
+  claim every share in result { is_from_burndown(share, outlooks, row, half) }
+
+  cell = plan.rows[row].cells[half]
+  shares = cell.projects.map(id => share_of(plan, outlooks, row, half, id))
+  proof equal_shares_add_up(shares, cell)
+  shares
+}
+
+fn share_of(plan: Plan, outlooks: [Outlook], row: Size, half: Size, id: ProjectId) -> Share {
+  proved require are_sound(outlooks, plan) and row < plan.rows.size and half < plan.weeks * 2
+  proved require plan.rows[row].cells[half].projects.has(id)
+  claim result.project.id == id and is_from_burndown(result, outlooks, row, half)
+  claim result.account.total() == plan.rows[row].cells[half].share(id)
+
+  at = plan.projects.find_where(it => it.id == id) else panic("all paint has a project")
+  step = outlooks[at].burndown.steps[half]
+  Share { project: plan.projects[at], left: step.before, account: step.accounts[row] }
+}
+
+proof fn equal_shares_add_up(shares: [Share], cell: Cell) {
+  require shares.size == cell.projects.size
+  require every at in 0..shares.size { shares[at].account.total() == cell.share(cell.projects[at]) }
+  claim shares.is_empty() or shares.sum(it => it.account.total()) == minutes_a_cell
+}
+
+pub fn Forecast.row_account(self, row: Size) -> Account {
+  account.sum(@cells[row].flat_map(shares => shares.map(it => it.account)))
+}
+
+pub fn Forecast.account(self) -> Account { account.sum(@outlooks.map(it => it.burndown.account())) }
