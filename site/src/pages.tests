@@ -1,0 +1,41 @@
+// What the page tests share.
+import json
+import test_tabs { BrowserTab, css, open_blank_tab }
+import ./rules/fixtures { hire, plan_needing }
+import ./rules/plan { Plan }
+
+pub fn open_plan(plan: Plan) -> BrowserTab {
+  tab = open_blank_tab()
+  tab.store(:local, "plan", json.encode(plan))
+  tab.visit("/")
+  tab
+}
+
+// Worked out by hand, in days:
+//
+//   Half week  0        1        2              3              4             5
+//   Dee        design   design   no skill
+//   Bo         -        waits    1 + 1 (split)  1 + 1 (split)  2, 0.5 spare
+//   Tess (new) -        -        -              -              waits         1, then 1.375 in 6
+//
+// So Alpha's design ends in half week 1, its building in 4 and its testing in 6, which is
+// Wednesday, March 24. Beta gets 2 of its 10 days of building, and none of its 3 of testing.
+pub fn worked_plan() -> Plan {
+  var plan = plan_needing([(5, 4, 2), (0, 10, 3)])
+  hire(edit plan, "Dee", [:design], "1 1 1 . . . . off", knows: [1, 2])
+  hire(edit plan, "Bo", [:build], ". 1 12 12 1", knows: [1, 2])
+  hire(edit plan, "Tess", [:test], ". . . . 1 1 1", knows: [])
+  plan
+}
+
+pub fn cell(row: Int, half: Int) -> Text { css("#cell-{row}-{half}") }
+
+// The textures that are drawn inside an element, each with the minutes that set its size.
+pub fn textures(tab: BrowserTab, selector: Str) -> List<Text> {
+  ["productive", "overhead", "waiting", "unused"].filter_map(name => {
+    part = css("{selector} .fill .texture-{name}")
+    if tab.count(part) == 0 { return none }
+    style = try tab.attribute(part, "style")
+    "{name} {style.replace("flex-grow:", "").replace(";", "").trim()}"
+  })
+}

@@ -1,0 +1,39 @@
+.person { height: 2.5rem }
+
+.name { display: flex; align-items: center; gap: 8px; min-width: 0; width: 100%; text-align: start }
+.name > span { display: grid; min-width: 0; line-height: 1.2 }
+.name strong, .name small { overflow: hidden; text-overflow: ellipsis; white-space: nowrap }
+.name strong { font-weight: 600 }
+.name small { color: var(--muted-foreground); font-size: 11px }
+
+.track { display: grid; grid-auto-flow: column; grid-auto-columns: minmax(0, 1fr) }
+
+.cell { position: relative; display: flex; flex-direction: column; gap: 1px; padding-block: 3px }
+.cell:nth-child(odd) { box-shadow: inset 1px 0 var(--border) }
+.cell:nth-child(even) { box-shadow: inset 1px 0 var(--faint-line) }
+.cell.begins { padding-left: 1px }
+.cell.ends { padding-right: 1px }
+
+.band { position: relative; flex: 1; overflow: hidden; border: solid var(--paint); border-width: 1px 0 }
+.begins .band { border-left-width: 1px; border-top-left-radius: 6px; border-bottom-left-radius: 6px }
+.ends .band { border-right-width: 1px; border-top-right-radius: 6px; border-bottom-right-radius: 6px }
+.band.off { --paint: var(--accent); --on-paint: var(--muted-foreground); background: var(--accent) }
+.level { position: absolute; inset: 0; flex-direction: column-reverse }
+
+.band b {
+  position: absolute;
+  bottom: 0;
+  left: 0;
+  padding: 1px 4px 0 3px;
+  border-top-right-radius: 4px;
+  background: var(--paint);
+  color: var(--on-paint);
+  font-size: 10px;
+  line-height: 11px;
+}
+
+/* Three bands leave less room for their labels. */
+.cell:has(.band:nth-child(3)) b { font-size: 8px; line-height: 7px }
+
+.meter { flex: 1; height: 10px; border-radius: 3px; outline: 1px solid var(--border) }
+.percent { width: 2.4rem; text-align: end; font-variant-numeric: tabular-nums }
