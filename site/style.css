@@ -23,7 +23,7 @@
 .paint-brown { --paint: #b98d70 }
 .paint-slate { --paint: #8b9bb4 }
 
-body { background: var(--desk); print-color-adjust: exact }
+html, body { background: var(--desk); print-color-adjust: exact }
 main { display: grid; grid-template-columns: minmax(0, 1fr); gap: 12px; max-width: 110rem; margin: auto; padding: 12px 20px 40px }
 h1 { margin: 0; font-size: 20px; letter-spacing: -0.02em }
 h2 { margin: 0; font-size: 14px; color: var(--foreground) }
@@ -54,3 +54,9 @@ h2 { margin: 0; font-size: 14px; color: var(--foreground) }
 
 .axis { display: grid; grid-auto-flow: column; grid-auto-columns: minmax(0, 1fr) }
 .axis span { align-content: center; overflow: hidden; padding-left: 6px; box-shadow: inset 1px 0 var(--border); white-space: nowrap }
+
+.name { display: flex; align-items: center; gap: 8px; min-width: 0; width: 100%; text-align: start }
+.name-words { display: grid; min-width: 0; line-height: 1.2 }
+.name strong, .name small { overflow: hidden; text-overflow: ellipsis; white-space: nowrap }
+.name strong { font-weight: 600 }
+.name small { color: var(--muted-foreground); font-size: 11px }

@@ -1,5 +1,6 @@
 import ./document
 import ./rules/forecast { predict }
+import ./views/launches { Launches }
 import ./views/squad { Squad }
 
 live prediction = predict(document.plan)
@@ -11,6 +12,7 @@ view Page() {
       <div class="scroller">
         <div class="lines" style.--halves={document.plan.halves()}>
           <Squad forecast={@prediction}/>
+          <Launches outlooks={@prediction.outlooks}/>
         </div>
       </div>
     </div>

@@ -48,3 +48,13 @@ expect [0, 1, 480, 1200, 1223, 1224].map(it => days(it))
   == ["0 days", "0.1 days", "1 day", "2.5 days", "2.5 days", "2.6 days"]
 
 expect ["Card  freeze v2", "Épargne", "X"].map(it => initials(it)) == ["CF", "Ép", "X"]
+
+pub fn weeks(halves: Int) -> Text {
+  match halves {
+    1 => "½ week"
+    2 => "1 week"
+    else => if halves % 2 == 0 { "{halves / 2} weeks" } else { "{halves / 2}½ weeks" }
+  }
+}
+
+expect [1, 2, 3, 4].map(it => weeks(it)) == ["½ week", "1 week", "1½ weeks", "2 weeks"]

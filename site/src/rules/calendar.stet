@@ -20,3 +20,14 @@ test "half weeks count from the Monday of the start's week" {
   expect spans
     == ["2027-12-27 to 2027-12-29", "2027-12-29 to 2027-12-31", "2028-01-03 to 2028-01-05"]
 }
+
+// Where the end of a day lies along the grid, in half weeks. A weekend lies at the end of Friday.
+pub fn position(start: PlanDate, date: Date) -> F64 {
+  week = time.days_between(start.monday(), date).floor_div(7)
+  F64(week * 2) + F64(min(date.weekday(), 5)) / 2.5
+}
+
+test "a weekend takes up no room, and an earlier date lies before the grid" {
+  start = Date { year: 2027, month: 3, day: 15 }
+  expect [5, 19, 21, 22].map(day => position(start, start.with_day(day))) == [-2.0, 2.0, 2.0, 2.4]
+}

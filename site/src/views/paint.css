@@ -5,11 +5,11 @@
 .texture-overhead { background: color-mix(in oklab, var(--paint) 34%, var(--card)) }
 
 .texture-waiting {
-  background: linear-gradient(135deg, var(--paint) 14%, transparent 17% 47%, var(--paint) 50% 64%, transparent 67% 97%, var(--paint)) 0 0 / 7px 7px var(--card);
+  background: linear-gradient(to bottom right, var(--paint) 14%, transparent 17% 47%, var(--paint) 50% 64%, transparent 67% 97%, var(--paint)) 0 0 / var(--tile, 7px) 7px var(--card);
 }
 
 .texture-unused {
-  background: radial-gradient(var(--paint) 1.1px, transparent 1.5px) 0 0 / 5px 5px var(--card);
+  background: radial-gradient(circle, var(--paint) 1px, transparent 1.6px) 0 0 / var(--tile, 5px) 5px var(--card);
 }
 
 .swatch {

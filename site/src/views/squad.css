@@ -1,11 +1,5 @@
 .person { height: 2.5rem }
 
-.name { display: flex; align-items: center; gap: 8px; min-width: 0; width: 100%; text-align: start }
-.name > span { display: grid; min-width: 0; line-height: 1.2 }
-.name strong, .name small { overflow: hidden; text-overflow: ellipsis; white-space: nowrap }
-.name strong { font-weight: 600 }
-.name small { color: var(--muted-foreground); font-size: 11px }
-
 .track { display: grid; grid-auto-flow: column; grid-auto-columns: minmax(0, 1fr) }
 
 .cell { position: relative; display: flex; flex-direction: column; gap: 1px; padding-block: 3px }
@@ -18,7 +12,9 @@
 .begins .band { border-left-width: 1px; border-top-left-radius: 6px; border-bottom-left-radius: 6px }
 .ends .band { border-right-width: 1px; border-top-right-radius: 6px; border-bottom-right-radius: 6px }
 .band.off { --paint: var(--accent); --on-paint: var(--muted-foreground); background: var(--accent) }
-.level { position: absolute; inset: 0; flex-direction: column-reverse }
+
+/* A whole number of tiles to a cell lets the hatching run on from one cell to the next. */
+.level { --tile: 20%; position: absolute; inset: 0; flex-direction: column-reverse }
 
 .band b {
   position: absolute;

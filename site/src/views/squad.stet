@@ -28,7 +28,7 @@ pub view Squad(forecast: Forecast) {
 view Name(person: Person) {
   <div class="name">
     <Avatar name={person.name}/>
-    <span>
+    <span class="name-words">
       <strong>{person.name}</strong>
       <small>{person.skills.map(skill => skill.label).join(" + ")}</small>
     </span>

@@ -1,0 +1,86 @@
+// A lane for each project, with its burndown and when it launches.
+import time { Date }
+import ../document
+import ../rules/calendar
+import ../rules/forecast { Outlook }
+import ../rules/holdup { Holdup }
+import ../rules/plan { Project }
+import ../rules/work { Skill, Work }
+import ../words
+import ./axis { Axis }
+import ./chart { Chart }
+import ./paint { Tag }
+
+pub view Launches(outlooks: [Outlook]) {
+  <div class="line heading">
+    <div class="lead"><h2>"Launches"</h2></div>
+    <Axis/>
+    <div class="trail">"Predicted finish"</div>
+  </div>
+  for outlook in outlooks key outlook.project.id {
+    project = outlook.project
+    <div
+      id="lane-{project.id}"
+      class="line lane paint-{project.color.name}"
+      role="group"
+      aria-label="Forecast for {project.name}"
+    >
+      <div class="lead"><Title project={project}/></div>
+      <Chart outlook={outlook}/>
+      <div class="trail"><Verdict outlook={outlook}/></div>
+    </div>
+  }
+}
+
+view Title(project: Project) {
+  <div class="name">
+    <Tag project={project}/>
+    <span class="name-words">
+      <strong>{project.name}</strong>
+      <small>"{words.days(project.need().total())} of work"</small>
+    </span>
+  </div>
+}
+
+view Verdict(outlook: Outlook) {
+  shortfall = outlook.burndown.shortfall
+
+  <div class="verdict">
+    <p class="headline">
+      if outlook.finish is some(half) {
+        date = calendar.last_day(document.plan.start, half)
+        <strong>{words.weekday_date(date)}</strong>
+        if outlook.project.target is some(target) { <Margin finish={date} target={target}/> }
+      } else {
+        <strong class="danger">"No finish date"</strong>
+        <span class="badge danger">"{words.days(shortfall.total())} short"</span>
+      }
+    </p>
+    <p class="holdup"><span>"Held up by " <b>{outlook.holdup.skill.activity}</b></span></p>
+    <p class="why">{explanation(outlook.holdup, shortfall)}</p>
+  </div>
+}
+
+view Margin(finish: Date, target: Date) {
+  late = time.days_between(target, finish)
+
+  if late > 0 {
+    <span class="badge warning">"{late.with_noun("day", "days")} late"</span>
+  } else if late < 0 {
+    <span class="badge success">"{late.abs().with_noun("day", "days")} early"</span>
+  } else {
+    <span class="badge success">"On target"</span>
+  }
+}
+
+fn explanation(holdup: Holdup, shortfall: Work) -> Text {
+  match holdup.reason {
+    :understaffed(halves) => "One more {holdup.skill.worker} would save {words.weeks(halves)}"
+    :longest => "It's the longest stage"
+    :unfinished => {
+      stages = Skill.all.filter(stage => shortfall.at(stage) > 0)
+      amounts = stages.map(stage => "{words.day_count(shortfall.at(stage))} {stage.name}")
+      "Days left: {amounts.join(", ")}"
+    }
+  }
+}

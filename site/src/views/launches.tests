@@ -1,0 +1,49 @@
+import test_tabs { css }
+import ../pages { open_plan, worked_plan }
+import ../rules/fixtures { date }
+
+with test_tabs
+
+test "a project with enough effort gets a date, and one without gets its shortfall" {
+  tab = open_plan(worked_plan())
+  expect tab.texts(css(".lane .name small")) == ["11 days of work", "13 days of work"]
+  expect tab.texts(css(".headline > *")) == ["Wed Mar 24", "No finish date", "11 days short"]
+
+  // Another builder would let Tess start a half week sooner. That ties with another tester, and
+  // building is the longer stage.
+  expect tab.texts(css(".verdict b")) == ["building", "building"]
+  expect tab.texts(css(".why"))
+    == ["One more builder would save ½ week", "Days left: 8 build, 3 test"]
+  expect tab.count(css("#lane-1 .flag")) == 1 and tab.count(css("#lane-2 .flag")) == 0
+}
+
+test "a finish is compared with its target in calendar days" {
+  (target, margin) =
+    each(("2027-03-19", "5 days late"), ("2027-03-24", "On target"), ("2027-03-25", "1 day early"))
+  var plan = worked_plan()
+  alpha = Project { ..plan.projects[0], target: date(target) }
+  plan.put_project(alpha)
+  expect open_plan(plan).texts(css("#lane-1 .badge")) == [margin]
+}
+
+test "a burndown falls only where work is done" {
+  tab = open_plan(worked_plan())
+  expect tab.attribute(css("#lane-2 .chart > svg polyline"), "points")
+    == "0,0.0 1,0.0 2,0.0 3,7.7 4,15.4 5,15.4 6,15.4 7,15.4 8,15.4"
+}
+
+test "stages, the launch and the target line up with the grid's cells" {
+  var plan = worked_plan()
+  alpha = Project { ..plan.projects[0], target: date("2027-03-19") }
+  plan.put_project(alpha)
+  tab = open_plan(plan)
+  edges = tab.bounding_boxes(css(".person:first-child .cell")).map(box => box.x)
+  stages = tab.bounding_boxes(css("#lane-1 .stage"))
+  flag = tab.bounding_box(css(".flag"))
+  marks = stages.map(box => box.x)
+    + [stages[2].x + stages[2].width, flag.x + flag.width / 2.0, tab.bounding_box(css(".target")).x]
+  expect marks.filter_map(x => edges.find_where(edge => (edge - x).abs() < 2.0))
+    == [0, 2, 5, 7, 7, 6]
+  expect tab.texts(css("#lane-1 .stage")) == ["Design", "Build", "Test"]
+  expect tab.texts(css(".stage.holdup")) == ["Build", "Build"]
+}
