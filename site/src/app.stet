@@ -1,14 +1,19 @@
+import widgets/toasts
 import ./document
+import ./painter
 import ./rules/forecast { predict }
+import ./views/brushes { Brushes }
 import ./views/launches { Launches }
 import ./views/squad { Squad }
+import ./views/top_bar { TopBar }
 
-live prediction = predict(document.plan)
+live prediction = predict(painter.preview)
 
 view Page() {
   <main>
-    <h1>"Squad Staffing Grid"</h1>
+    <TopBar/>
     <div class="board">
+      <Brushes/>
       <div class="scroller">
         <div class="lines" style.--halves={document.plan.halves()}>
           <Squad forecast={@prediction}/>
@@ -16,5 +21,6 @@ view Page() {
         </div>
       </div>
     </div>
+    <toasts.ToastList/>
   </main>
 }

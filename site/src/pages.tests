@@ -1,7 +1,7 @@
 // What the page tests share.
 import json
 import test_tabs { BrowserTab, css, open_blank_tab }
-import ./rules/fixtures { hire, plan_needing }
+import ./rules/fixtures { hire, paint_of, plan_needing }
 import ./rules/plan { Plan }
 
 pub fn open_plan(plan: Plan) -> BrowserTab {
@@ -28,7 +28,7 @@ pub fn worked_plan() -> Plan {
   plan
 }
 
-pub fn cell(row: Int, half: Int) -> Text { css("#cell-{row}-{half}") }
+pub fn cell_at(row: Int, half: Int) -> Text { css("#cell-{row}-{half}") }
 
 // The textures that are drawn inside an element, each with the minutes that set its size.
 pub fn textures(tab: BrowserTab, selector: Str) -> List<Text> {
@@ -38,4 +38,14 @@ pub fn textures(tab: BrowserTab, selector: Str) -> List<Text> {
     style = try tab.attribute(part, "style")
     "{name} {style.replace("flex-grow:", "").replace(";", "").trim()}"
   })
+}
+
+pub fn saved_plan(tab: BrowserTab) -> Plan {
+  text = tab.stored(:local, "plan") else panic("no plan is saved")
+  json.try_decode<Plan>(text) else panic("the saved plan can't be read")
+}
+
+pub fn saved_paint(tab: BrowserTab) -> List<Text> {
+  plan = saved_plan(tab)
+  List.filled_by(plan.rows.size, row => paint_of(plan, row))
 }

@@ -8,7 +8,7 @@
 .cell.begins { padding-left: 1px }
 .cell.ends { padding-right: 1px }
 
-.band { position: relative; flex: 1; overflow: hidden; border: solid var(--paint); border-width: 1px 0 }
+.band { pointer-events: none; position: relative; flex: 1; overflow: hidden; border: solid var(--paint); border-width: 1px 0 }
 .begins .band { border-left-width: 1px; border-top-left-radius: 6px; border-bottom-left-radius: 6px }
 .ends .band { border-right-width: 1px; border-top-right-radius: 6px; border-bottom-right-radius: 6px }
 .band.off { --paint: var(--accent); --on-paint: var(--muted-foreground); background: var(--accent) }
@@ -33,3 +33,18 @@
 
 .meter { flex: 1; height: 10px; border-radius: 3px; outline: 1px solid var(--border) }
 .percent { width: 2.4rem; text-align: end; font-variant-numeric: tabular-nums }
+
+/* The cursor shows where the focus is, in place of a ring round the whole grid. */
+#grid { outline: none }
+.track { user-select: none }
+.can-paint .track { cursor: crosshair; touch-action: pan-y pinch-zoom }
+
+#grid:is(:focus, :has(.track:hover)) .cursor::after {
+  content: "";
+  position: absolute;
+  inset: 1px -1px;
+  z-index: 1;
+  border: 2px solid var(--foreground);
+  border-radius: 6px;
+  pointer-events: none;
+}

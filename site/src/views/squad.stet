@@ -1,6 +1,7 @@
 // The grid of people and half weeks.
 import avatar { Avatar }
-import ../document
+import extra/data_table/cells { move_for }
+import ../painter
 import ../rules/account { Account }
 import ../rules/forecast { Forecast, Share }
 import ../rules/plan { Person, Row }
@@ -14,8 +15,17 @@ pub view Squad(forecast: Forecast) {
     <Axis/>
     <div class="trail">"Share of painted time that counts"</div>
   </div>
-  <div id="grid" role="grid" aria-label="People and half weeks">
-    for at, row in document.plan.rows key row.person.id {
+  <div
+    id="grid"
+    role="grid"
+    aria-label="People and half weeks"
+    aria-activedescendant="cell-{painter.cursor.line}-{painter.cursor.column}"
+    tabindex="0"
+    class.can-paint={painter.brush != :inspect}
+    on.keydown={if event.target_is_self { press_key(event) }}
+    on.blur={painter.cancel_stroke()}
+  >
+    for at, row in painter.preview.rows key row.person.id {
       <div class="line person" role="row">
         <div class="lead" role="rowheader"><Name person={row.person}/></div>
         <Track at={at} row={row} cells={forecast.cells[at]}/>
@@ -23,6 +33,20 @@ pub view Squad(forecast: Forecast) {
       </div>
     }
   </div>
+}
+
+fn press_key(event: KeyEvent) {
+  match event.key {
+    " " | "Enter" => painter.paint_at_cursor()
+    "Escape" => painter.cancel_stroke()
+    else => {
+      move = move_for(event.key, event.ctrl or event.meta, false) else return
+      painter.move_cursor(move, event.shift)
+    }
+  }
+
+  event.prevent_default()
+  Window.scroll_into_view("cell-{painter.cursor.line}-{painter.cursor.column}")
 }
 
 view Name(person: Person) {
@@ -36,13 +60,21 @@ view Name(person: Person) {
 }
 
 view Track(at: Size, row: Row, cells: [List<Share>]) {
-  <div class="track" role="presentation">
+  <div
+    class="track"
+    role="presentation"
+    on.pointerdown={painter.press(event, at)}
+    on.pointermove={painter.follow(event, at)}
+    on.pointerup={painter.release(event)}
+    on.pointercancel={painter.cancel_stroke()}
+  >
     for half, shares in cells key half {
       cell = row.cells[half]
       begins_run = half == 0 or row.cells[half - 1] != cell
       <div
         id="cell-{at}-{half}"
         class="cell"
+        class.cursor={painter.cursor == painter.Spot { line: at, column: half }}
         class.begins={begins_run}
         class.ends={row.cells.get(half + 1) != cell}
         role="gridcell"

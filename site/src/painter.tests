@@ -1,0 +1,108 @@
+import test_tabs { BrowserTab, css }
+import ./pages { cell_at, open_plan, saved_paint, textures, worked_plan }
+
+with test_tabs
+
+// Starts to paint Beta over Bo's last three half weeks, and keeps the button down.
+fn begin_drag(tab: BrowserTab) {
+  tab.click("Paint Beta")
+  tab.hover(cell_at(1, 5))
+  tab.pointer_down()
+  tab.point_at(cell_at(1, 7), 5.0, 5.0)
+}
+
+test "a drag paints a rectangle, and gives back the cells that it retreats from" {
+  tab = open_plan(worked_plan())
+  tab.click("Paint Beta")
+  tab.hover(cell_at(2, 3))
+  tab.pointer_down()
+  tab.point_at(cell_at(0, 0), -40.0, -40.0)
+  tab.point_at(cell_at(1, 2), 5.0, 5.0)
+  tab.pointer_up()
+  expect saved_paint(tab) == ["1 1 1 . . . . off", ". 1 2 2 1 . . .", ". . 2 2 1 1 1 ."]
+}
+
+test "the forecast follows a drag, and Escape calls it off" {
+  tab = open_plan(worked_plan())
+  begin_drag(tab)
+  expect tab.texts(css("#lane-2 .badge")) == ["3.5 days short"]
+  tab.press("escape")
+  tab.pointer_up()
+  expect tab.texts(css("#lane-2 .badge")) == ["11 days short"]
+  expect tab.is_disabled("Undo")
+}
+
+test "a whole drag is one step to undo, and painting it again is none" {
+  tab = open_plan(worked_plan())
+  for _ in 0..2 {
+    begin_drag(tab)
+    tab.pointer_up()
+  }
+
+  tab.click("Undo")
+  expect saved_paint(tab)[1] == ". 1 12 12 1 . . ." and tab.is_disabled("Undo")
+  tab.click("Redo")
+  tab.reload()
+  expect textures(tab, "#cell-1-7 .paint-orange") == ["productive 1200"]
+}
+
+test "Shift or the switch splits a cell, and the right button and Inspect leave it alone" {
+  tab = open_plan(worked_plan())
+  tab.click("Paint Beta")
+  tab.key_down("shift")
+  tab.click(cell_at(0, 0))
+  tab.key_up("shift")
+  tab.click("Split cells")
+  tab.click(cell_at(0, 1))
+  tab.right_click(cell_at(0, 2))
+  tab.click("Inspect")
+  tab.click(cell_at(0, 3))
+  expect saved_paint(tab)[0] == "12 12 1 . . . . off"
+}
+
+test "time off has to be erased before it's painted, and the page says so" {
+  tab = open_plan(worked_plan())
+  tab.click(cell_at(0, 7))
+  expect tab.is_visible("Time off was left as it is. Erase it to paint there.")
+  tab.click("Erase")
+  tab.click(cell_at(0, 7))
+  tab.click("Time off")
+  tab.click(cell_at(0, 0))
+  expect saved_paint(tab)[0] == "off 1 1 . . . . ."
+}
+
+test "the keys paint a cell or a block, and leaving the grid drops an unfinished block" {
+  tab = open_plan(worked_plan())
+  tab.focus(css("#grid"))
+  for key in [
+    "down", "down", "down", "space", "right", "right", "shift+right", "enter", "shift+end", "tab",
+  ] {
+    tab.press(key)
+  }
+
+  expect saved_paint(tab)[2] == "1 . 1 1 1 1 1 ."
+  expect textures(tab, "#cell-2-7").is_empty()
+}
+
+test "a finger paints, unless its touch is interrupted" {
+  tab = open_plan(worked_plan())
+  tab.finger_down(cell_at(2, 0), 5.0, 5.0)
+  tab.finger_move(cell_at(2, 3), 5.0, 5.0)
+  tab.cancel_touch()
+  expect textures(tab, "#cell-2-0").is_empty()
+  tab.finger_down(cell_at(2, 0), 5.0, 5.0)
+  tab.finger_move(cell_at(2, 1), 5.0, 5.0)
+  tab.finger_up()
+  expect saved_paint(tab)[2] == "1 1 . . 1 1 1 ."
+}
+
+test "another tab's change calls off a drag, and can't be undone from here" {
+  tab = open_plan(worked_plan())
+  tab.click(cell_at(1, 0))
+  other = test_tabs.open_tab("/")
+  begin_drag(tab)
+  other.click(cell_at(2, 0))
+  tab.pointer_up()
+  expect saved_paint(tab)[1..] == ["1 1 12 12 1 . . .", "1 . . . 1 1 1 ."]
+  expect tab.is_disabled("Undo")
+}

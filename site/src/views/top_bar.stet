@@ -1,0 +1,29 @@
+import icons { Icon }
+import ../document
+
+pub view TopBar() {
+  <header>
+    <hgroup>
+      <h1>"Squad Staffing Grid"</h1>
+      <p>"Pick a project, drag it across people’s weeks, and watch the launch dates move."</p>
+    </hgroup>
+    <div class="actions">
+      <button
+        class="ghost icon"
+        aria-label="Undo"
+        disabled={not document.can_undo}
+        on.click={document.undo_change()}
+      >
+        <Icon name={icons.undo_2}/>
+      </button>
+      <button
+        class="ghost icon"
+        aria-label="Redo"
+        disabled={not document.can_redo}
+        on.click={document.redo_change()}
+      >
+        <Icon name={icons.redo_2}/>
+      </button>
+    </div>
+  </header>
+}
