@@ -60,3 +60,6 @@ h2 { margin: 0; font-size: 14px; color: var(--foreground) }
 .name strong, .name small { overflow: hidden; text-overflow: ellipsis; white-space: nowrap }
 .name strong { font-weight: 600 }
 .name small { color: var(--muted-foreground); font-size: 11px }
+
+/* The inspector shows only while there's a cursor to explain. */
+main:not(:has(#grid:focus, .track:hover)) .inspector { display: none }

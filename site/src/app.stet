@@ -3,6 +3,7 @@ import ./document
 import ./painter
 import ./rules/forecast { predict }
 import ./views/brushes { Brushes }
+import ./views/inspector { Inspector }
 import ./views/launches { Launches }
 import ./views/squad { Squad }
 import ./views/top_bar { TopBar }
@@ -21,6 +22,7 @@ view Page() {
         </div>
       </div>
     </div>
+    <Inspector forecast={@prediction}/>
     <toasts.ToastList/>
   </main>
 }

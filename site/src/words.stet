@@ -6,12 +6,16 @@ import ./rules/calendar
 import ./rules/plan { PlanDate }
 import ./rules/work { Minutes, minutes_a_day }
 
-// Days to the nearest tenth. Only no time at all is written as 0, so a shortfall never looks met.
-pub fn day_count(minutes: Minutes) -> Text {
-  nearest = (minutes * 10 + minutes_a_day / 2) / minutes_a_day
+// To the nearest tenth. Only no time at all is written as 0, so a shortfall never looks met.
+fn count_in(minutes: Minutes, unit: Minutes) -> Text {
+  nearest = (minutes * 10 + unit / 2) / unit
   tenths = if minutes > 0 { max(1, nearest) } else { 0 }
   if tenths % 10 == 0 { "{tenths / 10}" } else { "{tenths / 10}.{tenths % 10}" }
 }
+
+pub fn hours(minutes: Minutes) -> Text { "{count_in(minutes, 60)} h" }
+
+pub fn day_count(minutes: Minutes) -> Text { count_in(minutes, minutes_a_day) }
 
 pub fn days(minutes: Minutes) -> Text {
   count = day_count(minutes)

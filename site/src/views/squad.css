@@ -48,3 +48,7 @@
   border-radius: 6px;
   pointer-events: none;
 }
+
+.total { min-height: 2rem; border-top: 1px solid var(--border) }
+.total .lead { color: var(--muted-foreground); font-size: 12px }
+.total .percent { font-weight: 700 }

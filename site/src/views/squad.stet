@@ -1,13 +1,19 @@
 // The grid of people and half weeks.
 import avatar { Avatar }
 import extra/data_table/cells { move_for }
+import ../document
 import ../painter
 import ../rules/account { Account }
+import ../rules/cell { Cell }
 import ../rules/forecast { Forecast, Share }
 import ../rules/plan { Person, Row }
 import ./axis { Axis }
+import ./legend { Legend }
 import ./paint { Fill }
 import ../words
+
+live half_weeks =
+  List.filled_by(document.plan.halves(), half => words.half_week(document.plan.start, half))
 
 pub view Squad(forecast: Forecast) {
   <div class="line heading">
@@ -32,6 +38,11 @@ pub view Squad(forecast: Forecast) {
         <div class="trail" role="gridcell"><Yield account={forecast.row_account(at)}/></div>
       </div>
     }
+  </div>
+  <div class="line total">
+    <div class="lead">"Whole squad"</div>
+    <Legend/>
+    <div class="trail"><Yield account={forecast.account()}/></div>
   </div>
 }
 
@@ -78,6 +89,7 @@ view Track(at: Size, row: Row, cells: [List<Share>]) {
         class.begins={begins_run}
         class.ends={row.cells.get(half + 1) != cell}
         role="gridcell"
+        aria-label="{@half_weeks[half]}: {contents(cell, shares)}"
       >
         if cell.is_off {
           <span class="band off">
@@ -88,6 +100,11 @@ view Track(at: Size, row: Row, cells: [List<Share>]) {
       </div>
     }
   </div>
+}
+
+fn contents(cell: Cell, shares: [Share]) -> Text {
+  if cell.is_painted() { return shares.map(share => share.project.name).join(" and ") }
+  if cell.is_off { "time off" } else { "free" }
 }
 
 view Band(share: Share, is_labeled: Bool) {

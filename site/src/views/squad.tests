@@ -18,5 +18,5 @@ test "each cell is drawn as its time was spent" {
 test "the grid names its weeks, and how much of each person's time counts" {
   tab = open_plan(worked_plan())
   expect tab.texts(css(".axis span"))[..4] == ["Mar 1", "Mar 8", "Mar 15", "Mar 22"]
-  expect tab.texts(css(".percent")) == ["67%", "60%", "27%"]
+  expect tab.texts(css(".percent")) == ["67%", "60%", "27%", "52%"]
 }
