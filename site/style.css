@@ -55,7 +55,7 @@ h2 { margin: 0; font-size: 14px; color: var(--foreground) }
 .axis { display: grid; grid-auto-flow: column; grid-auto-columns: minmax(0, 1fr) }
 .axis span { align-content: center; overflow: hidden; padding-left: 6px; box-shadow: inset 1px 0 var(--border); white-space: nowrap }
 
-.name { display: flex; align-items: center; gap: 8px; min-width: 0; width: 100%; text-align: start }
+.name { display: flex; align-items: center; justify-content: start; gap: 8px; min-width: 0; width: 100%; text-align: start }
 .name-words { display: grid; min-width: 0; line-height: 1.2 }
 .name strong, .name small { overflow: hidden; text-overflow: ellipsis; white-space: nowrap }
 .name strong { font-weight: 600 }
@@ -63,3 +63,8 @@ h2 { margin: 0; font-size: 14px; color: var(--foreground) }
 
 /* The inspector shows only while there's a cursor to explain. */
 main:not(:has(#grid:focus, .track:hover)) .inspector { display: none }
+.name > svg { position: absolute; right: 4px; color: var(--muted-foreground); font-size: 12px; opacity: 0 }
+.name:is(:hover, :focus-visible) > svg { opacity: 1 }
+.name:hover strong { color: var(--primary-text) }
+
+.nothing-yet { position: sticky; left: 0; width: 100cqw; margin: 0; padding: 36px 16px; color: var(--muted-foreground); text-align: center }

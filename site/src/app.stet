@@ -1,10 +1,13 @@
 import widgets/toasts
+import ./dialogs
 import ./document
 import ./painter
 import ./rules/forecast { predict }
 import ./views/brushes { Brushes }
 import ./views/inspector { Inspector }
 import ./views/launches { Launches }
+import ./views/person_form { PersonForm }
+import ./views/project_form { ProjectForm }
 import ./views/squad { Squad }
 import ./views/top_bar { TopBar }
 
@@ -23,6 +26,16 @@ view Page() {
       </div>
     </div>
     <Inspector forecast={@prediction}/>
+    <OpenDialog/>
     <toasts.ToastList/>
   </main>
+}
+
+view OpenDialog() {
+  dialog = dialogs.current else return
+
+  match dialog {
+    :person(person) => <PersonForm key={person?.id} person={person}/>
+    :project(project) => <ProjectForm key={project?.id} project={project}/>
+  }
 }

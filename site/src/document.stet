@@ -22,6 +22,12 @@ pub fn commit(next: Plan) {
   @saved.set(next)
 }
 
+pub fn change(make_change: fn(edit Plan)) {
+  var next = copy @plan
+  make_change(edit next)
+  commit(next)
+}
+
 pub fn undo_change() {
   var current = copy @plan
   if @history.undo(edit current) { @saved.set(current) }

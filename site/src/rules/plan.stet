@@ -131,6 +131,10 @@ pub fn Plan.remove_person(edit self, id: PersonId) {
   _ = @rows.remove(at)
 }
 
+pub fn Plan.veterans_of(self, project: ProjectId) -> List<PersonId> {
+  @rows.filter(row => row.person.knows.has(project)).map(row => row.person.id)
+}
+
 // Says that these people know the project, and that everyone else is new to it.
 pub fn Plan.set_veterans(edit self, project: ProjectId, veterans: [PersonId]) {
   for edit row in @rows {

@@ -1,5 +1,7 @@
 // A lane for each project, with its burndown and when it launches.
+import icons { Icon }
 import time { Date }
+import ../dialogs
 import ../document
 import ../rules/calendar
 import ../rules/forecast { Outlook }
@@ -7,16 +9,22 @@ import ../rules/holdup { Holdup }
 import ../rules/plan { Project }
 import ../rules/work { Skill, Work }
 import ../words
-import ./axis { Axis }
+import ./heading { Heading }
 import ./chart { Chart }
 import ./paint { Tag }
 
 pub view Launches(outlooks: [Outlook]) {
-  <div class="line heading">
-    <div class="lead"><h2>"Launches"</h2></div>
-    <Axis/>
-    <div class="trail">"Predicted finish"</div>
-  </div>
+  <Heading
+    title="Launches"
+    add_label="Add project"
+    trail="Predicted finish"
+    on.add={dialogs.open(:project(none))}
+  />
+  if outlooks.is_empty() {
+    <p class="nothing-yet">
+      "There’s nothing to launch yet. Add a project, and it becomes a brush."
+    </p>
+  }
   for outlook in outlooks key outlook.project.id {
     project = outlook.project
     <div
@@ -33,13 +41,18 @@ pub view Launches(outlooks: [Outlook]) {
 }
 
 view Title(project: Project) {
-  <div class="name">
+  <button
+    class="plain name"
+    aria-label="Edit {project.name}"
+    on.click={dialogs.open(:project(project))}
+  >
     <Tag project={project}/>
     <span class="name-words">
       <strong>{project.name}</strong>
       <small>"{words.days(project.need().total())} of work"</small>
     </span>
-  </div>
+    <Icon name={icons.pencil}/>
+  </button>
 }
 
 view Verdict(outlook: Outlook) {

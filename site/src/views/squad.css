@@ -52,3 +52,7 @@
 .total { min-height: 2rem; border-top: 1px solid var(--border) }
 .total .lead { color: var(--muted-foreground); font-size: 12px }
 .total .percent { font-weight: 700 }
+
+/* This also tells the browser that a cell can be pressed. Without it, a touch in the first column
+   is handed to the name's button beside it. */
+.cell:active { background: var(--secondary) }

@@ -1,13 +1,15 @@
 // The grid of people and half weeks.
 import avatar { Avatar }
+import icons { Icon }
 import extra/data_table/cells { move_for }
+import ../dialogs
 import ../document
 import ../painter
 import ../rules/account { Account }
 import ../rules/cell { Cell }
 import ../rules/forecast { Forecast, Share }
 import ../rules/plan { Person, Row }
-import ./axis { Axis }
+import ./heading { Heading }
 import ./legend { Legend }
 import ./paint { Fill }
 import ../words
@@ -16,11 +18,17 @@ live half_weeks =
   List.filled_by(document.plan.halves(), half => words.half_week(document.plan.start, half))
 
 pub view Squad(forecast: Forecast) {
-  <div class="line heading">
-    <div class="lead"><h2>"Squad"</h2></div>
-    <Axis/>
-    <div class="trail">"Share of painted time that counts"</div>
-  </div>
+  <Heading
+    title="Squad"
+    add_label="Add person"
+    trail="Share of painted time that counts"
+    on.add={dialogs.open(:person(none))}
+  />
+  if document.plan.rows.is_empty() {
+    <p class="nothing-yet">
+      "Nobody is in the squad yet. Add a person, and they’ll get a row to paint."
+    </p>
+  }
   <div
     id="grid"
     role="grid"
@@ -61,13 +69,18 @@ fn press_key(event: KeyEvent) {
 }
 
 view Name(person: Person) {
-  <div class="name">
+  <button
+    class="plain name"
+    aria-label="Edit {person.name}"
+    on.click={dialogs.open(:person(person))}
+  >
     <Avatar name={person.name}/>
     <span class="name-words">
       <strong>{person.name}</strong>
       <small>{person.skills.map(skill => skill.label).join(" + ")}</small>
     </span>
-  </div>
+    <Icon name={icons.pencil}/>
+  </button>
 }
 
 view Track(at: Size, row: Row, cells: [List<Share>]) {

@@ -1,0 +1,58 @@
+import test_tabs { css, open_tab, role }
+import ../pages { cell_at, open_plan, saved_paint, saved_plan, worked_plan }
+
+with test_tabs
+
+test "a new person needs a name and a skill, and starts as a newcomer" {
+  tab = open_plan(worked_plan())
+  tab.click("Add person")
+  tab.type("Name", "  ")
+  tab.click("Save")
+  expect tab.texts(css("form [role=alert]")) == ["Give them a name."]
+  tab.type("Name", " Nia ")
+  expect tab.texts(css("form [role=alert]")) == ["Tick at least one skill."]
+  tab.click(role(:checkbox, "Test"))
+  tab.click(role(:checkbox, "Build"))
+  tab.click("Save")
+  expect saved_plan(tab).rows[3].person == Person { id: 4, name: "Nia", skills: [:build, :test] }
+  tab.click("Paint Beta")
+  tab.click(cell_at(3, 0))
+  expect tab.texts(css("#lane-2 .badge")) == ["10 days short"]
+}
+
+test "a tester who knows the project finishes it sooner" {
+  tab = open_plan(worked_plan())
+  tab.click("Edit Tess")
+  tab.click(role(:checkbox, "Alpha"))
+  tab.click("Save")
+  expect tab.texts(css("#lane-1 .headline strong")) == ["Fri Mar 19"]
+}
+
+test "a form that's left half filled changes nothing, and starts afresh" {
+  tab = open_plan(worked_plan())
+  tab.click("Edit Bo")
+  tab.type("Name", "Bob")
+  tab.press("escape")
+  tab.click("Edit Dee")
+  expect tab.value("Name") == "Dee" and saved_plan(tab) == worked_plan()
+}
+
+test "removing the only tester takes away the finish date, until it's undone" {
+  tab = open_plan(worked_plan())
+  tab.press_in(css("#grid"), "ctrl+end")
+  tab.click("Edit Tess")
+  tab.click("Remove")
+  expect tab.texts(css("#lane-1 .headline > *")) == ["No finish date", "2 days short"]
+  tab.click("Undo")
+  expect saved_paint(tab)[2] == ". . . . 1 1 1 ."
+}
+
+test "a form closes if another tab changes the plan under it" {
+  tab = open_plan(worked_plan())
+  tab.click("Edit Bo")
+  expect tab.count(css("form")) == 1
+  other = open_tab("/")
+  other.click("Edit Bo")
+  other.click("Remove")
+  expect tab.count(css("form")) == 0
+}

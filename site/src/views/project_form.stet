@@ -1,0 +1,98 @@
+import unicode
+import widgets/toasts
+import ../document
+import ../painter
+import ../rules/plan { Color, Days, PersonId, PlanDate, Project }
+import ./forms { FormDialog, Tick, Ticks }
+
+pub view ProjectForm(project: Project?) {
+  var name: Text = project?.name else ""
+  var color: Color = project?.color else document.plan.least_used_color()
+  var design: Days? = project?.design_days
+  var build: Days? = project?.build_days
+  var testing: Days? = project?.test_days
+  var target: PlanDate? = project?.target
+  var veterans: List<PersonId> = project.map(it => document.plan.veterans_of(it.id)) else []
+
+  fn save() {
+    changed = Project {
+      id: project?.id else document.plan.unused_project_id(),
+      name: unicode.trim(@name),
+      color: @color,
+      design_days: @design else 0,
+      build_days: @build else 0,
+      test_days: @testing else 0,
+      target: @target,
+    }
+
+    document.change(plan => {
+      plan.put_project(changed)
+      plan.set_veterans(changed.id, @veterans)
+    })
+
+    if project is none { painter.choose(:project(changed.id)) }
+  }
+
+  <FormDialog
+    title={if project is none { "New project" } else { "Edit project" }}
+    problem={problem_with(@name, [@design, @build, @testing])}
+    on.save={save()}
+  >
+    view extra_button() {
+      if project is some(existing) {
+        <button type="button" class="ghost danger" on.click={remove(existing)}>"Remove"</button>
+      }
+    }
+    <label>"Name" <input autofocus autocomplete="off" value={edit @name}/></label>
+    <fieldset>
+      <div class="needs">
+        <label>
+          "Design days" <input inputmode="decimal" placeholder="0" value={edit @design}/>
+        </label>
+        <label>"Build days" <input inputmode="decimal" placeholder="0" value={edit @build}/></label>
+        <label>
+          "Test days" <input inputmode="decimal" placeholder="0" value={edit @testing}/>
+        </label>
+      </div>
+      <small class="muted">"Count days of one person at full pace. A cell is 2.5 of them."</small>
+    </fieldset>
+    <label>"Target date (optional)" <input type="date" value={edit @target}/></label>
+    if not document.plan.rows.is_empty() {
+      <Ticks legend="People who already know it" hint="Anyone else starts slowly while they learn.">
+        for row in document.plan.rows key row.person.id {
+          <Tick item={row.person.id} ticked={edit @veterans}>{row.person.name}</Tick>
+        }
+      </Ticks>
+    }
+    <Colors chosen={edit @color}/>
+  </FormDialog>
+}
+
+view Colors(edit chosen: Color) {
+  <fieldset>
+    <legend>"Color"</legend>
+    <div class="colors">
+      for color in Color.all {
+        <input
+          type="radio"
+          name="color"
+          class="paint-{color.name}"
+          aria-label={color.name}
+          checked={@chosen == color}
+          on.change={@chosen = color}
+        />
+      }
+    </div>
+  </fieldset>
+}
+
+fn problem_with(name: Str, needs: [Days?]) -> Text? {
+  if unicode.trim(name).is_empty() { return "Give the project a name." }
+  if needs.all(days => (days else 0) == 0) { return "Enter some days for at least one stage." }
+  none
+}
+
+fn remove(project: Project) {
+  document.change(plan => plan.remove_project(project.id))
+  toasts.show("{project.name} and its paint were removed. Undo brings them back.")
+}

@@ -1,0 +1,46 @@
+import test_tabs { css, role }
+import ../pages { cell_at, open_plan, saved_paint, saved_plan, worked_plan }
+
+with test_tabs
+
+test "a new project becomes the brush, and finishes once it's painted" {
+  tab = open_plan(worked_plan())
+  tab.click("Add project")
+  tab.type("Name", "Round-ups")
+  tab.click("Save")
+  expect tab.texts(css("form [role=alert]")) == ["Enter some days for at least one stage."]
+  tab.type("Build days", "2.5")
+  tab.type("Target date (optional)", "2027-03-05")
+  tab.click(role(:checkbox, "Bo"))
+  tab.click("pink")
+  tab.click("Save")
+  expect tab.texts(css(".lane.paint-pink .headline > *")) == ["No finish date", "2.5 days short"]
+  tab.click(cell_at(1, 0))
+  expect tab.texts(css(".lane.paint-pink .headline > *")) == ["Wed Mar 3", "2 days early"]
+}
+
+test "saving a form untouched changes nothing" {
+  tab = open_plan(worked_plan())
+  tab.click("Edit Alpha")
+  expect ["Design days", "Build days", "Test days"].map(it => tab.value(it))
+    == ["5.0", "4.0", "2.0"]
+  tab.click("Save")
+  expect tab.is_disabled("Undo") and tab.count(css("form")) == 0
+}
+
+test "days that aren't a valid amount aren't saved as none" {
+  tab = open_plan(worked_plan())
+  tab.click("Edit Alpha")
+  tab.type("Build days", each("lots", "-3", "10000", "1.25"))
+  tab.click("Save")
+  expect saved_plan(tab) == worked_plan() and tab.count(css("form")) == 1
+}
+
+test "removing the brush's project clears its paint, and picks another brush" {
+  tab = open_plan(worked_plan())
+  tab.click("Paint Beta")
+  tab.click("Edit Beta")
+  tab.click("Remove")
+  tab.click(cell_at(1, 7))
+  expect saved_paint(tab)[1] == ". 1 1 1 1 . . 1"
+}
