@@ -6,6 +6,7 @@ import ./rules/forecast { predict }
 import ./views/brushes { Brushes }
 import ./views/inspector { Inspector }
 import ./views/launches { Launches }
+import ./views/ledger { Ledger }
 import ./views/person_form { PersonForm }
 import ./views/project_form { ProjectForm }
 import ./views/squad { Squad }
@@ -25,6 +26,7 @@ view Page() {
         </div>
       </div>
     </div>
+    <Ledger forecast={@prediction}/>
     <Inspector forecast={@prediction}/>
     <OpenDialog/>
     <toasts.ToastList/>

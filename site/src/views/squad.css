@@ -31,7 +31,6 @@
 /* Three bands leave less room for their labels. */
 .cell:has(.band:nth-child(3)) b { font-size: 8px; line-height: 7px }
 
-.meter { flex: 1; height: 10px; border-radius: 3px; outline: 1px solid var(--border) }
 .percent { width: 2.4rem; text-align: end; font-variant-numeric: tabular-nums }
 
 /* The cursor shows where the focus is, in place of a ring round the whole grid. */
