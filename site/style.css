@@ -70,3 +70,6 @@ main:not(:has(#grid:focus, .track:hover)) .inspector { display: none }
 .nothing-yet { position: sticky; left: 0; width: 100cqw; margin: 0; padding: 36px 16px; color: var(--muted-foreground); text-align: center }
 
 .meter { flex: 1; height: 10px; border-radius: 3px; outline: 1px solid var(--border) }
+
+/* In their usual corner, toasts would cover the finish dates. */
+.toasts { --toasts-inset: auto auto 4rem 1rem }

@@ -33,8 +33,9 @@ pub fn Assumptions.after_learning(self, focused: Minutes, practice: Minutes) -> 
 
   ramp = @learning_weeks * 2 * minutes_a_cell
   if practice >= ramp { return focused }
-  first_loss = focused * (100 - @starting_pace) / 100
-  focused - first_loss * (ramp - practice) / ramp
+
+  // The loss is rounded up, so that a cell in which someone learns never looks wholly wasted.
+  focused - (focused * (100 - @starting_pace) * (ramp - practice)).ceil_div(100 * ramp)
 }
 
 test "a second project costs a fifth of the time, and a third costs two fifths" {

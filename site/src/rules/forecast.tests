@@ -15,7 +15,8 @@ fn model(plan: Plan, project: Project) -> (Int?, List<Int>) {
       var minutes = 12 * (100 - costs.switching_cost * (ids.size - 1)) / ids.size
       ramp = costs.learning_weeks * 2400
       if worked[at] < ramp and not row.person.knows.has(project.id) {
-        minutes -= minutes * (100 - costs.starting_pace) / 100 * (ramp - worked[at]) / ramp
+        pace = costs.starting_pace * (ramp - worked[at]) + 100 * worked[at]
+        minutes = minutes * pace / (100 * ramp)
       }
 
       worked[at] += 1200 / ids.size

@@ -79,6 +79,8 @@ pub fn Plan.new(start: PlanDate, weeks: Weeks) -> Plan {
 // How many half weeks the grid has.
 pub fn Plan.halves(self) -> Int { @weeks * 2 }
 
+pub fn Plan.painted_cells(self) -> Int { @rows.sum(row => row.cells.count(it => it.is_painted())) }
+
 pub fn Plan.project(self, id: ProjectId) -> Project? {
   @projects.first_where(project => project.id == id)
 }

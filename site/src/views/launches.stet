@@ -12,6 +12,7 @@ import ../words
 import ./heading { Heading }
 import ./chart { Chart }
 import ./paint { Tag }
+import ./remedy_buttons { FillButton }
 
 pub view Launches(outlooks: [Outlook]) {
   <Heading
@@ -69,7 +70,11 @@ view Verdict(outlook: Outlook) {
         <span class="badge danger">"{words.days(shortfall.total())} short"</span>
       }
     </p>
-    <p class="holdup"><span>"Held up by " <b>{outlook.holdup.skill.activity}</b></span></p>
+    <p class="holdup">
+      <span>"Held up by " <b>{outlook.holdup.skill.activity}</b></span> if outlook.finish is none {
+        <FillButton project={outlook.project}/>
+      }
+    </p>
     <p class="why">{explanation(outlook.holdup, shortfall)}</p>
   </div>
 }

@@ -6,6 +6,7 @@ import ../rules/forecast { Forecast, Outlook }
 import ../rules/work { Minutes, minutes_a_cell }
 import ../words
 import ./paint { Fill, Tag }
+import ./remedy_buttons { FreeButton }
 
 // The table sorts by these fields. `at` is the project's place in the forecast.
 data Entry {
@@ -37,7 +38,7 @@ pub view Ledger(forecast: Forecast) {
   live table = data_table.table(@entries, entry => "{entry.at}", @columns, is_paged: false)
 
   <section class="ledger">
-    <header><h2>"Where the painted time goes"</h2></header>
+    <header><h2>"Where the painted time goes"</h2><FreeButton forecast={forecast}/></header>
     <Totals account={forecast.account()}/>
     <data_table.Table table={@table} label="Days by project" empty="There are no projects yet.">
       view cell(entry, field) {

@@ -31,9 +31,11 @@ test "saving a form untouched changes nothing" {
 test "days that aren't a valid amount aren't saved as none" {
   tab = open_plan(worked_plan())
   tab.click("Edit Alpha")
-  tab.type("Build days", each("lots", "-3", "10000", "1.25"))
-  tab.click("Save")
-  expect saved_plan(tab) == worked_plan() and tab.count(css("form")) == 1
+  for typed in ["lots", "-3", "10000", "1.25"] {
+    tab.type("Build days", typed)
+    tab.click("Save")
+    expect saved_plan(tab) == worked_plan() and tab.count(css("form")) == 1
+  }
 }
 
 test "removing the brush's project clears its paint, and picks another brush" {

@@ -1,0 +1,37 @@
+import ./fixtures { Sketch, hire, paint_of, plan_needing }
+
+test "filling goes stage by stage, round other work, and prefers people who know the project" {
+  var plan = plan_needing([(5, 2.5, 2.5), (0, 9, 0)])
+  hire(edit plan, "Dee", [:design], ". off")
+  hire(edit plan, "Nia", [:build], "", knows: [])
+  hire(edit plan, "Bo", [:build, :test], ". . . . 2")
+  fill_shortfall(edit plan, 1)
+  expect [0, 1, 2].map(row => paint_of(plan, row))
+    == ["1 off 1 . . . . .", ". . . . . . . .", ". . . 1 2 1 . ."]
+}
+
+test "filling uses only free cells, and harms no project" (sketch: Sketch) {
+  before = sketch.plan()
+  var after = copy before
+  fill_shortfall(edit after, 1)
+  for at, row in before.rows {
+    for half, cell in row.cells { expect cell.is_free() or after.rows[at].cells[half] == cell }
+  }
+
+  (was, now) = (predict(before).outlooks, predict(after).outlooks)
+  expect now[1..] == was[1..]
+  expect after == before or now[0].burndown.shortfall.total() < was[0].burndown.shortfall.total()
+}
+
+test "freeing the wasted cells leaves every burndown as it was" (sketch: Sketch) {
+  var plan = sketch.plan()
+  was = predict(plan)
+  free_wasted_cells(edit plan)
+  now = predict(plan)
+  expect was.account().total() - now.account().total() == 1200 * count_wasted_cells(was)
+  expect count_wasted_cells(now) == 0
+  for at, outlook in now.outlooks {
+    expect outlook.burndown.steps.map(it => it.after)
+      == was.outlooks[at].burndown.steps.map(it => it.after)
+  }
+}

@@ -1,0 +1,29 @@
+import test_tabs { css }
+import ../pages { open_plan, saved_paint, worked_plan }
+
+with test_tabs
+
+test "filling a gap gives the project a date, when there's room" {
+  var plan = worked_plan()
+  plan.set_calendar(copy plan.start, 6)
+  tab = open_plan(plan)
+  tab.click("Fill the gap in Beta")
+  expect saved_paint(tab)[1..] == ["2 1 12 12 1 2 2 2 . . . .", ". . . . 1 1 1 . 2 2 2 ."]
+  expect tab.is_visible("Painted 7 free cells. Beta now finishes on Wed Apr 7.")
+  expect tab.texts(css("#lane-2 .headline")) == ["Wed Apr 7"]
+}
+
+test "when there isn't room, it says whose skill ran out" {
+  tab = open_plan(worked_plan())
+  for lead in ["Painted 4 free cells.", "Nothing was painted."] {
+    tab.click("Fill the gap in Beta")
+    expect tab.is_visible("{lead} Beta is still short, as no tester is free in time.")
+  }
+}
+
+test "freeing wasted cells leaves the partly useful ones, and the dates" {
+  tab = open_plan(worked_plan())
+  tab.click("Free 3 wasted cells")
+  expect saved_paint(tab) == ["1 1 . . . . . off", ". . 12 12 1 . . .", ". . . . . 1 1 ."]
+  expect tab.texts(css(".headline > *")) == ["Wed Mar 24", "No finish date", "11 days short"]
+}
