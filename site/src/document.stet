@@ -2,14 +2,16 @@
 import locale
 import storage
 import extra/undo
+import ./rules/assumptions { Assumptions }
 import ./rules/plan { Plan, PlanDate }
 import ./rules/sample { sample_plan }
 
 var first_plan = sample_plan(coming_monday())
 var history = undo.History<Plan>.new(max_steps: 200)
+var is_adjusting = false  // Whether the latest change was to the assumptions.
 
 // After another tab has changed the plan, Undo here would erase that tab's work.
-live saved = storage.slot("plan", @first_plan, on.outside_change: @history.clear())
+live saved = storage.slot("plan", @first_plan, on.outside_change: forget_history())
 
 pub live plan: Plan = @saved.value
 pub live can_undo = @history.can_undo()
@@ -19,7 +21,7 @@ pub live can_redo = @history.can_redo()
 pub fn commit(next: Plan) {
   if next == @plan { return }
   @history.record(@plan)
-  @saved.set(next)
+  save(next)
 }
 
 pub fn change(make_change: fn(edit Plan)) {
@@ -28,14 +30,33 @@ pub fn change(make_change: fn(edit Plan)) {
   commit(next)
 }
 
+// A slider sends every value that it passes, so a run of these is one step to undo.
+pub fn assume(assumptions: Assumptions) {
+  if assumptions == @plan.assumptions { return }
+  var next = copy @plan
+  next.set_assumptions(assumptions)
+  if @is_adjusting { save(next) } else { commit(next) }
+  @is_adjusting = true
+}
+
 pub fn undo_change() {
   var current = copy @plan
-  if @history.undo(edit current) { @saved.set(current) }
+  if @history.undo(edit current) { save(current) }
 }
 
 pub fn redo_change() {
   var current = copy @plan
-  if @history.redo(edit current) { @saved.set(current) }
+  if @history.redo(edit current) { save(current) }
+}
+
+fn save(next: Plan) {
+  @is_adjusting = false
+  @saved.set(next)
+}
+
+fn forget_history() {
+  @is_adjusting = false
+  @history.clear()
 }
 
 // Today, if it's a Monday.

@@ -1,5 +1,6 @@
 import icons { Icon }
 import ../document
+import ./assumption_sliders { AssumptionsButton }
 
 pub view TopBar() {
   <header>
@@ -24,6 +25,7 @@ pub view TopBar() {
       >
         <Icon name={icons.redo_2}/>
       </button>
+      <AssumptionsButton/>
     </div>
   </header>
 }
