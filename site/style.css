@@ -27,6 +27,7 @@ html, body { background: var(--desk); print-color-adjust: exact }
 main { display: grid; grid-template-columns: minmax(0, 1fr); gap: 12px; max-width: 110rem; margin: auto; padding: 12px 20px 40px }
 h1 { margin: 0; font-size: 20px; letter-spacing: -0.02em }
 h2 { margin: 0; font-size: 14px; color: var(--foreground) }
+dialog h2 { font-size: 17px }
 
 /* The board is a stack of lines that share one time axis, between a lead and a trail. */
 .board {

@@ -4,10 +4,12 @@ import ./document
 import ./painter
 import ./rules/forecast { predict }
 import ./views/brushes { Brushes }
+import ./views/calendar_form { CalendarForm }
 import ./views/inspector { Inspector }
 import ./views/launches { Launches }
 import ./views/ledger { Ledger }
 import ./views/person_form { PersonForm }
+import ./views/plan_file { OpenFile }
 import ./views/project_form { ProjectForm }
 import ./views/squad { Squad }
 import ./views/top_bar { TopBar }
@@ -39,5 +41,7 @@ view OpenDialog() {
   match dialog {
     :person(person) => <PersonForm key={person?.id} person={person}/>
     :project(project) => <ProjectForm key={project?.id} project={project}/>
+    :calendar => <CalendarForm/>
+    :file => <OpenFile/>
   }
 }

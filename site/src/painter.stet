@@ -103,6 +103,7 @@ pub fn move_cursor(move: Move, extends: Bool) {
 
 // Paints the block that the keys have marked out, or else the cursor's cell.
 pub fn paint_at_cursor() {
+  if document.plan.rows.is_empty() { return }
   if @open_stroke is none { @open_stroke = Stroke { anchor: @cursor, head: @cursor } }
   finish_stroke()
 }

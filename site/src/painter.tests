@@ -1,5 +1,6 @@
 import test_tabs { BrowserTab, css }
 import ./pages { cell_at, open_plan, saved_paint, textures, worked_plan }
+import ./rules/fixtures { plan_needing }
 
 with test_tabs
 
@@ -104,5 +105,15 @@ test "another tab's change calls off a drag, and can't be undone from here" {
   other.click(cell_at(2, 0))
   tab.pointer_up()
   expect saved_paint(tab)[1..] == ["1 1 12 12 1 . . .", "1 . . . 1 1 1 ."]
+  expect tab.is_disabled("Undo")
+}
+
+test "the keys do nothing in a grid that has no people" {
+  tab = open_plan(plan_needing([(1, 1, 1)]))
+  tab.click("Add person")
+  tab.press("escape")
+  tab.press("tab")
+  expect tab.count(css("#grid:focus")) == 1
+  for key in ["shift+down", "space"] { tab.press(key) }
   expect tab.is_disabled("Undo")
 }

@@ -1,6 +1,7 @@
 import icons { Icon }
 import ../document
 import ./assumption_sliders { AssumptionsButton }
+import ./plan_menu { PlanMenu }
 
 pub view TopBar() {
   <header>
@@ -26,6 +27,7 @@ pub view TopBar() {
         <Icon name={icons.redo_2}/>
       </button>
       <AssumptionsButton/>
+      <PlanMenu/>
     </div>
   </header>
 }

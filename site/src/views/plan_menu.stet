@@ -1,0 +1,31 @@
+import icons { Icon }
+import widgets/menus { Menu, MenuItem }
+import widgets/toasts
+import ../dialogs
+import ../document
+import ../rules/plan { Plan }
+import ../rules/sample { sample_plan }
+import ./plan_file
+
+pub view PlanMenu() {
+  <Menu class="ghost">
+    view label() { <Icon name={icons.calendar_range}/>"Plan" }
+    <MenuItem on.click={dialogs.open(:calendar)}>"Start and length…"</MenuItem>
+    <hr/>
+    <MenuItem on.click={plan_file.download()}>"Download"</MenuItem>
+    <MenuItem on.click={dialogs.open(:file)}>"Open a file…"</MenuItem>
+    <hr/>
+    <MenuItem on.click={start_over(Plan(document.coming_monday(), 12))}>
+      "Start an empty plan"
+    </MenuItem>
+    <MenuItem on.click={start_over(sample_plan(document.coming_monday()))}>
+      "Start from the sample"
+    </MenuItem>
+  </Menu>
+}
+
+fn start_over(plan: Plan) {
+  if plan == document.plan { return }
+  document.commit(plan)
+  toasts.show("Started over. Undo brings your plan back.")
+}

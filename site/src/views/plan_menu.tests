@@ -1,0 +1,52 @@
+import test_tabs { BrowserTab, css, open_tab }
+import ../pages { open_plan, saved_paint, saved_plan, worked_plan }
+
+with test_tabs
+
+fn pick(tab: BrowserTab, item: Str) {
+  tab.click("Plan")
+  tab.click(item)
+}
+
+test "a later start moves the finish by whole weeks" {
+  tab = open_plan(worked_plan())
+  pick(tab, "Start and length…")
+  tab.type(css("input[type=date]"), "2027-03-11")
+  tab.click("Save")
+  expect tab.texts(css("#lane-1 .headline strong")) == ["Wed Mar 31"]
+}
+
+test "shortening the plan warns of the paint that it drops" {
+  tab = open_plan(worked_plan())
+  pick(tab, "Start and length…")
+  tab.type("Weeks", "")
+  tab.click("Save")
+  expect tab.is_visible("Enter a date, and from 1 to 52 weeks.")
+  tab.type("Weeks", "2")
+  expect tab.is_visible("That drops 4 painted cells.")
+  tab.click("Save")
+  expect saved_paint(tab) == ["1 1 1 .", ". 1 12 12", ". . . ."]
+}
+
+test "a downloaded plan opens in another browser, and a damaged one is refused" {
+  tab = open_plan(worked_plan())
+  pick(tab, "Download")
+  bytes = tab.downloads()[0].body
+
+  other = open_tab("/", browser: "laptop")
+  other.add_file("good.json", "application/json", bytes)
+  other.add_file("bad.json", "application/json", bytes.replace(`"weeks":4`, `"weeks":9`))
+  pick(other, "Open a file…")
+  other.drop_files(css(".drop-zone"), ["bad.json"])
+  expect other.is_visible("That file isn’t a plan from this page, so nothing has changed.")
+  other.drop_files(css(".drop-zone"), ["good.json"])
+  expect saved_plan(other) == worked_plan() and other.count(css("dialog")) == 0
+}
+
+test "an empty plan says what to do, and Undo brings the old one back" {
+  tab = open_plan(worked_plan())
+  pick(tab, "Start an empty plan")
+  expect tab.count(css(".nothing-yet")) == 2
+  tab.click("Undo")
+  expect saved_plan(tab) == worked_plan()
+}
