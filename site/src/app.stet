@@ -1,10 +1,13 @@
 import widgets/toasts
+import widgets/tooltips
+import ./commands
 import ./dialogs
 import ./document
 import ./painter
 import ./rules/forecast { predict }
 import ./views/brushes { Brushes }
 import ./views/calendar_form { CalendarForm }
+import ./views/help { Help }
 import ./views/inspector { Inspector }
 import ./views/launches { Launches }
 import ./views/ledger { Ledger }
@@ -17,7 +20,7 @@ import ./views/top_bar { TopBar }
 live prediction = predict(painter.preview)
 
 view Page() {
-  <main>
+  <main on.keydown={commands.press(event)}>
     <TopBar/>
     <div class="board">
       <Brushes/>
@@ -32,6 +35,7 @@ view Page() {
     <Inspector forecast={@prediction}/>
     <OpenDialog/>
     <toasts.ToastList/>
+    <tooltips.Tooltips/>
   </main>
 }
 
@@ -43,5 +47,6 @@ view OpenDialog() {
     :project(project) => <ProjectForm key={project?.id} project={project}/>
     :calendar => <CalendarForm/>
     :file => <OpenFile/>
+    :help => <Help/>
   }
 }

@@ -3,7 +3,7 @@ import ./document
 import ./rules/plan { Person, Project }
 
 // A form that's given none adds a new person or project.
-pub type Dialog = person(Person?) | project(Project?) | calendar | file
+pub type Dialog = person(Person?) | project(Project?) | calendar | file | help
 
 pub var current: Dialog? = none
 

@@ -1,4 +1,5 @@
 import icons { Icon }
+import ../dialogs
 import ../document
 import ./assumption_sliders { AssumptionsButton }
 import ./plan_menu { PlanMenu }
@@ -12,7 +13,7 @@ pub view TopBar() {
     <div class="actions">
       <button
         class="ghost icon"
-        aria-label="Undo"
+        aria-label="Undo" data-tip="Undo"
         disabled={not document.can_undo}
         on.click={document.undo_change()}
       >
@@ -20,7 +21,7 @@ pub view TopBar() {
       </button>
       <button
         class="ghost icon"
-        aria-label="Redo"
+        aria-label="Redo" data-tip="Redo"
         disabled={not document.can_redo}
         on.click={document.redo_change()}
       >
@@ -28,6 +29,7 @@ pub view TopBar() {
       </button>
       <AssumptionsButton/>
       <PlanMenu/>
+      <button class="ghost icon" aria-label="How it works" data-tip="How it works" data-tip-keys="?" on.click={dialogs.open(:help)}><Icon name={icons.circle_question_mark}/></button>
     </div>
   </header>
 }

@@ -1,0 +1,51 @@
+import widgets/dialog
+import widgets/shortcuts
+import ../commands
+import ../dialogs
+import ../document
+import ./legend { Legend }
+
+pub view Help() {
+  <dialog.Sheet side={:right} aria-label="How it works" on.close={dialogs.close()}>
+    <div class="help">
+      <header><h2>"How it works"</h2><button on.click={dialogs.close()}>"Close"</button></header>
+      <h3>"Painting"</h3>
+      <p>
+        "Each cell is half a week of one person, which is 2.5 days or 20 hours. "
+        "Drag to paint a block, and press Escape to call it off. "
+        "Hold Shift as you begin, or turn on Split cells, to share a cell among up to three projects. "
+        "Click a name to edit that person or project."
+      </p>
+      <Legend/>
+      <Rules/>
+      <h3>"Keys"</h3>
+      <p>"In the grid, the arrows move, Shift and the arrows mark a block, and Space paints."</p>
+      <shortcuts.Sheet commands={commands.all}/>
+    </div>
+  </dialog.Sheet>
+}
+
+view Rules() {
+  costs = document.plan.assumptions
+  <h3>"Work that must come first"</h3>
+  <p>
+    "Design, building and testing go in that order, and each opens in the half week after the "
+    "last one ends. Only people with the open stage’s skill get anything done."
+  </p>
+  <h3>"Divided attention"</h3>
+  <p>
+    "A split cell is shared equally, and each project after the first takes "
+    "{costs.switching_cost}% off every share. That’s so even if the other share is wasted."
+  </p>
+  <h3>"Learning time"</h3>
+  <p>
+    "Someone who doesn’t know a project starts at {costs.starting_pace}% of full pace, and is up "
+    "to speed after {costs.learning_weeks.with_noun("week", "weeks")} of full-time work on it. "
+    "Waiting teaches them nothing."
+  </p>
+  <h3>"What holds up a launch"</h3>
+  <p>
+    "If a project falls short, it’s the stage where the work stops. Otherwise it’s the skill in "
+    "which one more person, who knew the project and was always free, would save the most time."
+  </p>
+}
