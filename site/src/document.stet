@@ -8,6 +8,7 @@ import ./rules/sample { sample_plan }
 
 var first_plan = sample_plan(coming_monday())
 var history = undo.History<Plan>.new(max_steps: 200)
+pub var previous: Plan? = none  // The plan before the latest change, undo or redo.
 var is_adjusting = false  // Whether the latest change was to the assumptions.
 
 // After another tab has changed the plan, Undo here would erase that tab's work.
@@ -35,7 +36,7 @@ pub fn assume(assumptions: Assumptions) {
   if assumptions == @plan.assumptions { return }
   var next = copy @plan
   next.set_assumptions(assumptions)
-  if @is_adjusting { save(next) } else { commit(next) }
+  if @is_adjusting { @saved.set(next) } else { commit(next) }
   @is_adjusting = true
 }
 
@@ -51,11 +52,13 @@ pub fn redo_change() {
 
 fn save(next: Plan) {
   @is_adjusting = false
+  @previous = @plan
   @saved.set(next)
 }
 
 fn forget_history() {
   @is_adjusting = false
+  @previous = none
   @history.clear()
 }
 

@@ -49,6 +49,12 @@ polyline { fill: none; stroke: var(--paint); stroke-width: 2; stroke-linecap: ro
   font-size: 12px;
 }
 
+.flag.former { z-index: 0; outline: 0; border: 1.5px dashed var(--muted-foreground); background: none }
+
+@media (prefers-reduced-motion: no-preference) {
+  .flag { transition: left 150ms ease-out }
+}
+
 .target { inset-block: 5px 23px; margin-left: -1px; border-left: 1px dashed var(--muted-foreground) }
 .target span { position: absolute; right: 3px; padding-inline: 3px; border-radius: 3px; background: var(--card); color: var(--muted-foreground); font-size: 11px; white-space: nowrap }
 .target.near-start span { right: auto; left: 3px }

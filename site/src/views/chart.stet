@@ -7,6 +7,7 @@ import ../rules/forecast { Outlook }
 import ../rules/plan { PlanDate }
 import ../rules/work { Work }
 import ../words
+import ./movement { earlier_finish }
 
 pub view Chart(outlook: Outlook) {
   burndown = outlook.burndown
@@ -38,6 +39,9 @@ pub view Chart(outlook: Outlook) {
       </div>
     }
     if outlook.project.target is some(target) { <Target date={target}/> }
+    if earlier_finish(outlook) is some(was) and outlook.finish != was {
+      <span class="flag former" style.--from={was + 1}></span>
+    }
     if outlook.finish is some(finish) {
       <span class="flag" style.--from={finish + 1}><Icon name={icons.rocket}/></span>
     }

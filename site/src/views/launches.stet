@@ -11,6 +11,7 @@ import ../rules/work { Skill, Work }
 import ../words
 import ./heading { Heading }
 import ./chart { Chart }
+import ./movement { Movement }
 import ./paint { Tag }
 import ./remedy_buttons { FillButton }
 
@@ -74,6 +75,7 @@ view Verdict(outlook: Outlook) {
       <span>"Held up by " <b>{outlook.holdup.skill.activity}</b></span> if outlook.finish is none {
         <FillButton project={outlook.project}/>
       }
+      <Movement outlook={outlook}/>
     </p>
     <p class="why">{explanation(outlook.holdup, shortfall)}</p>
   </div>

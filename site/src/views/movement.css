@@ -1,0 +1,1 @@
+.moved { font-size: 12px; font-weight: 600 }
