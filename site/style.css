@@ -74,3 +74,15 @@ main:not(:has(#grid:focus, .track:hover)) .inspector { display: none }
 
 /* In their usual corner, toasts would cover the finish dates. */
 .toasts { --toasts-inset: auto auto 4rem 1rem }
+
+/* On a narrow screen the trail gives up its column, so that the weeks have room. */
+@media screen and (width < 800px) {
+  main { padding-inline: 8px }
+  .board { --lead: 6.75rem; --trail: 0px; --least-cell: 30px }
+  .lead { padding-inline: 8px 4px }
+  .line:not(.lane) .trail, .name > :not(.name-words) { display: none }
+}
+
+@media print {
+  .board { --lead: 9rem; --trail: 13rem; --least-cell: 0px }
+}

@@ -13,7 +13,9 @@
 .splitting { flex: none; margin-inline-start: auto; white-space: nowrap }
 
 @media (width < 800px) {
-  .brushes { flex-wrap: nowrap; overflow-x: auto }
+  .brushes { gap: 2px; padding-inline: 6px }
+  .brush { padding-inline: 5px }
+  .brush:not([aria-pressed="true"]) .project-name { display: none }
 }
 
 @media print {

@@ -7,3 +7,10 @@
 .headline strong { font-size: 16px; font-weight: 700; letter-spacing: -0.01em }
 .holdup { font-size: 13px }
 .why { color: var(--muted-foreground); font-size: 12px }
+
+/* The verdict goes under its chart, and stays in view as the weeks scroll. */
+@media screen and (width < 800px) {
+  .lane { grid-template-rows: 4.5rem auto }
+  .lane .trail { grid-column: 1 / -1; left: 0; width: 100cqw; padding: 2px 8px 4px; border: 0 }
+  .lane .name strong { white-space: normal }
+}

@@ -26,7 +26,7 @@ Entry is fields.Fields
 pub view Ledger(forecast: Forecast) {
   live entries = List.filled_by(forecast.outlooks.size, at => entry_for(at, forecast.outlooks[at]))
   live columns = [
-    column("name", "Project"),
+    column("name", "Project", width: 370),
     column("painted", "Days painted"),
     column("productive", "Productive"),
     column("learning", "Learning"),
@@ -50,6 +50,9 @@ pub view Ledger(forecast: Forecast) {
         }
       }
     </data_table.Table>
+    <small class="muted">
+      "Days are rounded to a tenth, so a row may add up a little over or under."
+    </small>
   </section>
 }
 

@@ -55,3 +55,8 @@
 /* This also tells the browser that a cell can be pressed. Without it, a touch in the first column
    is handed to the name's button beside it. */
 .cell:active { background: var(--secondary) }
+
+@media screen and (width < 800px) {
+  .line.total { position: sticky; left: 0; display: block; width: 100cqw; padding-inline: 8px }
+  .total .lead { display: none }
+}
