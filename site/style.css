@@ -61,9 +61,6 @@ dialog h2 { font-size: 17px }
 .name strong, .name small { overflow: hidden; text-overflow: ellipsis; white-space: nowrap }
 .name strong { font-weight: 600 }
 .name small { color: var(--muted-foreground); font-size: 11px }
-
-/* The inspector shows only while there's a cursor to explain. */
-main:not(:has(#grid:focus, .track:hover)) .inspector { display: none }
 .name > svg { position: absolute; right: 4px; color: var(--muted-foreground); font-size: 12px; opacity: 0 }
 .name:is(:hover, :focus-visible) > svg { opacity: 1 }
 .name:hover strong { color: var(--primary-text) }

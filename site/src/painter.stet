@@ -17,6 +17,8 @@ data Stroke { anchor: Spot, head: Spot, pointer: Int? = none, forces_split: Bool
 var chosen: Brush? = none
 var open_stroke: Stroke? = none
 var last_spot = Spot { line: 0, column: 0 }
+var is_hovered = false
+var is_focused = false
 pub var is_splitting = false
 
 pub live brush = usable_brush(@chosen, document.plan)
@@ -26,6 +28,7 @@ pub live preview = with_stroke(document.plan, @open_stroke, @dab)
 
 live corner = Spot { line: max(0, document.plan.rows.size - 1), column: document.plan.halves() - 1 }
 pub live cursor = nearest_spot(@last_spot.line, @last_spot.column, @corner)
+pub live shown_cursor: Spot? = if @is_hovered or @is_focused { @cursor } else { none }
 pub live is_stroking = @open_stroke is not none
 
 live dab = dab_of(@brush, @is_splitting or @open_stroke?.forces_split == true)
@@ -93,6 +96,13 @@ pub fn release(event: PointerEvent) {
 }
 
 pub fn cancel_stroke() { @open_stroke = none }
+
+pub fn set_hovered(is_over: Bool) { @is_hovered = is_over }
+
+pub fn set_focused(has_focus: Bool) {
+  @is_focused = has_focus
+  if not has_focus { cancel_stroke() }
+}
 
 pub fn move_cursor(move: Move, extends: Bool) {
   anchor = @open_stroke?.anchor else @cursor

@@ -1,5 +1,5 @@
 import test_tabs { BrowserTab, css }
-import ./pages { cell_at, open_plan, saved_paint, textures, worked_plan }
+import ./pages { cell_at, open_plan, saved_paint, saved_plan, textures, worked_plan }
 import ./rules/fixtures { plan_needing }
 
 with test_tabs
@@ -116,4 +116,17 @@ test "the keys do nothing in a grid that has no people" {
   expect tab.count(css("#grid:focus")) == 1
   for key in ["shift+down", "space"] { tab.press(key) }
   expect tab.is_disabled("Undo")
+}
+
+test "a drag past the edge of a long plan scrolls to what it paints" {
+  var plan = worked_plan()
+  plan.set_calendar(copy plan.start, 26)
+  tab = open_plan(plan)
+  tab.hover(cell_at(2, 28))
+  tab.pointer_down()
+  tab.point_at(cell_at(2, 28), 120.0, 20.0)
+  tab.pointer_up()
+  last = saved_plan(tab).rows[2].cells.find_last_where(it => it.is_painted()) else 0
+  trail = tab.bounding_box(css(".person:last-child .trail"))
+  expect last > 30 and tab.bounding_box(cell_at(2, last)).x < trail.x
 }

@@ -16,10 +16,28 @@ pub view Brushes() {
         <span class="project-name">{project.name}</span>
       </BrushButton>
     }
-    <BrushButton brush={:time_off} data-tip="Mark leave, which projects won’t paint over" data-tip-keys="T"><Icon name={icons.tree_palm}/>"Time off"</BrushButton>
-    <BrushButton brush={:eraser} data-tip="Clear paint and time off" data-tip-keys="E"><Icon name={icons.eraser}/>"Erase"</BrushButton>
-    <BrushButton brush={:inspect} data-tip="Tap cells and scroll without painting" data-tip-keys="I"><Icon name={icons.mouse_pointer_2}/>"Inspect"</BrushButton>
-    <label class="splitting" data-tip="Add to a cell’s projects instead of replacing them" data-tip-keys="S">
+    <BrushButton
+      brush={:time_off}
+      data-tip="Mark leave, which projects won’t paint over"
+      data-tip-keys="T"
+    >
+      <Icon name={icons.tree_palm}/>"Time off"
+    </BrushButton>
+    <BrushButton brush={:eraser} data-tip="Clear paint and time off" data-tip-keys="E">
+      <Icon name={icons.eraser}/>"Erase"
+    </BrushButton>
+    <BrushButton
+      brush={:inspect}
+      data-tip="Tap cells and scroll without painting"
+      data-tip-keys="I"
+    >
+      <Icon name={icons.mouse_pointer_2}/>"Inspect"
+    </BrushButton>
+    <label
+      class="splitting"
+      data-tip="Add to a cell’s projects instead of replacing them"
+      data-tip-keys="S"
+    >
       <input
         type="checkbox"
         role="switch"

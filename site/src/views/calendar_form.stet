@@ -6,7 +6,12 @@ pub view CalendarForm() {
   var start: PlanDate? = document.plan.start
   var weeks: Weeks? = document.plan.weeks
 
-  live problem: Text? = if @start is none or @weeks is none { "Enter a date, and from 1 to 52 weeks." } else { none }
+  live problem: Text? = if @start is none or @weeks is none {
+    "Enter a date, and from 1 to 52 weeks."
+  } else {
+    none
+  }
+
   live dropped = @weeks.map(it => cells_dropped(document.plan, it)) else 0
 
   fn save() {
@@ -22,7 +27,9 @@ pub view CalendarForm() {
     </label>
     <label>"Weeks" <input inputmode="numeric" value={edit @weeks}/></label>
     if @dropped > 0 {
-      <p class="warning" role="status">"That drops {@dropped.with_noun("painted cell", "painted cells")}."</p>
+      <p class="warning" role="status">
+        "That drops {@dropped.with_noun("painted cell", "painted cells")}."
+      </p>
     }
   </FormDialog>
 }

@@ -27,6 +27,7 @@ pub view Help() {
 
 view Rules() {
   costs = document.plan.assumptions
+
   <h3>"Work that must come first"</h3>
   <p>
     "Design, building and testing go in that order, and each opens in the half week after the "

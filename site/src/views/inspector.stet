@@ -6,7 +6,8 @@ import ../words
 import ./paint { Tag }
 
 pub view Inspector(forecast: Forecast) {
-  (at, half) = (painter.cursor.line, painter.cursor.column)
+  cursor = painter.shown_cursor else return
+  (at, half) = (cursor.line, cursor.column)
   row = painter.preview.rows.get(at) else return
   shares = forecast.cells[at][half]
 

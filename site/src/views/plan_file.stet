@@ -7,7 +7,9 @@ import ../document
 import ../rules/plan { Plan }
 
 pub fn download() {
-  Files.download(Files.from_bytes("staffing-plan.json", "application/json", json.encode(document.plan)))
+  Files.download(
+    Files.from_bytes("staffing-plan.json", "application/json", json.encode(document.plan))
+  )
 }
 
 pub view OpenFile() {
@@ -21,6 +23,7 @@ pub view OpenFile() {
       @was_refused = true
       return
     }
+
     document.commit(plan)
     dialogs.close()
   }
@@ -30,9 +33,19 @@ pub view OpenFile() {
       <h2>"Open a file"</h2>
       <uploads.DropZone class="empty" on.files={for file in value { open(file) }}>
         <p>"Drop a plan that you downloaded here. It replaces this one, which Undo brings back."</p>
-        <uploads.FileButton accept=".json" multiple={false} on.files={for file in value { open(file) }}>"Choose a file"</uploads.FileButton>
+        <uploads.FileButton
+          accept=".json"
+          multiple={false}
+          on.files={for file in value { open(file) }}
+        >
+          "Choose a file"
+        </uploads.FileButton>
       </uploads.DropZone>
-      if @was_refused { <p class="danger" role="alert">"That file isn’t a plan from this page, so nothing has changed."</p> }
+      if @was_refused {
+        <p class="danger" role="alert">
+          "That file isn’t a plan from this page, so nothing has changed."
+        </p>
+      }
       <button on.click={dialogs.close()}>"Cancel"</button>
     </div>
   </dialog.Dialog>

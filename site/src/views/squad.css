@@ -1,6 +1,6 @@
 .person { height: 2.5rem }
 
-.track { display: grid; grid-auto-flow: column; grid-auto-columns: minmax(0, 1fr) }
+.track { contain: strict; user-select: none; display: grid; grid-auto-flow: column; grid-auto-columns: minmax(0, 1fr) }
 
 .cell { position: relative; display: flex; flex-direction: column; gap: 1px; padding-block: 3px }
 .cell:nth-child(odd) { box-shadow: inset 1px 0 var(--border) }
@@ -29,19 +29,18 @@
 }
 
 /* Three bands leave less room for their labels. */
-.cell:has(.band:nth-child(3)) b { font-size: 8px; line-height: 7px }
+.crowded b { font-size: 8px; line-height: 7px }
 
 .percent { width: 2.4rem; text-align: end; font-variant-numeric: tabular-nums }
 
 /* The cursor shows where the focus is, in place of a ring round the whole grid. */
 #grid { outline: none }
-.track { user-select: none }
 .can-paint .track { cursor: crosshair; touch-action: pan-y pinch-zoom }
 
-#grid:is(:focus, :has(.track:hover)) .cursor::after {
+.cursor::after {
   content: "";
   position: absolute;
-  inset: 1px -1px;
+  inset: 1px 0;
   z-index: 1;
   border: 2px solid var(--foreground);
   border-radius: 6px;
@@ -60,3 +59,7 @@
   .line.total { position: sticky; left: 0; display: block; width: 100cqw; padding-inline: 8px }
   .total .lead { display: none }
 }
+
+/* The keys keep the cursor clear of the brushes and the inspector. Under a pressed pointer, that
+   much scrolling would bring another row into the stroke. */
+#grid:not(:active) .cursor { scroll-margin-block: 6rem }

@@ -37,7 +37,8 @@ pub view Squad(forecast: Forecast) {
     tabindex="0"
     class.can-paint={painter.brush != :inspect}
     on.keydown={if event.target_is_self { press_key(event) }}
-    on.blur={painter.cancel_stroke()}
+    on.focus={painter.set_focused(true)}
+    on.blur={painter.set_focused(false)}
   >
     for at, row in painter.preview.rows key row.person.id {
       <div class="line person" role="row">
@@ -65,6 +66,10 @@ fn press_key(event: KeyEvent) {
   }
 
   event.prevent_default()
+  reveal_cursor()
+}
+
+fn reveal_cursor() {
   Window.scroll_into_view("cell-{painter.cursor.line}-{painter.cursor.column}")
 }
 
@@ -84,11 +89,23 @@ view Name(person: Person) {
 }
 
 view Track(at: Size, row: Row, cells: [List<Share>]) {
+  // This is worked out for each row, so that a move of the cursor redraws only the rows it touches.
+  live cursor_half: Size? = if painter.shown_cursor is some(spot) and spot.line == at {
+    spot.column
+  } else {
+    none
+  }
+
   <div
     class="track"
     role="presentation"
+    on.pointerenter={painter.set_hovered(true)}
+    on.pointerleave={painter.set_hovered(false)}
     on.pointerdown={painter.press(event, at)}
-    on.pointermove={painter.follow(event, at)}
+    on.pointermove={
+      painter.follow(event, at)
+      if painter.is_stroking { reveal_cursor() }
+    }
     on.pointerup={painter.release(event)}
     on.pointercancel={painter.cancel_stroke()}
   >
@@ -98,7 +115,8 @@ view Track(at: Size, row: Row, cells: [List<Share>]) {
       <div
         id="cell-{at}-{half}"
         class="cell"
-        class.cursor={painter.cursor == painter.Spot { line: at, column: half }}
+        class.cursor={@cursor_half == half}
+        class.crowded={shares.size > 2}
         class.begins={begins_run}
         class.ends={row.cells.get(half + 1) != cell}
         role="gridcell"

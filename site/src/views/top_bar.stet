@@ -13,7 +13,8 @@ pub view TopBar() {
     <div class="actions">
       <button
         class="ghost icon"
-        aria-label="Undo" data-tip="Undo"
+        aria-label="Undo"
+        data-tip="Undo"
         disabled={not document.can_undo}
         on.click={document.undo_change()}
       >
@@ -21,7 +22,8 @@ pub view TopBar() {
       </button>
       <button
         class="ghost icon"
-        aria-label="Redo" data-tip="Redo"
+        aria-label="Redo"
+        data-tip="Redo"
         disabled={not document.can_redo}
         on.click={document.redo_change()}
       >
@@ -29,7 +31,15 @@ pub view TopBar() {
       </button>
       <AssumptionsButton/>
       <PlanMenu/>
-      <button class="ghost icon" aria-label="How it works" data-tip="How it works" data-tip-keys="?" on.click={dialogs.open(:help)}><Icon name={icons.circle_question_mark}/></button>
+      <button
+        class="ghost icon"
+        aria-label="How it works"
+        data-tip="How it works"
+        data-tip-keys="?"
+        on.click={dialogs.open(:help)}
+      >
+        <Icon name={icons.circle_question_mark}/>
+      </button>
     </div>
   </header>
 }
