@@ -22,6 +22,11 @@ live prediction = predict(painter.preview)
 view Page() {
   <main on.keydown={commands.press(event)}>
     <TopBar/>
+    if document.is_unreadable {
+      <p class="alert warning" role="alert">
+        "The plan saved in this browser can’t be read, so this is the sample. Any change replaces it."
+      </p>
+    }
     <div class="board">
       <Brushes/>
       <div class="scroller">

@@ -1,4 +1,4 @@
-import test_tabs { css, open_tab }
+import test_tabs { css, open_blank_tab, open_tab }
 
 with test_tabs
 
@@ -15,4 +15,20 @@ test "on a phone the weeks scroll, while the page and the finish dates stay put"
   expect tab.bounding_box(css("#cell-0-0")).x < 0.0
   expect not tab.overflows_horizontally(css("html, .brushes"))
   expect tab.bounding_boxes(css(".verdict")).all(box => box.x > 0.0 and box.x + box.width < 390.0)
+}
+
+test "a saved plan that can't be read isn't silently swapped for the sample" {
+  tab = open_blank_tab()
+  tab.store(:local, "plan", `{"weeks":99}`)
+  tab.visit("/")
+  expect tab.has_text(css(".alert"), "can’t be read")
+  expect tab.stored(:local, "plan") == `{"weeks":99}`
+}
+
+test "random clicks and keys never break the page" {
+  set_time_limit(120s)
+  tab = open_tab("/")
+  tab.run_random_steps(60)
+  tab.reload()
+  expect tab.count(css(".board")) == 1 and tab.count(css(".alert")) == 0
 }

@@ -15,6 +15,7 @@ var is_adjusting = false        // Whether the latest change was to the assumpti
 live saved = storage.slot("plan", @first_plan, on.outside_change: forget_history())
 
 pub live plan: Plan = @saved.value
+pub live is_unreadable = @saved.is_unreadable
 pub live can_undo = @history.can_undo()
 pub live can_redo = @history.can_redo()
 
