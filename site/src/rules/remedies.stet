@@ -8,6 +8,14 @@ import ./work { Skill }
 // Paints the project into the earliest free cells where it would count, until it finishes or there
 // are none. It never takes anyone from other work or from time off.
 pub fn fill_shortfall(edit plan: Plan, id: ProjectId) {
+  claim plan.rows.size == old plan.rows.size and plan.weeks == old plan.weeks
+  claim every row in 0..plan.rows.size {
+    every half in 0..plan.weeks * 2 {
+      was = (old plan).rows[row].cells[half]
+      was.is_free() or plan.rows[row].cells[half] == was
+    }
+  }
+
   project = plan.project(id) else return
   loop {
     (row, half) = next_opening(plan, project) else return
