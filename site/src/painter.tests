@@ -130,3 +130,21 @@ test "a drag past the edge of a long plan scrolls to what it paints" {
   trail = tab.bounding_box(css(".person:last-child .trail"))
   expect last > 30 and tab.bounding_box(cell_at(2, last)).x < trail.x
 }
+
+test "a second finger doesn't take over a stroke" {
+  tab = open_plan(worked_plan())
+  tab.finger_down(cell_at(2, 1), 20.0, 20.0)
+  tab.finger_down(cell_at(0, 5), 20.0, 20.0, finger: 2)
+  tab.finger_up(finger: 2)
+  expect tab.is_disabled("Undo")
+  tab.finger_up()
+  expect saved_paint(tab) == ["1 1 1 . . . . off", ". 1 12 12 1 . . .", ". 1 . . 1 1 1 ."]
+}
+
+test "the cursor stays in the grid when its row is taken away" {
+  tab = open_plan(worked_plan())
+  for button in ["Edit Tess", "Remove", "Undo"] { tab.click(button) }
+  tab.press_in(css("#grid"), "ctrl+end")
+  tab.press("ctrl+shift+z")
+  expect tab.texts(css(".inspector > p strong")) == ["Bo"]
+}

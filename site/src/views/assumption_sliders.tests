@@ -1,5 +1,5 @@
 import test_tabs { css }
-import ../pages { open_plan, saved_plan, textures, worked_plan }
+import ../pages { cell_at, open_plan, saved_plan, textures, worked_plan }
 
 with test_tabs
 
@@ -16,4 +16,19 @@ test "each slider changes its own cost, and a run of adjustments is one step to 
   tab.press("escape")
   tab.click("Undo")
   expect saved_plan(tab) == worked_plan() and tab.is_disabled("Undo")
+}
+
+test "an adjustment after painting is a step of its own" {
+  tab = open_plan(worked_plan())
+  tab.click("Assumptions")
+  tab.type("Time to reach full pace", "5")
+  tab.press("escape")
+  tab.click(cell_at(2, 0))
+  painted = saved_plan(tab)
+  tab.click("Assumptions")
+  tab.click("Use the usual values")
+  expect saved_plan(tab).assumptions.learning_weeks == 2
+  tab.press("escape")
+  tab.click("Undo")
+  expect saved_plan(tab) == painted
 }

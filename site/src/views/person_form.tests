@@ -56,3 +56,12 @@ test "a form closes if another tab changes the plan under it" {
   other.click("Remove")
   expect tab.count(css("form")) == 0
 }
+
+test "renaming someone keeps their skills and what they know" {
+  tab = open_plan(worked_plan())
+  tab.click("Edit Bo")
+  tab.type("Name", "Bob")
+  tab.press("enter")
+  expect saved_plan(tab).rows[1].person
+    == Person { id: 2, name: "Bob", skills: [:build], knows: [1, 2] }
+}

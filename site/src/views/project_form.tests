@@ -1,5 +1,6 @@
 import test_tabs { css, role }
 import ../pages { cell_at, open_plan, saved_paint, saved_plan, worked_plan }
+import ../rules/fixtures { date }
 
 with test_tabs
 
@@ -20,7 +21,10 @@ test "a new project becomes the brush, and finishes once it's painted" {
 }
 
 test "saving a form untouched changes nothing" {
-  tab = open_plan(worked_plan())
+  var plan = worked_plan()
+  alpha = Project { ..plan.projects[0], target: date("2027-03-19") }
+  plan.put_project(alpha)
+  tab = open_plan(plan)
   tab.click("Edit Alpha")
   expect ["Design days", "Build days", "Test days"].map(it => tab.value(it))
     == ["5.0", "4.0", "2.0"]
