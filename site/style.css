@@ -1,6 +1,6 @@
 @import "stet/look";
 
-@palette { color: #3d4fd6; gray: cool; buttons: ink }
+@palette { color: #3d4fd6; gray: neutral; buttons: ink }
 
 :root {
   --font-size: 14px;
@@ -76,7 +76,8 @@ dialog h2 { font-size: 17px }
 @media screen and (width < 800px) {
   main { padding-inline: 8px }
   .board { --lead: 6.75rem; --trail: 0px; --least-cell: 30px }
-  .lead { padding-inline: 8px 4px }
+  .lead { gap: 0; padding-inline: 8px 4px }
+  .name { font-size: 13px }
   .line:not(.lane) .trail, .name > :not(.name-words) { display: none }
 }
 

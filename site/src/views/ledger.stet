@@ -26,7 +26,7 @@ Entry is fields.Fields
 pub view Ledger(forecast: Forecast) {
   live entries = List.filled_by(forecast.outlooks.size, at => entry_for(at, forecast.outlooks[at]))
   live columns = [
-    column("name", "Project", width: 370),
+    column("name", "Project"),
     column("painted", "Days painted"),
     column("productive", "Productive"),
     column("learning", "Learning"),
@@ -35,7 +35,7 @@ pub view Ledger(forecast: Forecast) {
     column("unskilled", "Wrong skill"),
     column("spare", "Not needed"),
   ]
-  live table = data_table.table(@entries, entry => "{entry.at}", @columns, is_paged: false)
+  live table = data_table.table(@entries, entry => "{entry.at}", @columns)
 
   <section class="ledger">
     <header><h2>"Where the painted time goes"</h2><FreeButton forecast={forecast}/></header>
@@ -50,8 +50,9 @@ pub view Ledger(forecast: Forecast) {
         }
       }
     </data_table.Table>
+    if @entries.size > 10 { <data_table.Footer table={@table}/> }
     <small class="muted">
-      "Days are rounded to a tenth, so a row may add up a little over or under."
+      "Days are rounded to a tenth, so they may add up a little over or under."
     </small>
   </section>
 }

@@ -32,7 +32,7 @@ pub view OpenFile() {
     <div class="stack">
       <h2>"Open a file"</h2>
       <uploads.DropZone class="empty" on.files={for file in value { open(file) }}>
-        <p>"Drop a plan that you downloaded here. It replaces this one, which Undo brings back."</p>
+        <p>"Drop a downloaded plan here. It replaces this one, which Undo brings back."</p>
         <uploads.FileButton
           accept=".json"
           multiple={false}
