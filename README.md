@@ -53,7 +53,8 @@ Where it's silent, the page decides as follows.
 ## What's proved
 
 These hold for every plan. They're claims in site/src/rules, starting from `predict` in
-forecast.stet, and they say what a call returns, not that it can't panic.
+forecast.stet, and they say what a call returns, not that it can't panic. They share a few short
+definitions with the code, such as `Work.at`, `Account.total` and `Cell.is_free`, which are only tested.
 
 - A person's time is productive only if they have the skill for a stage that has work left, with
   none left in any earlier stage. Work goes down by just that time, and only in that stage.
