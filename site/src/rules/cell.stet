@@ -58,6 +58,7 @@ fn Cell.split_with(self, project: ProjectId) -> Cell {
 }
 
 pub fn Cell.without(self, project: ProjectId) -> Cell {
+  claim result.is_off == @is_off
   claim every id: ProjectId {
     result.projects.has(id) == (@projects.has(id) and id != project)
   }

@@ -101,6 +101,18 @@ pub fn Plan.least_used_color(self) -> Color {
 
 // Replaces the project that has this id, or else adds it.
 pub fn Plan.put_project(edit self, project: Project) {
+  claim identical(self, Plan { ..old self, projects: @projects })
+  claim every at, was in old @projects {
+    @projects.get(at) == if was.id == project.id { project } else { was }
+  }
+
+  spec is_new = every was in old @projects { was.id != project.id }
+  claim if is_new {
+    @projects == old @projects + [project]
+  } else {
+    @projects.size == old @projects.size
+  }
+
   match @projects.find_where(it => it.id == project.id) {
     some(at) => @projects[at] = project
     none => @projects.push(project)
@@ -108,12 +120,38 @@ pub fn Plan.put_project(edit self, project: Project) {
 }
 
 pub fn Plan.remove_project(edit self, id: ProjectId) {
+  claim identical(self, Plan { ..old self, projects: @projects, rows: @rows })
+  claim if every was in old @projects { was.id != id } { identical(self, old self) }
+  claim every at, was in old @projects {
+    if was.id == id {
+      @projects == (old @projects).without(at) and lose_only(id, old @rows, @rows)
+    }
+  }
+
   at = @projects.find_where(it => it.id == id) else return
   @rows = @rows.map(row => row.without(id))
   _ = @projects.remove(at)
 }
 
+// Everyone keeps their time off, and all that has to do with the other projects.
+spec fn lose_only(project: ProjectId, before: [Row], after: [Row]) -> Bool {
+  after.size == before.size and every at, was in before { loses_only(project, was, after[at]) }
+}
+
+spec fn loses_only(project: ProjectId, was: Row, now: Row) -> Bool {
+  now.person == Person { ..was.person, knows: now.person.knows }
+    and now.person.knows == was.person.knows.filter(id => id != project)
+    and now.cells.size == was.cells.size
+    and every half, cell in was.cells {
+      now.cells[half].is_off == cell.is_off and every id: ProjectId {
+        now.cells[half].projects.has(id) == (cell.projects.has(id) and id != project)
+      }
+    }
+}
+
 fn Row.without(self, project: ProjectId) -> Row {
+  claim loses_only(project, self, result)
+
   Row {
     person: Person { ..@person, knows: @person.knows.filter(id => id != project) },
     cells: @cells.map(cell => cell.without(project)),
@@ -122,6 +160,18 @@ fn Row.without(self, project: ProjectId) -> Row {
 
 // Replaces the person who has this id and keeps their paint, or else adds a blank row.
 pub fn Plan.put_person(edit self, person: Person) {
+  claim identical(self, Plan { ..old self, rows: @rows })
+  claim every at, was in old @rows {
+    @rows.get(at) == if was.person.id == person.id { Row { ..was, person } } else { was }
+  }
+
+  spec count = old @rows.size
+  spec is_new = every was in old @rows { was.person.id != person.id }
+  claim @rows.size == if is_new { count + 1 } else { count }
+  claim if is_new {
+    @rows[count].person == person and every cell in @rows[count].cells { cell.is_free() }
+  }
+
   match @rows.find_where(row => row.person.id == person.id) {
     some(at) => @rows[at].person = person
     none => @rows.push(Row { person, cells: List.filled(@halves(), Cell()) })
@@ -129,6 +179,12 @@ pub fn Plan.put_person(edit self, person: Person) {
 }
 
 pub fn Plan.remove_person(edit self, id: PersonId) {
+  claim identical(self, Plan { ..old self, rows: @rows })
+  claim if every was in old @rows { was.person.id != id } { identical(self, old self) }
+  claim every at, was in old @rows {
+    if was.person.id == id { @rows == (old @rows).without(at) }
+  }
+
   at = @rows.find_where(row => row.person.id == id) else return
   _ = @rows.remove(at)
 }
@@ -139,6 +195,11 @@ pub fn Plan.veterans_of(self, project: ProjectId) -> List<PersonId> {
 
 // Says that these people know the project, and that everyone else is new to it.
 pub fn Plan.set_veterans(edit self, project: ProjectId, veterans: [PersonId]) {
+  claim identical(self, Plan { ..old self, rows: @rows }) and @rows.size == old @rows.size
+  claim every at, was in old @rows {
+    is_marked(project, veterans.has(was.person.id), was, @rows[at])
+  }
+
   for edit row in @rows {
     is_veteran = veterans.has(row.person.id)
     if not is_veteran { row.person.knows.retain(id => id != project) }
@@ -146,10 +207,31 @@ pub fn Plan.set_veterans(edit self, project: ProjectId, veterans: [PersonId]) {
   }
 }
 
-pub fn Plan.set_assumptions(edit self, assumptions: Assumptions) { @assumptions = assumptions }
+// All that changes in the row is whether its person knows this project.
+spec fn is_marked(project: ProjectId, is_veteran: Bool, was: Row, now: Row) -> Bool {
+  now.cells == was.cells
+    and now.person == Person { ..was.person, knows: now.person.knows }
+    and every id: ProjectId {
+      now.person.knows.has(id) == if id == project { is_veteran } else { was.person.knows.has(id) }
+    }
+}
+
+pub fn Plan.set_assumptions(edit self, assumptions: Assumptions) {
+  claim identical(self, Plan { ..old self, assumptions })
+
+  @assumptions = assumptions
+}
 
 // The paint keeps its place in the grid, and any that's past the new end is dropped.
 pub fn Plan.set_calendar(edit self, start: PlanDate, weeks: Weeks) {
+  claim identical(self, Plan { ..old self, start, weeks, rows: @rows })
+  claim @rows.size == old @rows.size
+  claim every at, was in old @rows {
+    @rows[at].person == was.person and every half, cell in @rows[at].cells {
+      if half < was.cells.size { cell == was.cells[half] } else { cell.is_free() }
+    }
+  }
+
   @start = start
   @weeks = weeks
   @rows = @rows.map(row => row.resized(weeks * 2))
