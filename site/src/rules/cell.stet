@@ -21,7 +21,11 @@ pub fn Cell.new() -> Cell { Cell {} }
 
 pub fn Cell.is_painted(self) -> Bool { not @projects.is_empty() }
 
-pub fn Cell.is_free(self) -> Bool { not @is_painted() and not @is_off }
+pub fn Cell.is_free(self) -> Bool {
+  claim result == (@projects.size == 0 and not @is_off)
+
+  not @is_painted() and not @is_off
+}
 
 // How much of the half week is given to a project.
 pub fn Cell.share(self, project: ProjectId) -> Minutes {
@@ -41,6 +45,12 @@ pub fn Cell.dabbed(self, dab: Dab) -> Cell {
   }
 
   claim every id in result.projects { @projects.has(id) or dab == :fill(id) or dab == :split(id) }
+  claim result.is_off == (dab == :time_off or (@is_off and dab != :erase))
+  claim match dab {
+    :erase | :time_off => result.projects.is_empty()
+    :fill(id) => @is_off or result.projects == [id]
+    :split(id) => @is_off or @projects.size == 3 or result.projects.has(id)
+  }
 
   match dab {
     :erase => Cell {}

@@ -76,6 +76,14 @@ pub fn Plan.new(start: PlanDate, weeks: Weeks) -> Plan {
   Plan { start, weeks, assumptions: Assumptions {}, projects: [], rows: [] }
 }
 
+// The two plans differ in nothing but what's in their cells.
+pub spec fn is_repainted(before: Plan, after: Plan) -> Bool {
+  (after.start, after.weeks, after.assumptions) == (before.start, before.weeks, before.assumptions)
+    and after.projects == before.projects
+    and after.rows.size == before.rows.size
+    and every at in 0..before.rows.size { after.rows[at].person == before.rows[at].person }
+}
+
 // How many half weeks the grid has.
 pub fn Plan.halves(self) -> Int { @weeks * 2 }
 
