@@ -1,8 +1,8 @@
 // One project's work, burned down a half week at a time.
 import ./account { Account }
 import ./assumptions { Assumptions }
-import ./cell { ProjectId }
-import ./plan { Project, Row }
+import ./cell { Cell, ProjectId }
+import ./plan { Person, Project, Row }
 import ./step { Offer, Step, burns_only_ready_work, is_fair, take_step }
 import ./work { Minutes, Skill, Work, amount }
 
@@ -26,6 +26,7 @@ pub fn burn_down(
     offers =
       List.filled_by(rows.size, at => offer(rows[at], half, project.id, practice[at], assumptions))
     step = take_step(left, offers)
+    prove step_accounts_for(step, half, project.id, rows)
     gain_practice(edit practice, offers, left)
     left = step.after
     steps.push(step)
@@ -69,7 +70,19 @@ spec fn step_accounts_for(step: Step, half: Int, project: ProjectId, rows: [Row]
         rows[at].person.skills,
         step.before,
       )
+      and has_cause_for_overhead(step.accounts[at], rows[at].person, rows[at].cells[half], project)
   }
+}
+
+// Only a newcomer learns, and only a split cell loses time to switching.
+spec fn has_cause_for_overhead(
+  spent: Account,
+  person: Person,
+  cell: Cell,
+  project: ProjectId,
+) -> Bool {
+  (spent.learning == 0 or not person.knows.has(project))
+    and (spent.switching == 0 or cell.projects.size > 1)
 }
 
 fn offer(

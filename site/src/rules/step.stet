@@ -50,6 +50,8 @@ pub fn take_step(before: Work, offers: [Offer]) -> Step {
     is_fair(result.accounts[at], offers[at].share, offers[at].skills, before)
   }
 
+  claim every at in 0..offers.size { has_true_overhead(result.accounts[at], offers[at], before) }
+
   // Effort that could be used is never thrown away.
   claim if before.open_stage() is some(stage) {
     result.after.at(stage) == max(0, before.at(stage) - offers.sum(it => effort_for(it, stage)))
@@ -75,12 +77,30 @@ spec fn effort_for(offer: Offer, stage: Skill) -> Int {
   if offer.skills.has(stage) { offer.effort } else { 0 }
 }
 
-// The account covers the whole share. None of it is productive unless the person can do the stage
-// that's ready, and it's put down to waiting just when they've come too early.
+// The account covers the whole share. All of it is wasted unless the person can do the stage
+// that's ready, and it's put down to the true cause.
 pub spec fn is_fair(account: Account, share: Int, skills: [Skill], left: Work) -> Bool {
   account.total() == share
-    and (account.productive == 0 or has_ready_skill(skills, left))
-    and account.waiting == (if is_too_early(skills, left) { share } else { 0 })
+    and if has_ready_skill(skills, left) {
+      account.waiting == 0 and account.unskilled == 0
+    } else if is_too_early(skills, left) {
+      account.waiting == share
+    } else if amount(left) > 0 {
+      account.unskilled == share
+    } else {
+      account.spare == share
+    }
+}
+
+// Someone who works pays just what the discounts took, and it all counts as overhead.
+spec fn has_true_overhead(account: Account, offer: Offer, left: Work) -> Bool {
+  if has_ready_skill(offer.skills, left) {
+    account.switching == offer.share - offer.focused
+      and account.learning == offer.focused - offer.effort
+      and account.overhead() == offer.share - offer.effort
+  } else {
+    account.wasted() == offer.share
+  }
 }
 
 // `room` is how much more the open stage can take in this half week.
