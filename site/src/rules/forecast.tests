@@ -1,41 +1,115 @@
-import ./fixtures { Sketch, hire, plan_needing }
+import ./assumptions { Assumptions }
+import ./fixtures { Sketch, date, hire, plan_needing }
+import ./sample { sample_plan }
 import ./work { Skill }
 
-// A slow, plain version that shares no arithmetic with the rules. It returns the finish, and the
-// minutes that are left in each stage.
-fn model(plan: Plan, project: Project) -> (Int?, List<Int>) {
+// `left` has the minutes that are left in each stage, and `spent` goes by half week and then by
+// row.
+data Run { finish: Int?, left: List<Int>, spent: List<List<Account>>, stage_lengths: List<Int> }
+
+// A slow, plain version that shares no arithmetic with the rules. `helped` is a stage that gets
+// another whole cell in every half week.
+fn model(plan: Plan, project: Project, helped: Int? = none) -> Run {
   costs = plan.assumptions
   var left = [project.design_days, project.build_days, project.test_days].map(it => it.units * 48)
-  var worked = List.filled(plan.rows.size, 0)
+  var worked = List.filled(plan.rows.size, 0), stage_lengths = List.filled(3, 0)
+  var spent = List.filled(plan.weeks * 2, List.filled(plan.rows.size, Account {}))
+  var finish: Int? = none
   for half in 0..plan.weeks * 2 {
-    stage = left.find_where(it => it > 0) else panic("it would have returned")
+    to_do = [0, 1, 2].filter(it => left[it] > 0)
     for at, row in plan.rows {
       ids = row.cells[half].projects
-      if not ids.has(project.id) or not row.person.skills.has(Skill.all[stage]) { continue }
-      var minutes = 12 * (100 - costs.switching_cost * (ids.size - 1)) / ids.size
-      ramp = costs.learning_weeks * 2400
-      if worked[at] < ramp and not row.person.knows.has(project.id) {
-        pace = costs.starting_pace * (ramp - worked[at]) + 100 * worked[at]
-        minutes = minutes * pace / (100 * ramp)
-      }
+      if not ids.has(project.id) { continue }
+      share = 1200 / ids.size
+      can_do = to_do.filter(it => row.person.skills.has(Skill.all[it]))
+      spent[half][at] = if to_do.is_empty() {
+        Account { spare: share }
+      } else if can_do.is_empty() {
+        Account { unskilled: share }
+      } else if can_do[0] != to_do[0] {
+        Account { waiting: share }
+      } else {
+        focused = 12 * (100 - costs.switching_cost * (ids.size - 1)) / ids.size
+        var minutes = focused
+        ramp = costs.learning_weeks * 2400
+        if worked[at] < ramp and not row.person.knows.has(project.id) {
+          pace = costs.starting_pace * (ramp - worked[at]) + 100 * worked[at]
+          minutes = minutes * pace / (100 * ramp)
+        }
 
-      worked[at] += 1200 / ids.size
-      left[stage] = max(0, left[stage] - minutes)
+        productive = min(minutes, left[to_do[0]])
+        worked[at] += share
+        left[to_do[0]] -= productive
+        Account {
+          productive,
+          switching: share - focused,
+          learning: focused - minutes,
+          spare: minutes - productive,
+        }
+      }
     }
 
-    if left.sum() == 0 { return (half, left) }
+    stage = to_do.first() else continue
+    stage_lengths[stage] += 1
+    if helped == stage { left[stage] = max(0, left[stage] - 1200) }
+    if left.sum() == 0 { finish = half }
   }
 
-  (none, left)
+  Run { finish, left, spent, stage_lengths }
 }
 
-test "finishes and shortfalls match a plain model" (sketch: Sketch) {
-  plan = sketch.plan()
-  for outlook in predict(plan).outlooks {
-    (finish, left) = model(plan, outlook.project)
-    expect outlook.finish == finish
-    expect Skill.all.map(stage => outlook.burndown.shortfall.at(stage)) == left
+fn model_holdup(plan: Plan, project: Project) -> Holdup {
+  run = model(plan, project)
+  finish = run.finish else {
+    stage = run.left.find_where(it => it > 0) else panic("it would have finished")
+    return Holdup { skill: Skill.all[stage], reason: :unfinished }
   }
+
+  var best = 0, most_saved = 0, longest = 0
+  for stage, length in run.stage_lengths {
+    saved = max(0, finish - (model(plan, project, helped: stage).finish else finish))
+    if saved > most_saved or (saved == most_saved and length > longest) {
+      (best, most_saved, longest) = (stage, saved, length)
+    }
+  }
+
+  Holdup {
+    skill: Skill.all[best],
+    reason: if most_saved > 0 { :understaffed(most_saved) } else { :longest },
+  }
+}
+
+fn compare_with_model(plan: Plan) {
+  forecast = predict(plan)
+  expect forecast.outlooks.map(it => it.project) == plan.projects
+  for outlook in forecast.outlooks {
+    run = model(plan, outlook.project)
+    expect outlook.finish == run.finish
+    expect Skill.all.map(stage => outlook.burndown.shortfall.at(stage)) == run.left
+    expect outlook.holdup == model_holdup(plan, outlook.project)
+    for half, accounts in run.spent {
+      for row, spent in accounts {
+        share = forecast.cells[row][half].first_where(it => it.project == outlook.project)
+        expect (share?.account else Account {}) == spent
+      }
+    }
+  }
+}
+
+test "finishes, shortfalls, holdups and each cell's minutes match a plain model" (sketch: Sketch) {
+  compare_with_model(sketch.plan())
+}
+
+// Generated projects are so small that their stages seldom last long.
+test "so does the sample plan, at the ends of every assumption's range" {
+  var plan = sample_plan(date("2027-03-01"))
+  plan.set_assumptions(Assumptions {
+    switching_cost: each(0, 20, 40),
+    starting_pace: each(10, 40, 100),
+    learning_weeks: each(0, 2, 8),
+  })
+
+  compare_with_model(plan)
 }
 
 test "the totals by project and by person agree, and cover all the paint" (sketch: Sketch) {

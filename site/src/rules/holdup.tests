@@ -32,3 +32,12 @@ test "if nobody more would help, it's the longest stage, and the earlier of two 
   hire(edit plan, "Tess", [:test], ". . . . 1")
   expect holdup_of(plan) == Holdup { skill: :design, reason: :longest }
 }
+
+// With help, Nia would design for two half weeks and not four, and be too slow to finish testing.
+test "help that would cost a newcomer their practice, and so the launch, saves nothing" {
+  var plan = plan_needing([(6.2, 2.5, 2.5)])
+  hire(edit plan, "Nia", [:design, :test], "1 1 1 1 . . . 1", knows: [])
+  hire(edit plan, "Bo", [:build], ". . . . . . 1")
+  expect finish_with_help(plan, plan.projects[0], :design) is none
+  expect holdup_of(plan) == Holdup { skill: :design, reason: :longest }
+}
