@@ -1,6 +1,7 @@
 // What divided attention and being new to a project cost.
 import json { Json }
 import ./cell { max_projects_a_cell }
+import ./definition { at_newcomers_pace }
 import ./work { Minutes, minutes_a_cell }
 
 pub type SwitchingCost = Int where 0 <= it <= 40
@@ -28,6 +29,7 @@ pub fn Assumptions.after_switching(self, share: Minutes, project_count: Int) -> 
 // What a newcomer gets done in `focused` minutes, having already worked on the project for
 // `practice`. Their pace climbs in a straight line.
 pub fn Assumptions.after_learning(self, focused: Minutes, practice: Minutes) -> Minutes {
+  claim result == at_newcomers_pace(self, focused, practice)
   claim result <= focused
   claim if practice >= @learning_weeks * 2 * minutes_a_cell { result == focused }
 

@@ -2,9 +2,17 @@
 import ./account { Account }
 import ./assumptions { Assumptions }
 import ./cell { Cell, ProjectId }
+import ./definition {
+  Job, discounted, effort_at, left_at, painted, practice_at, team_effort, undivided,
+}
 import ./plan { Person, Project, Row }
-import ./step { Offer, Step, burns_only_ready_work, is_fair, take_step }
+import ./step {
+  Offer, Step, burns_only_ready_work, has_ready_skill, is_fair, ready_effort, ready_work, spends,
+  take_step,
+}
 import ./work { Minutes, Skill, Work, amount }
+
+part proofs/burndown
 
 // There's a step for each half week, and `shortfall` is the work that's left after the last.
 pub data Burndown { need: Work, steps: List<Step>, shortfall: Work }
@@ -18,15 +26,22 @@ pub fn burn_down(
   proved require every row in rows { row.cells.size == halves }
   claim result.need == project.need() and result.steps.size == halves
   claim is_unbroken(result) and accounts_for(result, project.id, rows)
+  spec job = Job { project, rows, costs: assumptions }
+  claim follows(result, job)
 
   need = project.need()
   var left = need, steps = List<Step>()
   var practice: List<Minutes> = List.filled(rows.size, 0)
   for half in 0..halves {
+    invariant left == left_at(job, half) and steps.size == half and practice.size == rows.size
+    invariant every at, row in rows { practice[at] == practice_at(job, row, half) }
+    invariant every past in 0..half { step_follows(steps[past], job, past) }
+
     offers =
       List.filled_by(rows.size, at => offer(rows[at], half, project.id, practice[at], assumptions))
     step = take_step(left, offers)
     prove step_accounts_for(step, half, project.id, rows)
+    proof right_offers_give_right_step(step, offers, job, half)
     gain_practice(edit practice, offers, left)
     left = step.after
     steps.push(step)
@@ -85,6 +100,35 @@ spec fn has_cause_for_overhead(
     and (spent.switching == 0 or cell.projects.size > 1)
 }
 
+// The burndown is just what the paint, the people and the assumptions make it.
+pub spec fn follows(burndown: Burndown, job: Job) -> Bool {
+  burndown.shortfall == left_at(job, burndown.steps.size)
+    and every half, step in burndown.steps { step_follows(step, job, half) }
+}
+
+pub spec fn step_follows(step: Step, job: Job, half: Int) -> Bool {
+  step.before == left_at(job, half)
+    and step.after == left_at(job, half + 1)
+    and step.accounts.size == job.rows.size
+    and every at, spent in step.accounts { account_follows(spent, job, at, half) }
+}
+
+// Someone who can work pays just the two discounts. The rest of their share is productive, as far
+// as the rows above them have left any of the stage to do.
+pub spec fn account_follows(spent: Account, job: Job, at: Int, half: Int) -> Bool {
+  row = job.rows.get(at) else return false
+  (share, left) = (painted(job.project.id, row, half), left_at(job, half))
+  if not has_ready_skill(row.person.skills, left) {
+    return spent.productive == 0 and spent.switching == 0 and spent.learning == 0
+  }
+
+  (focused, effort) = (undivided(job.project.id, job.costs, row, half), effort_at(job, row, half))
+  room = max(0, ready_work(left) - team_effort(job, job.rows[..at], half))
+  spent.switching == share - focused
+    and spent.learning == focused - effort
+    and spent.productive == min(effort, room)
+}
+
 fn offer(
   row: Row,
   half: Size,
@@ -92,6 +136,8 @@ fn offer(
   practice: Minutes,
   assumptions: Assumptions,
 ) -> Offer {
+  claim is_offer_of(result, project, assumptions, row, half, practice)
+
   (cell, skills) = (row.cells[half], row.person.skills)
   share = cell.share(project)
   if share == 0 { return Offer { skills, share, focused: 0, effort: 0 } }
@@ -104,6 +150,12 @@ fn offer(
 
 // People learn a project by working on it, so time spent waiting teaches them nothing.
 fn gain_practice(edit practice: [Minutes], offers: [Offer], left: Work) {
+  proved require practice.size == offers.size
+  claim every at, each in offers {
+    practice[at]
+      == (old practice)[at] + if has_ready_skill(each.skills, left) { each.share } else { 0 }
+  }
+
   for at, each in offers {
     if each.can_work_on(left) { practice[at] += each.share }
   }

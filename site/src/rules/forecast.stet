@@ -1,7 +1,8 @@
 // All that the page predicts from a plan. The brief's rules are the claims on `predict`.
 import ./account { Account }
-import ./burndown { Burndown, accounts_for, burn_down, is_finish, is_unbroken }
+import ./burndown { Burndown, accounts_for, burn_down, follows, is_finish, is_unbroken }
 import ./cell { Cell, ProjectId }
+import ./definition { job_of }
 import ./holdup { Holdup, find_holdup }
 import ./plan { Plan, Project }
 import ./work { Work, amount, minutes_a_cell }
@@ -33,14 +34,15 @@ spec fn are_sound(outlooks: [Outlook], plan: Plan) -> Bool {
   }
 }
 
-// Work is burned down only by people who have the skill for a stage that's ready, and the
-// finish follows from that work.
+// Work is burned down only by people who have the skill for a stage that's ready, and by just as
+// much as the definition says. The finish follows from that work.
 spec fn is_sound(outlook: Outlook, plan: Plan) -> Bool {
   burndown = outlook.burndown
   burndown.need == outlook.project.need()
     and burndown.steps.size == plan.weeks * 2
     and is_unbroken(burndown)
     and accounts_for(burndown, outlook.project.id, plan.rows)
+    and follows(burndown, job_of(plan, outlook.project))
     and is_finish(outlook.finish, burndown)
 }
 

@@ -1,5 +1,6 @@
 // What one project gets done in one half week.
 import ./account { Account }
+import ./definition { burned }
 import ./work { Minutes, Skill, Work, amount }
 
 // What one person brings to a project in a half week. `share` is the time that's painted,
@@ -53,6 +54,7 @@ pub fn take_step(before: Work, offers: [Offer]) -> Step {
   claim every at in 0..offers.size { has_true_overhead(result.accounts[at], offers[at], before) }
 
   // Effort that could be used is never thrown away.
+  claim spends(result, offers)
   claim if before.open_stage() is some(stage) {
     result.after.at(stage) == max(0, before.at(stage) - offers.sum(it => effort_for(it, stage)))
   }
@@ -64,13 +66,41 @@ pub fn take_step(before: Work, offers: [Offer]) -> Step {
   }
 
   var accounts = List<Account>(), done = 0
-  for offer in offers {
+  for at, offer in offers {
+    invariant done == min(ready_work(before), offers[..at].sum(it => ready_effort(it, before)))
+    invariant accounts.size == at
+      and every past in 0..at { is_spent(accounts[past], offers, past, before) }
+
     account = spend(offer, before, before.at(stage) - done)
     done += account.productive
     accounts.push(account)
   }
 
   Step { before, after: before.less(stage, done), accounts }
+}
+
+pub spec fn spends(step: Step, offers: [Offer]) -> Bool {
+  step.after == burned(step.before, offers.sum(it => ready_effort(it, step.before)))
+    and step.accounts.size == offers.size
+    and every at, account in step.accounts { is_spent(account, offers, at, step.before) }
+}
+
+spec fn is_spent(account: Account, offers: [Offer], at: Int, left: Work) -> Bool {
+  offer = offers.get(at) else return false
+  room = max(0, ready_work(left) - offers[..at].sum(it => ready_effort(it, left)))
+  is_working = has_ready_skill(offer.skills, left)
+  account.productive == min(ready_effort(offer, left), room)
+    and account.switching == (if is_working { offer.share - offer.focused } else { 0 })
+    and account.learning == (if is_working { offer.focused - offer.effort } else { 0 })
+}
+
+pub spec fn ready_effort(offer: Offer, left: Work) -> Int {
+  if has_ready_skill(offer.skills, left) { offer.effort } else { 0 }
+}
+
+// What's left of the stage that's ready.
+pub spec fn ready_work(left: Work) -> Int {
+  if left.design > 0 { left.design } else if left.build > 0 { left.build } else { left.test }
 }
 
 spec fn effort_for(offer: Offer, stage: Skill) -> Int {

@@ -1,0 +1,104 @@
+// What the forecast has to be, defined from the plan alone. None of this runs, and it calls none of
+// the code that does. The claims in the other files say that the code gives just these answers.
+import ./assumptions { Assumptions }
+import ./cell { ProjectId }
+import ./plan { Plan, Project, Row }
+import ./step { has_ready_skill }
+import ./work { Work }
+
+// All that decides one project's progress.
+pub spec data Job { project: Project, rows: List<Row>, costs: Assumptions }
+
+pub spec fn job_of(plan: Plan, project: Project) -> Job {
+  Job { project, rows: plan.rows, costs: plan.assumptions }
+}
+
+// The work that's left as a half week begins.
+pub spec fn left_at(job: Job, half: Int) -> Work {
+  decreases (max(half, 0), 0)
+
+  if half <= 0 { return need_of(job.project) }
+  burned(left_at(job, half - 1), team_effort(job, job.rows, half - 1))
+}
+
+// A tenth of a day is 48 minutes.
+pub spec fn need_of(project: Project) -> Work {
+  Work {
+    design: project.design_days.units * 48,
+    build: project.build_days.units * 48,
+    test: project.test_days.units * 48,
+  }
+}
+
+// The first stage that has work left takes as much of the effort as it needs.
+pub spec fn burned(left: Work, effort: Int) -> Work {
+  if effort <= 0 { return left }
+  if left.design > 0 { return Work { ..left, design: max(0, left.design - effort) } }
+  if left.build > 0 { return Work { ..left, build: max(0, left.build - effort) } }
+  Work { ..left, test: max(0, left.test - effort) }
+}
+
+pub spec fn team_effort(job: Job, team: [Row], half: Int) -> Int {
+  decreases (max(half, 0), 2)
+
+  team.sum(row => effort_at(job, row, half))
+}
+
+// What someone offers the stage that's ready.
+pub spec fn effort_at(job: Job, row: Row, half: Int) -> Int {
+  decreases (max(half, 0), 1)
+
+  if not has_ready_skill(row.person.skills, left_at(job, half)) { return 0 }
+  discounted(job.project.id, job.costs, row, half, practice_at(job, row, half))
+}
+
+// How long someone has worked on the project as a half week begins. Waiting doesn't count.
+pub spec fn practice_at(job: Job, row: Row, half: Int) -> Int {
+  decreases (max(half, 0), 0)
+  claim result >= 0
+
+  if half <= 0 { return 0 }
+  is_working = has_ready_skill(row.person.skills, left_at(job, half - 1))
+  gained = if is_working { painted(job.project.id, row, half - 1) } else { 0 }
+  practice_at(job, row, half - 1) + gained
+}
+
+// A half week is 1,200 minutes, which its projects share equally.
+pub spec fn painted(id: ProjectId, row: Row, half: Int) -> Int {
+  cell = row.cells.get(half) else return 0
+  if cell.projects.has(id) { 1200 / cell.projects.size } else { 0 }
+}
+
+// Each project after the first takes the switching cost off every share.
+pub spec fn undivided(id: ProjectId, costs: Assumptions, row: Row, half: Int) -> Int {
+  cell = row.cells.get(half) else return 0
+  if not cell.projects.has(id) { return 0 }
+  match cell.projects.size {
+    1 => 1200
+    2 => 600 - 6 * costs.switching_cost
+    else => 400 - 8 * costs.switching_cost
+  }
+}
+
+// What's left of a share after both switching and learning.
+pub spec fn discounted(
+  id: ProjectId,
+  costs: Assumptions,
+  row: Row,
+  half: Int,
+  practice: Int,
+) -> Int {
+  minutes = undivided(id, costs, row, half)
+  if row.person.knows.has(id) { minutes } else { at_newcomers_pace(costs, minutes, practice) }
+}
+
+// The pace climbs in a straight line from the starting pace to 100%. The result is rounded down.
+pub spec fn at_newcomers_pace(costs: Assumptions, minutes: Int, practice: Int) -> Int {
+  opaque
+
+  claim if minutes == 0 { result == 0 }
+
+  ramp = costs.learning_weeks * 2400
+  if ramp == 0 or practice >= ramp { return minutes }
+  minutes * (costs.starting_pace * (ramp - practice) + 100 * practice) / (100 * ramp)
+}
