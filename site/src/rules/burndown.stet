@@ -3,12 +3,12 @@ import ./account { Account }
 import ./assumptions { Assumptions }
 import ./cell { Cell, ProjectId }
 import ./definition {
-  Job, discounted, effort_at, left_at, painted, practice_at, team_effort, undivided,
+  Job, discounted, effort_at, finish_of, left_at, painted, practice_at, team_effort, undivided,
 }
 import ./plan { Person, Project, Row }
 import ./step {
-  Offer, Step, burns_only_ready_work, has_ready_skill, is_fair, ready_effort, ready_work, spends,
-  take_step,
+  Offer, Step, burns_only_ready_work, has_ready_skill, is_fair, is_ready, ready_effort, ready_work,
+  spends, take_step,
 }
 import ./work { Minutes, Skill, Work, amount }
 
@@ -164,6 +164,9 @@ fn gain_practice(edit practice: [Minutes], offers: [Offer], left: Work) {
 // The half week in which the last of the work is done.
 pub fn Burndown.finish(self) -> Size? {
   claim if is_unbroken(self) and amount(@need) > 0 { is_finish(result, self) }
+  claim every job: Job {
+    if follows(self, job) { result == finish_of(job, @steps.size) }
+  }
 
   @steps.find_where(step => step.after.open_stage() is none)
 }
@@ -185,11 +188,32 @@ pub data Span { key stage: Skill, first: Size, end: Size }
 
 // When each stage was the open one. A stage that's skipped, or never reached, has no span.
 pub fn Burndown.spans(self) -> List<Span> {
+  claim every span in result { is_span(span, @steps) }
+  claim every stage: Skill {
+    if opens(stage, @steps) {
+      any span in result { span.stage == stage }
+    }
+  }
+
   Skill.all.filter_map(stage => {
     first = try @steps.find_where(step => step.before.open_stage() == stage)
     last = try @steps.find_last_where(step => step.before.open_stage() == stage)
     Span { stage, first, end: last + 1 }
   })
+}
+
+// The stage is open at both ends of the span, and never outside it.
+pub spec fn is_span(span: Span, steps: [Step]) -> Bool {
+  span.first < span.end <= steps.size
+    and is_ready(steps[span.first].before, span.stage)
+    and is_ready(steps[span.end - 1].before, span.stage)
+    and every half, step in steps {
+      span.first <= half < span.end or not is_ready(step.before, span.stage)
+    }
+}
+
+pub spec fn opens(stage: Skill, steps: [Step]) -> Bool {
+  any step in steps { is_ready(step.before, stage) }
 }
 
 pub fn Burndown.account(self) -> Account {

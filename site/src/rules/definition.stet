@@ -3,14 +3,39 @@
 import ./assumptions { Assumptions }
 import ./cell { ProjectId }
 import ./plan { Plan, Project, Row }
-import ./step { has_ready_skill }
-import ./work { Work }
+import ./step { has_ready_skill, is_ready }
+import ./work { Skill, Work, amount }
 
-// All that decides one project's progress.
-pub spec data Job { project: Project, rows: List<Row>, costs: Assumptions }
+// All that decides one project's progress. `helper` is the skill of an imagined extra person, who
+// knows the project and gives it every half week.
+pub spec data Job { project: Project, rows: List<Row>, costs: Assumptions, helper: Skill? = none }
 
 pub spec fn job_of(plan: Plan, project: Project) -> Job {
   Job { project, rows: plan.rows, costs: plan.assumptions }
+}
+
+// The first of the grid's half weeks that leaves nothing undone.
+pub spec fn finish_of(job: Job, halves: Int) -> Int? {
+  decreases max(halves, 0)
+  claim if result is some(last) { 0 <= last < halves and amount(left_at(job, last + 1)) == 0 }
+  claim every half in 0..(result else halves) { amount(left_at(job, half + 1)) > 0 }
+
+  if halves <= 0 { return none }
+  if finish_of(job, halves - 1) is some(earlier) { return earlier }
+  if amount(left_at(job, halves)) == 0 { halves - 1 } else { none }
+}
+
+// The two have the same work left at every point, up to the start of half week `last`.
+pub spec fn keep_step(a: Job, b: Job, last: Int) -> Bool {
+  every half in 0..=last { left_at(a, half) == left_at(b, half) }
+}
+
+pub proof fn same_finish(a: Job, b: Job, halves: Int) {
+  require keep_step(a, b, halves)
+  decreases max(halves, 0)
+  claim finish_of(a, halves) == finish_of(b, halves)
+
+  if halves > 0 { same_finish(a, b, halves - 1) }
 }
 
 // The work that's left as a half week begins.
@@ -18,7 +43,12 @@ pub spec fn left_at(job: Job, half: Int) -> Work {
   decreases (max(half, 0), 0)
 
   if half <= 0 { return need_of(job.project) }
-  burned(left_at(job, half - 1), team_effort(job, job.rows, half - 1))
+  left = left_at(job, half - 1)
+  burned(left, team_effort(job, job.rows, half - 1) + help(job, left))
+}
+
+pub spec fn help(job: Job, left: Work) -> Int {
+  if job.helper is some(skill) and is_ready(left, skill) { 1200 } else { 0 }
 }
 
 // A tenth of a day is 48 minutes.

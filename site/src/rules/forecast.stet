@@ -2,8 +2,8 @@
 import ./account { Account }
 import ./burndown { Burndown, accounts_for, burn_down, follows, is_finish, is_unbroken }
 import ./cell { Cell, ProjectId }
-import ./definition { job_of }
-import ./holdup { Holdup, find_holdup }
+import ./definition { finish_of, job_of }
+import ./holdup { Holdup, find_holdup, holds_up }
 import ./plan { Plan, Project }
 import ./work { Work, amount, minutes_a_cell }
 
@@ -35,15 +35,19 @@ spec fn are_sound(outlooks: [Outlook], plan: Plan) -> Bool {
 }
 
 // Work is burned down only by people who have the skill for a stage that's ready, and by just as
-// much as the definition says. The finish follows from that work.
+// much as the definition says. The finish and the holdup follow from that work.
 spec fn is_sound(outlook: Outlook, plan: Plan) -> Bool {
-  burndown = outlook.burndown
+  opaque
+
+  (burndown, job) = (outlook.burndown, job_of(plan, outlook.project))
   burndown.need == outlook.project.need()
     and burndown.steps.size == plan.weeks * 2
     and is_unbroken(burndown)
     and accounts_for(burndown, outlook.project.id, plan.rows)
-    and follows(burndown, job_of(plan, outlook.project))
+    and follows(burndown, job)
     and is_finish(outlook.finish, burndown)
+    and outlook.finish == finish_of(job, plan.weeks * 2)
+    and holds_up(outlook.holdup, job, plan.weeks * 2)
 }
 
 spec fn explain_row(cells: [List<Share>], plan: Plan, outlooks: [Outlook], row: Int) -> Bool {

@@ -1,9 +1,15 @@
 // Which skill is holding up a launch.
-import ./burndown { Burndown, burn_down }
-import ./cell { Cell }
+import ./burndown { Burndown, Span, burn_down, follows, is_span, opens }
+import ./cell { Cell, ProjectId }
+import ./definition {
+  Job, effort_at, finish_of, help, job_of, keep_step, left_at, need_of, practice_at, same_finish,
+  team_effort,
+}
 import ./plan { Person, Plan, Project, Row }
 import ./step { is_ready }
-import ./work { Skill }
+import ./work { Skill, amount }
+
+part proofs/holdup
 
 pub type Reason =
   | unfinished  // The work gets no further than this stage.
@@ -13,6 +19,9 @@ pub type Reason =
 pub data Holdup { skill: Skill, reason: Reason }
 
 pub fn find_holdup(plan: Plan, project: Project, burndown: Burndown) -> Holdup {
+  spec job = job_of(plan, project)
+  proved require follows(burndown, job) and burndown.steps.size == plan.weeks * 2
+  claim holds_up(result, job, plan.weeks * 2)
   claim every stage: Skill {
     if is_ready(burndown.shortfall, stage) {
       result == Holdup { skill: stage, reason: :unfinished }
@@ -32,19 +41,72 @@ pub fn find_holdup(plan: Plan, project: Project, burndown: Burndown) -> Holdup {
   (best, halves_saved) = trials.max_by(
     ((span, saved)) => (saved, span.end - span.first, -span.first)
   ) else panic("every project has a stage")
+  proof best_trial_is_bottleneck(burndown, job, trials, best, halves_saved)
   Holdup {
     skill: best.stage,
     reason: if halves_saved > 0 { :understaffed(halves_saved) } else { :longest },
   }
 }
 
+pub spec fn holds_up(holdup: Holdup, job: Job, halves: Int) -> Bool {
+  left = left_at(job, halves)
+  if amount(left) > 0 {
+    return is_ready(left, holdup.skill) and holdup.reason == :unfinished
+  }
+
+  saved = time_saved(job, holdup.skill, halves)
+  is_bottleneck(holdup.skill, job, halves) and match holdup.reason {
+    :unfinished => false
+    :understaffed(halves_saved) => halves_saved == saved and saved > 0
+    :longest => saved == 0
+  }
+}
+
+// The project needs this skill, and it outranks every other that the project needs.
+spec fn is_bottleneck(skill: Skill, job: Job, halves: Int) -> Bool {
+  need = need_of(job.project)
+  need.at(skill) > 0
+    and every other: Skill { need.at(other) == 0 or outranks(skill, other, job, halves) }
+}
+
+// The one that would save more time wins, and then the longer stage, and then the earlier.
+spec fn outranks(skill: Skill, other: Skill, job: Job, halves: Int) -> Bool {
+  extra_saving = time_saved(job, skill, halves) - time_saved(job, other, halves)
+  extra_length = length_of(job, skill, halves) - length_of(job, other, halves)
+  if extra_saving != 0 { return extra_saving > 0 }
+  if extra_length != 0 { return extra_length > 0 }
+  Int(skill) <= Int(other)
+}
+
+// How many half weeks sooner the project would finish with one more person. Help can make it later,
+// by cutting short a newcomer's practice, and that counts as saving nothing.
+spec fn time_saved(job: Job, skill: Skill, halves: Int) -> Int {
+  finish = finish_of(job, halves) else return 0
+  helped = finish_of(Job { ..job, helper: skill }, halves) else return 0
+  max(0, finish - helped)
+}
+
+// How many half weeks the stage is open for.
+spec fn length_of(job: Job, stage: Skill, halves: Int) -> Int {
+  range_list(0, halves).count(half => is_ready(left_at(job, half), stage))
+}
+
 // The finish if one more person, who has this skill and knows the project, were on it throughout.
 fn finish_with_help(plan: Plan, project: Project, skill: Skill) -> Size? {
-  var rows = plan.rows.filter(row => row.cells.any(cell => cell.projects.has(project.id)))
+  spec helped = Job { ..job_of(plan, project), helper: skill }
+  claim result == finish_of(helped, plan.weeks * 2)
+
+  var rows = plan.rows.filter(row => is_on(project.id, row))
   rows.push(Row {
     person: Person { id: plan.unused_person_id(), name: "", skills: [skill], knows: [project.id] },
     cells: List.filled(plan.halves(), Cell().dabbed(:fill(project.id))),
   })
 
+  spec trial = Job { project, rows, costs: plan.assumptions }
+  spec halves = plan.weeks * 2
+  proof trial_keeps_step(trial, helped, rows[rows.size - 1], halves, halves)
+  proof same_finish(trial, helped, halves)
   burn_down(project, rows, plan.halves(), plan.assumptions).finish()
 }
+
+fn is_on(project: ProjectId, row: Row) -> Bool { row.cells.any(cell => cell.projects.has(project)) }

@@ -21,7 +21,7 @@ proof fn right_offers_give_right_step(step: Step, offers: [Offer], job: Job, hal
     is_offer_of(offers[at], job.project.id, job.costs, row, half, practice_at(job, row, half))
   }
 
-  require spends(step, offers)
+  require spends(step, offers) and job.helper is none
   claim step_follows(step, job, half)
 
   prove every at, row in job.rows {

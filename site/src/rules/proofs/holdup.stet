@@ -1,0 +1,138 @@
+part of holdup
+
+// `trial` has just the rows that are painted with the project, and then a row for the helper.
+spec fn stands_in_for(trial: Job, job: Job, helper: Row, halves: Int) -> Bool {
+  id = job.project.id
+  trial == Job { ..job, rows: job.rows.filter(row => is_on(id, row)) + [helper], helper: none }
+    and (job.helper is some(skill) and helper.person.skills == [skill])
+    and helper.person.knows.has(id)
+    and helper.cells.size == halves
+    and every cell in helper.cells { cell.projects == [id] }
+}
+
+proof fn trial_keeps_step(trial: Job, job: Job, helper: Row, halves: Int, last: Int) {
+  require stands_in_for(trial, job, helper, halves) and 0 <= last <= halves
+  decreases last
+  claim keep_step(trial, job, last)
+
+  if last > 0 {
+    (half, id) = (last - 1, job.project.id)
+    trial_keeps_step(trial, job, helper, halves, half)
+    prove every row in trial.rows { effort_at(trial, row, half) == effort_at(job, row, half) } by {
+      same_practice(trial, job, row, half)
+    }
+
+    prove team_effort(trial, trial.rows, half) == team_effort(job, trial.rows, half)
+    others_add_nothing(job, job.rows, half)
+    prove effort_at(job, helper, half) == help(job, left_at(job, half))
+    prove team_effort(job, trial.rows, half)
+      == team_effort(job, job.rows, half) + effort_at(job, helper, half)
+    prove left_at(trial, last) == left_at(job, last)
+  }
+}
+
+proof fn same_practice(a: Job, b: Job, row: Row, half: Int) {
+  require a.project == b.project and keep_step(a, b, half)
+  decreases max(half, 0)
+  claim practice_at(a, row, half) == practice_at(b, row, half)
+
+  if half > 0 { same_practice(a, b, row, half - 1) }
+}
+
+proof fn others_add_nothing(job: Job, rows: [Row], half: Int) {
+  claim team_effort(job, rows.filter(row => is_on(job.project.id, row)), half)
+    == team_effort(job, rows, half)
+
+  prove every row in rows { is_on(job.project.id, row) or effort_at(job, row, half) == 0 }
+
+  if rows.size > 0 { others_add_nothing(job, rows[..rows.size - 1], half) }
+}
+
+proof fn work_never_grows(job: Job, early: Int, late: Int) {
+  require 0 <= early <= late
+  decreases late
+  claim left_at(job, late).design <= left_at(job, early).design
+  claim left_at(job, late).build <= left_at(job, early).build
+  claim left_at(job, late).test <= left_at(job, early).test
+
+  if early < late { work_never_grows(job, early, late - 1) }
+}
+
+proof fn span_has_stages_length(burndown: Burndown, job: Job, span: Span) {
+  require follows(burndown, job) and is_span(span, burndown.steps)
+  claim length_of(job, span.stage, burndown.steps.size) == span.end - span.first
+  claim need_of(job.project).at(span.stage) > 0
+
+  work_never_grows(job, 0, span.first)
+  prove every half in span.first..span.end { is_ready(left_at(job, half), span.stage) } by {
+    work_never_grows(job, span.first, half)
+    work_never_grows(job, half, span.end - 1)
+  }
+
+  prove every half in 0..burndown.steps.size {
+    is_ready(left_at(job, half), span.stage) == (span.first <= half < span.end)
+  } by {
+    prove burndown.steps[half].before == left_at(job, half)
+  }
+
+  prove every count in 0..=burndown.steps.size {
+    length_of(job, span.stage, count) == max(0, min(count, span.end) - span.first)
+  }
+}
+
+proof fn spans_are_in_order(burndown: Burndown, job: Job, a: Span, b: Span) {
+  require follows(burndown, job) and is_span(a, burndown.steps) and is_span(b, burndown.steps)
+  claim if a.first <= b.first { Int(a.stage) <= Int(b.stage) }
+
+  if a.first <= b.first { work_never_grows(job, a.first, b.first) }
+}
+
+proof fn unopened_stage_is_untouched(job: Job, stage: Skill, halves: Int) {
+  decreases max(halves, 0)
+  claim left_at(job, halves).at(stage) == need_of(job.project).at(stage)
+    or any half in 0..halves { is_ready(left_at(job, half), stage) }
+
+  if halves > 0 { unopened_stage_is_untouched(job, stage, halves - 1) }
+}
+
+proof fn best_trial_is_bottleneck(
+  burndown: Burndown,
+  job: Job,
+  trials: [(Span, Int)],
+  best: Span,
+  most_saved: Int,
+) {
+  spec halves = burndown.steps.size
+
+  require follows(burndown, job) and amount(burndown.shortfall) == 0
+  require is_span(best, burndown.steps) and most_saved == time_saved(job, best.stage, halves)
+  require every trial in trials {
+    (span, saved) = trial
+    is_span(span, burndown.steps) and saved == time_saved(job, span.stage, halves)
+  }
+
+  require every trial in trials {
+    (span, saved) = trial
+    (saved, span.end - span.first, -span.first) <= (most_saved, best.end - best.first, -best.first)
+  }
+
+  require every stage: Skill {
+    if opens(stage, burndown.steps) {
+      any trial in trials { trial.0.stage == stage }
+    }
+  }
+
+  claim is_bottleneck(best.stage, job, halves)
+
+  span_has_stages_length(burndown, job, best)
+  prove every trial in trials { outranks(best.stage, trial.0.stage, job, halves) } by {
+    span_has_stages_length(burndown, job, trial.0)
+    spans_are_in_order(burndown, job, best, trial.0)
+  }
+
+  prove every stage: Skill {
+    need_of(job.project).at(stage) == 0 or opens(stage, burndown.steps)
+  } by {
+    unopened_stage_is_untouched(job, stage, halves)
+  }
+}
