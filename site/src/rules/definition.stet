@@ -6,6 +6,8 @@ import ./plan { Plan, Project, Row }
 import ./step { has_ready_skill, is_ready }
 import ./work { Skill, Work, amount }
 
+part proofs/definition
+
 // All that decides one project's progress. `helper` is the skill of an imagined extra person, who
 // knows the project and gives it every half week.
 pub spec data Job { project: Project, rows: List<Row>, costs: Assumptions, helper: Skill? = none }
@@ -23,19 +25,6 @@ pub spec fn finish_of(job: Job, halves: Int) -> Int? {
   if halves <= 0 { return none }
   if finish_of(job, halves - 1) is some(earlier) { return earlier }
   if amount(left_at(job, halves)) == 0 { halves - 1 } else { none }
-}
-
-// The two have the same work left at every point, up to the start of half week `last`.
-pub spec fn keep_step(a: Job, b: Job, last: Int) -> Bool {
-  every half in 0..=last { left_at(a, half) == left_at(b, half) }
-}
-
-pub proof fn same_finish(a: Job, b: Job, halves: Int) {
-  require keep_step(a, b, halves)
-  decreases max(halves, 0)
-  claim finish_of(a, halves) == finish_of(b, halves)
-
-  if halves > 0 { same_finish(a, b, halves - 1) }
 }
 
 // The work that's left as a half week begins.

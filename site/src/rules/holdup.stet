@@ -3,7 +3,7 @@ import ./burndown { Burndown, Span, burn_down, follows, is_span, opens }
 import ./cell { Cell, ProjectId }
 import ./definition {
   Job, effort_at, finish_of, help, job_of, keep_step, left_at, need_of, practice_at, same_finish,
-  team_effort,
+  work_never_grows, team_effort,
 }
 import ./plan { Person, Plan, Project, Row }
 import ./step { is_ready }

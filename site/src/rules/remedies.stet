@@ -1,33 +1,71 @@
 // Changes that the page can make for the product lead.
 import ./burndown { burn_down }
 import ./cell { ProjectId }
+import ./definition { Job, finish_of, job_of, left_at, work_never_grows }
 import ./forecast { Forecast, Share, predict }
-import ./plan { Plan, Project, Row }
+import ./plan { Plan, Project, Row, is_repainted }
+import ./step { is_ready }
 import ./work { Skill }
 
 // Paints the project into the earliest free cells where it would count, until it finishes or there
 // are none. It never takes anyone from other work or from time off.
 pub fn fill_shortfall(edit plan: Plan, id: ProjectId) {
-  claim plan.rows.size == old plan.rows.size and plan.weeks == old plan.weeks
-  claim every row in 0..plan.rows.size {
-    every half in 0..plan.weeks * 2 {
-      was = (old plan).rows[row].cells[half]
-      was.is_free() or plan.rows[row].cells[half] == was
-    }
-  }
+  claim only_fills(old plan, plan, id)
+  claim every chosen in plan.projects { chosen.id != id or has_no_opening(plan, chosen) }
 
   project = plan.project(id) else return
   loop {
+    invariant only_fills(old plan, plan, id)
+
     (row, half) = next_opening(plan, project) else return
     plan.dab(row, half, :fill(project.id))
   }
 }
 
+// Each cell is as it was, or else it was free and now has just this project.
+spec fn only_fills(before: Plan, after: Plan, id: ProjectId) -> Bool {
+  is_repainted(before, after) and every row in 0..before.rows.size {
+    every half in 0..before.weeks * 2 {
+      (was, now) = (before.rows[row].cells[half], after.rows[row].cells[half])
+      now == was or (was.is_free() and now.projects == [id])
+    }
+  }
+}
+
+// If the project falls short, nobody who could do the stage where it stops is free while that's
+// open.
+spec fn has_no_opening(plan: Plan, project: Project) -> Bool {
+  every row in 0..plan.rows.size {
+    every half in 0..plan.weeks * 2 { not is_opening(plan, project, row, half) }
+  }
+}
+
+spec fn is_opening(plan: Plan, project: Project, row: Int, half: Int) -> Bool {
+  job = job_of(plan, project)
+  0 <= row < plan.rows.size
+    and 0 <= half < plan.weeks * 2
+    and plan.rows[row].cells[half].is_free()
+    and any skill in plan.rows[row].person.skills {
+      is_ready(left_at(job, half), skill) and is_ready(left_at(job, plan.weeks * 2), skill)
+    }
+}
+
 fn next_opening(plan: Plan, project: Project) -> (Size, Size)? {
+  claim match result {
+    none => has_no_opening(plan, project)
+    some((row, half)) => is_opening(plan, project, row, half)
+  }
+
   burndown = burn_down(project, plan.rows, plan.halves(), plan.assumptions)
   stage = try burndown.shortfall.open_stage()
   span = try burndown.spans().first_where(it => it.stage == stage)
   for half in span.first..span.end {
+    invariant every row in 0..plan.rows.size {
+      every past in 0..half { not is_opening(plan, project, row, past) }
+    }
+
+    proof work_never_grows(job_of(plan, project), span.first, half)
+    proof work_never_grows(job_of(plan, project), half, plan.weeks * 2)
     if best_free_row(plan, project.id, stage, half) is some(row) { return (row, half) }
   }
 
@@ -35,12 +73,22 @@ fn next_opening(plan: Plan, project: Project) -> (Size, Size)? {
 }
 
 fn best_free_row(plan: Plan, project: ProjectId, stage: Skill, half: Size) -> Size? {
+  proved require half < plan.weeks * 2
+  claim match result {
+    none => every row in plan.rows { not is_available(row, stage, half) }
+    some(at) => at < plan.rows.size and is_available(plan.rows[at], stage, half)
+  }
+
   var free = List<Size>()
   for at, row in plan.rows {
     if row.cells[half].is_free() and row.person.skills.has(stage) { free.push(at) }
   }
 
   free.max_by(at => familiarity(plan.rows[at], project))
+}
+
+spec fn is_available(row: Row, stage: Skill, half: Int) -> Bool {
+  row.person.skills.has(stage) and row.cells.get(half) is some(cell) and cell.is_free()
 }
 
 // Someone who knows the project comes first, and then whoever is already painted with it most.

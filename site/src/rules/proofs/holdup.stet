@@ -48,16 +48,6 @@ proof fn others_add_nothing(job: Job, rows: [Row], half: Int) {
   if rows.size > 0 { others_add_nothing(job, rows[..rows.size - 1], half) }
 }
 
-proof fn work_never_grows(job: Job, early: Int, late: Int) {
-  require 0 <= early <= late
-  decreases late
-  claim left_at(job, late).design <= left_at(job, early).design
-  claim left_at(job, late).build <= left_at(job, early).build
-  claim left_at(job, late).test <= left_at(job, early).test
-
-  if early < late { work_never_grows(job, early, late - 1) }
-}
-
 proof fn span_has_stages_length(burndown: Burndown, job: Job, span: Span) {
   require follows(burndown, job) and is_span(span, burndown.steps)
   claim length_of(job, span.stage, burndown.steps.size) == span.end - span.first
