@@ -1,6 +1,8 @@
 // All that the page predicts from a plan. The brief's rules are the claims on `predict`.
 import ./account { Account }
-import ./burndown { Burndown, accounts_for, burn_down, follows, is_finish, is_unbroken }
+import ./burndown {
+  Burndown, account_follows, accounts_for, burn_down, follows, is_finish, is_unbroken,
+}
 import ./cell { Cell, ProjectId }
 import ./definition { finish_of, job_of }
 import ./holdup { Holdup, find_holdup, holds_up }
@@ -17,15 +19,19 @@ pub data Share { project: Project, left: Work, account: Account }
 pub data Forecast { outlooks: List<Outlook>, cells: List<List<List<Share>>> }
 
 pub fn predict(plan: Plan) -> Forecast {
-  claim are_sound(result.outlooks, plan)
-  claim result.cells.size == plan.rows.size
-  claim every row in 0..plan.rows.size {
-    explain_row(result.cells[row], plan, result.outlooks, row)
-  }
+  claim is_forecast_of(result, plan)
 
   outlooks = plan.projects.map(project => outlook_for(plan, project))
   cells = List.filled_by(plan.rows.size, row => shares_in_row(plan, outlooks, row))
   Forecast { outlooks, cells }
+}
+
+pub spec fn is_forecast_of(forecast: Forecast, plan: Plan) -> Bool {
+  are_sound(forecast.outlooks, plan)
+    and forecast.cells.size == plan.rows.size
+    and every row in 0..plan.rows.size {
+      explain_row(forecast.cells[row], plan, forecast.outlooks, row)
+    }
 }
 
 spec fn are_sound(outlooks: [Outlook], plan: Plan) -> Bool {
@@ -67,10 +73,10 @@ spec fn fill_cell(shares: [Share], cell: Cell) -> Bool {
 // A cell tells the same story as the burndown that gave its project's date.
 spec fn is_from_burndown(share: Share, outlooks: [Outlook], row: Int, half: Int) -> Bool {
   any outlook in outlooks {
-    step = outlook.burndown.steps[half]
     outlook.project == share.project
+      and outlook.burndown.steps.get(half) is some(step)
       and share.left == step.before
-      and share.account == step.accounts[row]
+      and step.accounts.get(row) == share.account
   }
 }
 
@@ -119,6 +125,35 @@ proof fn equal_shares_add_up(shares: [Share], cell: Cell) {
   require shares.size == cell.projects.size
   require every at in 0..shares.size { shares[at].account.total() == cell.share(cell.projects[at]) }
   claim shares.is_empty() or shares.sum(it => it.account.total()) == minutes_a_cell
+}
+
+// What a cell shows of each of its projects is what the definition gives.
+pub proof fn share_follows(
+  forecast: Forecast,
+  plan: Plan,
+  project: Project,
+  row: Int,
+  half: Int,
+  at: Int,
+) {
+  require is_forecast_of(forecast, plan) and plan.projects.has(project)
+  require 0 <= row < plan.rows.size and 0 <= half < plan.weeks * 2
+  require plan.rows[row].cells[half].projects.get(at) == project.id
+  claim forecast.cells[row][half].get(at) is some(share)
+    and account_follows(share.account, job_of(plan, project), row, half)
+
+  prove explain_row(forecast.cells[row], plan, forecast.outlooks, row)
+
+  shown = forecast.cells[row][half][at]
+  prove shown.project.id == project.id and is_from_burndown(shown, forecast.outlooks, row, half)
+  prove every outlook in forecast.outlooks {
+    if outlook.project.id == project.id {
+      account_follows(outlook.burndown.steps[half].accounts[row], job_of(plan, project), row, half)
+    }
+  } by {
+    prove outlook.project == project and is_sound(outlook, plan)
+    prove follows(outlook.burndown, job_of(plan, project))
+  }
 }
 
 pub fn Forecast.row_account(self, row: Size) -> Account {

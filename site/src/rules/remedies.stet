@@ -1,11 +1,17 @@
 // Changes that the page can make for the product lead.
+import ./assumptions { Assumptions }
 import ./burndown { burn_down }
 import ./cell { ProjectId }
-import ./definition { Job, finish_of, job_of, left_at, work_never_grows }
-import ./forecast { Forecast, Share, predict }
+import ./definition {
+  Job, at_newcomers_pace, discounted, effort_at, finish_of, job_of, keep_step, left_at, painted,
+  practice_at, same_finish, team_effort, undivided, work_never_grows,
+}
+import ./forecast { Forecast, Share, is_forecast_of, predict, share_follows }
 import ./plan { Plan, Project, Row, is_repainted }
-import ./step { is_ready }
+import ./step { has_ready_skill, is_ready, ready_work }
 import ./work { Skill }
+
+part proofs/remedies
 
 // Paints the project into the earliest free cells where it would count, until it finishes or there
 // are none. It never takes anyone from other work or from time off.
@@ -98,12 +104,51 @@ fn familiarity(row: Row, project: ProjectId) -> (Bool, Int) {
 
 // Erases the cells in which every minute is wasted. One that's partly useful is left whole.
 pub fn free_wasted_cells(edit plan: Plan) {
+  claim is_freed_up_to(plan.rows.size, 0, old plan, plan, predict(old plan))
+  claim every project in plan.projects { goes_as_before(project, old plan, plan) }
+
   forecast = predict(plan)
   for row, cells in forecast.cells {
+    invariant is_freed_up_to(row, 0, old plan, plan, forecast)
+
     for half, shares in cells {
+      invariant is_freed_up_to(row, half, old plan, plan, forecast)
+
       if is_all_wasted(shares) { plan.dab(row, half, :erase) }
     }
   }
+
+  proof freeing_moves_nothing(old plan, plan, forecast)
+}
+
+// The wasted cells that come before this one are now free, and nothing else has changed.
+spec fn is_freed_up_to(
+  next_row: Int,
+  next_half: Int,
+  before: Plan,
+  after: Plan,
+  forecast: Forecast,
+) -> Bool {
+  is_repainted(before, after) and every row in 0..before.rows.size {
+    every half in 0..before.weeks * 2 {
+      is_reached = row < next_row or (row == next_row and half < next_half)
+      (was, now) = (before.rows[row].cells[half], after.rows[row].cells[half])
+      if is_reached and does_no_good(forecast, row, half) { now.is_free() } else { now == was }
+    }
+  }
+}
+
+spec fn does_no_good(forecast: Forecast, row: Int, half: Int) -> Bool {
+  shares = forecast.cells.get(row)?.get(half) else return false
+  shares.size > 0 and every share in shares {
+    share.account.productive == 0 and share.account.learning == 0 and share.account.switching == 0
+  }
+}
+
+// The project has the same work left in every half week, and the same finish.
+spec fn goes_as_before(project: Project, before: Plan, after: Plan) -> Bool {
+  (was, now, halves) = (job_of(before, project), job_of(after, project), before.weeks * 2)
+  keep_step(was, now, halves) and finish_of(now, halves) == finish_of(was, halves)
 }
 
 pub fn count_wasted_cells(forecast: Forecast) -> Int {

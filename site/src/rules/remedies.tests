@@ -35,3 +35,15 @@ test "freeing the wasted cells leaves every burndown as it was" (sketch: Sketch)
       == was.outlooks[at].burndown.steps.map(it => it.after)
   }
 }
+
+// Nia's first cell gets nothing done, but that practice makes her a faster builder.
+test "a cell in which a newcomer only learns isn't freed, however little they have to learn" {
+  var plan = plan_needing([(2.5, 1.3, 0)])
+  plan.set_assumptions(Assumptions { starting_pace: each(40, 99) })
+  hire(edit plan, "Dee", [:design], "1")
+  hire(edit plan, "Nia", [:design, :build], "1 1", knows: [])
+  hire(edit plan, "Vic", [:design], "1")
+  free_wasted_cells(edit plan)
+  expect [0, 1, 2].map(row => paint_of(plan, row))
+    == ["1 . . . . . . .", "1 1 . . . . . .", ". . . . . . . ."]
+}
