@@ -9,7 +9,7 @@ import ./definition {
 import ./forecast { Forecast, Share, is_forecast_of, predict, share_follows }
 import ./plan { Plan, Project, Row, is_repainted }
 import ./step { has_ready_skill, is_ready, ready_work }
-import ./work { Skill }
+import ./work { Skill, Work }
 
 part proofs/remedies
 
@@ -17,14 +17,24 @@ part proofs/remedies
 // are none. It never takes anyone from other work or from time off.
 pub fn fill_shortfall(edit plan: Plan, id: ProjectId) {
   claim only_fills(old plan, plan, id)
-  claim every chosen in plan.projects { chosen.id != id or has_no_opening(plan, chosen) }
+  claim every other in plan.projects { other.id == id or goes_as_before(other, old plan, plan) }
+  claim every chosen in plan.projects {
+    if chosen.id == id {
+      adds_only_work(old plan, plan, chosen) and has_no_opening(plan, chosen, plan.weeks * 2)
+    }
+  }
 
   project = plan.project(id) else return
+  spec var reached = 0
   loop {
-    invariant only_fills(old plan, plan, id)
+    invariant is_filled_up_to(reached, old plan, plan, project)
 
+    proof filling_spares_other_projects(old plan, plan, id)
     (row, half) = next_opening(plan, project) else return
+    spec before = plan
     plan.dab(row, half, :fill(project.id))
+    proof filling_goes_forward(old plan, before, plan, project, reached, row, half)
+    spec reached = half
   }
 }
 
@@ -38,37 +48,61 @@ spec fn only_fills(before: Plan, after: Plan, id: ProjectId) -> Bool {
   }
 }
 
-// If the project falls short, nobody who could do the stage where it stops is free while that's
-// open.
-spec fn has_no_opening(plan: Plan, project: Project) -> Bool {
+// Nobody is painted in a half week when they'd have to wait, or for a stage that they can't do.
+spec fn adds_only_work(before: Plan, after: Plan, project: Project) -> Bool {
+  every row in 0..after.rows.size {
+    every half in 0..after.weeks * 2 {
+      is_unchanged(before, after, row, half) or can_work(after, project, row, half)
+    }
+  }
+}
+
+spec fn is_unchanged(before: Plan, after: Plan, row: Int, half: Int) -> Bool {
+  (some(was), some(now)) = (before.rows.get(row), after.rows.get(row)) else return false
+  now.cells.get(half) == was.cells.get(half)
+}
+
+spec fn can_work(plan: Plan, project: Project, row: Int, half: Int) -> Bool {
+  plan.rows.get(row) is some(line)
+    and has_ready_skill(line.person.skills, left_at(job_of(plan, project), half))
+}
+
+// If the project falls short, then in the first `halves` half weeks, nobody who could do the stage
+// where it stops is free while that stage is open.
+spec fn has_no_opening(plan: Plan, project: Project, halves: Int) -> Bool {
   every row in 0..plan.rows.size {
-    every half in 0..plan.weeks * 2 { not is_opening(plan, project, row, half) }
+    every half in 0..halves { not is_opening(plan, project, row, half) }
   }
 }
 
 spec fn is_opening(plan: Plan, project: Project, row: Int, half: Int) -> Bool {
-  job = job_of(plan, project)
-  0 <= row < plan.rows.size
-    and 0 <= half < plan.weeks * 2
-    and plan.rows[row].cells[half].is_free()
-    and any skill in plan.rows[row].person.skills {
-      is_ready(left_at(job, half), skill) and is_ready(left_at(job, plan.weeks * 2), skill)
-    }
+  is_free_for(left_at(job_of(plan, project), plan.weeks * 2), plan, project, row, half)
+}
+
+// The cell is free, its person could do the next stage of `work`, and that stage is open then.
+spec fn is_free_for(work: Work, plan: Plan, project: Project, row: Int, half: Int) -> Bool {
+  line = plan.rows.get(row) else return false
+  cell = line.cells.get(half) else return false
+  cell.is_free() and any skill in line.person.skills {
+    is_ready(work, skill) and is_ready(left_at(job_of(plan, project), half), skill)
+  }
+}
+
+spec fn is_first_opening(plan: Plan, project: Project, row: Int, half: Int) -> Bool {
+  is_opening(plan, project, row, half) and has_no_opening(plan, project, half)
 }
 
 fn next_opening(plan: Plan, project: Project) -> (Size, Size)? {
   claim match result {
-    none => has_no_opening(plan, project)
-    some((row, half)) => is_opening(plan, project, row, half)
+    none => has_no_opening(plan, project, plan.weeks * 2)
+    some((row, half)) => is_first_opening(plan, project, row, half)
   }
 
   burndown = burn_down(project, plan.rows, plan.halves(), plan.assumptions)
   stage = try burndown.shortfall.open_stage()
   span = try burndown.spans().first_where(it => it.stage == stage)
   for half in span.first..span.end {
-    invariant every row in 0..plan.rows.size {
-      every past in 0..half { not is_opening(plan, project, row, past) }
-    }
+    invariant has_no_opening(plan, project, half)
 
     proof work_never_grows(job_of(plan, project), span.first, half)
     proof work_never_grows(job_of(plan, project), half, plan.weeks * 2)

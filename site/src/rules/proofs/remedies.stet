@@ -145,3 +145,71 @@ proof fn freeing_moves_nothing(before: Plan, after: Plan, forecast: Forecast) {
     same_finish(was, now, halves)
   }
 }
+
+// Filling goes forward in time, so it never changes the stage that an earlier cell was painted for.
+// The latest cell was in half week `reached`.
+spec fn is_filled_up_to(reached: Int, before: Plan, after: Plan, project: Project) -> Bool {
+  job = job_of(after, project)
+  only_fills(before, after, project.id)
+    and 0 <= reached < after.weeks * 2
+    and every row in 0..after.rows.size {
+      every half in 0..after.weeks * 2 {
+        (is_unchanged(before, after, row, half)
+            or (half <= reached and can_work(after, project, row, half)))
+          and (half >= reached or not is_free_for(left_at(job, reached), after, project, row, half))
+      }
+    }
+}
+
+proof fn filling_goes_forward(
+  first: Plan,
+  before: Plan,
+  after: Plan,
+  project: Project,
+  reached: Int,
+  row: Int,
+  half: Int,
+) {
+  require is_filled_up_to(reached, first, before, project)
+    and is_first_opening(before, project, row, half)
+  require only_fills(before, after, project.id)
+  require every r in 0..before.rows.size {
+    every h in 0..before.weeks * 2 {
+      (r == row and h == half) or is_unchanged(before, after, r, h)
+    }
+  }
+
+  claim is_filled_up_to(half, first, after, project)
+
+  (was, now, halves) = (job_of(before, project), job_of(after, project), before.weeks * 2)
+  prove half >= reached by {
+    if half < reached { work_never_grows(was, half, reached) }
+    work_never_grows(was, reached, halves)
+  }
+
+  trimming_keeps_step(was, now, half)
+  prove only_fills(first, after, project.id)
+  prove every r in 0..after.rows.size {
+    every h in 0..halves {
+      is_unchanged(first, after, r, h) or (h <= half and can_work(after, project, r, h))
+    }
+  }
+
+  prove every r in 0..after.rows.size {
+    every h in 0..half { not is_free_for(left_at(now, half), after, project, r, h) }
+  } by {
+    prove not is_opening(before, project, r, h) and is_unchanged(before, after, r, h)
+  }
+}
+
+proof fn filling_spares_other_projects(before: Plan, after: Plan, id: ProjectId) {
+  require only_fills(before, after, id)
+  claim every other in after.projects { other.id == id or goes_as_before(other, before, after) }
+
+  prove every other in after.projects {
+    if other.id != id { goes_as_before(other, before, after) }
+  } by {
+    trimming_keeps_step(job_of(before, other), job_of(after, other), before.weeks * 2)
+    same_finish(job_of(before, other), job_of(after, other), before.weeks * 2)
+  }
+}
