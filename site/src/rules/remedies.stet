@@ -16,6 +16,7 @@ part proofs/remedies
 // Paints the project into the earliest free cells where it would count, until it finishes or there
 // are none. It never takes anyone from other work or from time off.
 pub fn fill_shortfall(edit plan: Plan, id: ProjectId) {
+  claim terminates
   claim only_fills(old plan, plan, id)
   claim every other in plan.projects { other.id == id or goes_as_before(other, old plan, plan) }
   claim every chosen in plan.projects {
@@ -28,6 +29,7 @@ pub fn fill_shortfall(edit plan: Plan, id: ProjectId) {
   spec var reached = 0
   loop {
     invariant is_filled_up_to(reached, old plan, plan, project)
+    decreases plan.rows.sum(line => line.cells.count(cell => cell.projects.is_empty()))
 
     proof filling_spares_other_projects(old plan, plan, id)
     (row, half) = next_opening(plan, project) else return

@@ -47,3 +47,22 @@ test "a cell in which a newcomer only learns isn't freed, however little they ha
   expect [0, 1, 2].map(row => paint_of(plan, row))
     == ["1 . . . . . . .", "1 1 . . . . . .", ". . . . . . . ."]
 }
+
+test "filling stops as soon as the project finishes" (sketch: Sketch) {
+  before = sketch.plan()
+  var after = copy before
+  fill_shortfall(edit after, 1)
+  var needed = 0
+  for at, row in after.rows {
+    for half, cell in row.cells {
+      if cell == before.rows[at].cells[half] { continue }
+      var fewer = copy after
+      fewer.dab(at, half, :erase)
+      if burn_down(fewer.projects[0], fewer.rows, 8, fewer.assumptions).finish() is none {
+        needed += 1
+      }
+    }
+  }
+
+  expect after == before or needed > 0
+}
