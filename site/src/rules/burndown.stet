@@ -10,7 +10,7 @@ import ./step {
   Offer, Step, burns_only_ready_work, has_ready_skill, is_fair, is_ready, ready_effort, ready_work,
   spends, take_step,
 }
-import ./work { Minutes, Skill, Work, amount }
+import ./work { Minutes, Skill, Work, amount, minutes_a_cell }
 
 part proofs/burndown
 
@@ -24,6 +24,7 @@ pub fn burn_down(
   assumptions: Assumptions,
 ) -> Burndown {
   proved require every row in rows { row.cells.size == halves }
+  proved require halves * minutes_a_cell <= Int.max_value()
   claim result.need == project.need() and result.steps.size == halves
   claim is_unbroken(result) and accounts_for(result, project.id, rows)
   spec job = Job { project, rows, costs: assumptions }
@@ -35,6 +36,7 @@ pub fn burn_down(
   for half in 0..halves {
     invariant left == left_at(job, half) and steps.size == half and practice.size == rows.size
     invariant every at, row in rows { practice[at] == practice_at(job, row, half) }
+    invariant every minutes in practice { minutes <= half * minutes_a_cell }
     invariant every past in 0..half { step_follows(steps[past], job, past) }
 
     offers =
@@ -151,6 +153,7 @@ fn offer(
 // People learn a project by working on it, so time spent waiting teaches them nothing.
 fn gain_practice(edit practice: [Minutes], offers: [Offer], left: Work) {
   proved require practice.size == offers.size
+  proved require every at, each in offers { practice[at] + each.share <= Int.max_value() }
   claim every at, each in offers {
     practice[at]
       == (old practice)[at] + if has_ready_skill(each.skills, left) { each.share } else { 0 }

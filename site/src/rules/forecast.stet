@@ -19,6 +19,8 @@ pub data Share { project: Project, left: Work, account: Account }
 pub data Forecast { outlooks: List<Outlook>, cells: List<List<List<Share>>> }
 
 pub fn predict(plan: Plan) -> Forecast {
+  claim never panics
+  claim terminates
   claim is_forecast_of(result, plan)
 
   outlooks = plan.projects.map(project => outlook_for(plan, project))

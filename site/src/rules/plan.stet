@@ -93,14 +93,34 @@ pub fn Plan.project(self, id: ProjectId) -> Project? {
   @projects.first_where(project => project.id == id)
 }
 
-pub fn Plan.unused_project_id(self) -> ProjectId { unused_id(@projects.map(it => it.id)) }
+pub fn Plan.unused_project_id(self) -> ProjectId {
+  claim every project in @projects { project.id != result }
 
-pub fn Plan.unused_person_id(self) -> PersonId { unused_id(@rows.map(it => it.person.id)) }
+  unused_id(@projects.map(it => it.id))
+}
+
+pub fn Plan.unused_person_id(self) -> PersonId {
+  claim every row in @rows { row.person.id != result }
+
+  unused_id(@rows.map(it => it.person.id))
+}
 
 fn unused_id(taken: [Int]) -> Int {
   var id = taken.size + 1
-  while taken.has(id) { id += 1 }
+  while taken.has(id) {
+    invariant id + taken.count(it => it >= id) <= 2 * taken.size + 1
+    decreases taken.count(it => it >= id)
+
+    proof fewer_are_ahead(taken, id)
+    id += 1
+  }
+
   id
+}
+
+proof fn fewer_are_ahead(taken: [Int], id: Int) {
+  claim taken.count(it => it >= id + 1) + (if taken.has(id) { 1 } else { 0 })
+    <= taken.count(it => it >= id)
 }
 
 pub fn Plan.least_used_color(self) -> Color {
@@ -198,6 +218,8 @@ pub fn Plan.remove_person(edit self, id: PersonId) {
 }
 
 pub fn Plan.veterans_of(self, project: ProjectId) -> List<PersonId> {
+  claim every row in @rows { result.has(row.person.id) == row.person.knows.has(project) }
+
   @rows.filter(row => row.person.knows.has(project)).map(row => row.person.id)
 }
 
