@@ -1,6 +1,7 @@
 import test_tabs { css }
 import ../pages { open_plan, worked_plan }
-import ../rules/fixtures { date }
+import ../rules/fixtures { date, hire, plan_needing }
+import ../rules/plan { Days }
 
 with test_tabs
 
@@ -46,4 +47,15 @@ test "stages, the launch and the target line up with the grid's cells" {
     == [0, 2, 5, 7, 7, 6]
   expect tab.texts(css("#lane-1 .stage")) == ["Design", "Build", "Test"]
   expect tab.texts(css(".stage.holdup")) == ["Build", "Build"]
+}
+
+test "a holdup names its own skill and saving, or says that more help would save nothing" {
+  (design_days, paint, skill, why) = each(
+    (Days.units(25), "1 1", "design", "It's the longest stage"),
+    (Days.units(100), "1 1 1 1 1", "design", "One more designer would save 1 week"),
+    (Days.units(25), "1 . . . 1", "testing", "One more tester would save 1½ weeks"),
+  )
+  var plan = plan_needing([(design_days, 0, 2.5)])
+  hire(edit plan, "Sam", [:design, :test], paint)
+  expect open_plan(plan).texts(css(".verdict b, .why")) == [skill, why]
 }

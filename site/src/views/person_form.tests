@@ -65,3 +65,14 @@ test "renaming someone keeps their skills and what they know" {
   expect saved_plan(tab).rows[1].person
     == Person { id: 2, name: "Bob", skills: [:build], knows: [1, 2] }
 }
+
+test "editing someone keeps their paint and time off, and removing them keeps the others'" {
+  tab = open_plan(worked_plan())
+  tab.click("Edit Dee")
+  tab.click(role(:checkbox, "Test"))
+  tab.click("Save")
+  tab.click("Edit Bo")
+  tab.click("Remove")
+  expect saved_plan(tab).rows.map(row => row.person.skills) == [[:design, :test], [:test]]
+  expect saved_paint(tab) == ["1 1 1 . . . . off", ". . . . 1 1 1 ."]
+}

@@ -50,3 +50,12 @@ test "an empty plan says what to do, and Undo brings the old one back" {
   tab.click("Undo")
   expect saved_plan(tab) == worked_plan()
 }
+
+test "a longer plan keeps its paint and time off, and the new weeks are free" {
+  tab = open_plan(worked_plan())
+  pick(tab, "Start and length…")
+  tab.type("Weeks", "5")
+  tab.click("Save")
+  expect saved_paint(tab)
+    == ["1 1 1 . . . . off . .", ". 1 12 12 1 . . . . .", ". . . . 1 1 1 . . ."]
+}

@@ -50,3 +50,15 @@ test "removing the brush's project clears its paint, and picks another brush" {
   tab.click(cell_at(1, 7))
   expect saved_paint(tab)[1] == ". 1 1 1 1 . . 1"
 }
+
+test "editing a project keeps all the paint, and removing it keeps the rest" {
+  tab = open_plan(worked_plan())
+  tab.click("Edit Alpha")
+  tab.type("Build days", "7")
+  tab.click("Save")
+  expect saved_plan(tab).projects.map(it => "{it.build_days}") == ["7.0", "10.0"]
+  expect saved_plan(tab).rows == worked_plan().rows
+  tab.click("Edit Alpha")
+  tab.click("Remove")
+  expect saved_paint(tab) == [". . . . . . . off", ". . 2 2 . . . .", ". . . . . . . ."]
+}
