@@ -6,8 +6,6 @@ import ./plan { Plan, Project, Row }
 import ./step { has_ready_skill, is_ready }
 import ./work { Skill, Work, amount }
 
-part proofs/definition
-
 // All that decides one project's progress. `helper` is the skill of an imagined extra person, who
 // knows the project and gives it every half week.
 pub spec data Job { project: Project, rows: List<Row>, costs: Assumptions, helper: Skill? = none }
@@ -120,4 +118,19 @@ pub spec fn at_newcomers_pace(costs: Assumptions, minutes: Int, practice: Int) -
   ramp = costs.learning_weeks * 2400
   if ramp == 0 or practice >= ramp { return minutes }
   minutes * (costs.starting_pace * (ramp - practice) + 100 * practice) / (100 * ramp)
+}
+
+// The two have the same work left at every point, up to the start of half week `last`.
+pub spec fn keep_step(a: Job, b: Job, last: Int) -> Bool {
+  every half in 0..=last { left_at(a, half) == left_at(b, half) }
+}
+
+pub proof fn work_never_grows(job: Job, early: Int, late: Int) {
+  require 0 <= early <= late
+  decreases late
+  claim left_at(job, late).design <= left_at(job, early).design
+  claim left_at(job, late).build <= left_at(job, early).build
+  claim left_at(job, late).test <= left_at(job, early).test
+
+  if early < late { work_never_grows(job, early, late - 1) }
 }

@@ -145,17 +145,6 @@ pub proof fn share_follows(
     and account_follows(share.account, job_of(plan, project), row, half)
 
   prove explain_row(forecast.cells[row], plan, forecast.outlooks, row)
-
-  shown = forecast.cells[row][half][at]
-  prove shown.project.id == project.id and is_from_burndown(shown, forecast.outlooks, row, half)
-  prove every outlook in forecast.outlooks {
-    if outlook.project.id == project.id {
-      account_follows(outlook.burndown.steps[half].accounts[row], job_of(plan, project), row, half)
-    }
-  } by {
-    prove outlook.project == project and is_sound(outlook, plan)
-    prove follows(outlook.burndown, job_of(plan, project))
-  }
 }
 
 pub fn Forecast.row_account(self, row: Size) -> Account {

@@ -2,7 +2,7 @@
 import ./burndown { Burndown, Span, burn_down, follows, is_span, opens }
 import ./cell { Cell, ProjectId }
 import ./definition {
-  Job, effort_at, finish_of, help, job_of, keep_step, left_at, need_of, practice_at, same_finish,
+  Job, effort_at, finish_of, help, job_of, keep_step, left_at, need_of, practice_at,
   work_never_grows, team_effort,
 }
 import ./plan { Person, Plan, Project, Row }
@@ -105,7 +105,6 @@ fn finish_with_help(plan: Plan, project: Project, skill: Skill) -> Size? {
   spec trial = Job { project, rows, costs: plan.assumptions }
   spec halves = plan.weeks * 2
   proof trial_keeps_step(trial, helped, rows[rows.size - 1], halves, halves)
-  proof same_finish(trial, helped, halves)
   burn_down(project, rows, plan.halves(), plan.assumptions).finish()
 }
 

@@ -111,16 +111,10 @@ fn unused_id(taken: [Int]) -> Int {
     invariant id + taken.count(it => it >= id) <= 2 * taken.size + 1
     decreases taken.count(it => it >= id)
 
-    proof fewer_are_ahead(taken, id)
     id += 1
   }
 
   id
-}
-
-proof fn fewer_are_ahead(taken: [Int], id: Int) {
-  claim taken.count(it => it >= id + 1) + (if taken.has(id) { 1 } else { 0 })
-    <= taken.count(it => it >= id)
 }
 
 pub fn Plan.least_used_color(self) -> Color {

@@ -1,10 +1,9 @@
 // Changes that the page can make for the product lead.
-import ./assumptions { Assumptions }
 import ./burndown { burn_down }
 import ./cell { ProjectId }
 import ./definition {
-  Job, at_newcomers_pace, discounted, effort_at, finish_of, job_of, keep_step, left_at, painted,
-  practice_at, same_finish, team_effort, undivided, work_never_grows,
+  Job, discounted, effort_at, finish_of, job_of, keep_step, left_at, painted, practice_at,
+  team_effort, undivided, work_never_grows,
 }
 import ./forecast { Forecast, Share, is_forecast_of, predict, share_follows }
 import ./plan { Plan, Project, Row, is_repainted }

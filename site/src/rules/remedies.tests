@@ -1,4 +1,5 @@
 import ./fixtures { Sketch, hire, paint_of, plan_needing }
+import ./assumptions
 
 test "filling goes stage by stage, round other work, and prefers people who know the project" {
   var plan = plan_needing([(5, 2.5, 2.5), (0, 9, 0)])
@@ -39,7 +40,7 @@ test "freeing the wasted cells leaves every burndown as it was" (sketch: Sketch)
 // Nia's first cell gets nothing done, but that practice makes her a faster builder.
 test "a cell in which a newcomer only learns isn't freed, however little they have to learn" {
   var plan = plan_needing([(2.5, 1.3, 0)])
-  plan.set_assumptions(Assumptions { starting_pace: each(40, 99) })
+  plan.set_assumptions(assumptions.Assumptions { starting_pace: each(40, 99) })
   hire(edit plan, "Dee", [:design], "1")
   hire(edit plan, "Nia", [:design, :build], "1 1", knows: [])
   hire(edit plan, "Vic", [:design], "1")

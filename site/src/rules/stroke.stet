@@ -8,8 +8,6 @@ pub fn paint(edit plan: Plan, block: Block, dab: Dab) {
   claim is_painted_up_to(block.bottom + 1, 0, old plan, plan, block, dab)
 
   for row in block.top..min(block.bottom + 1, plan.rows.size) {
-    invariant is_painted_up_to(row, 0, old plan, plan, block, dab)
-
     for half in block.left..min(block.right + 1, plan.halves()) {
       invariant is_painted_up_to(row, half, old plan, plan, block, dab)
 

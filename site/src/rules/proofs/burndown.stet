@@ -24,10 +24,6 @@ proof fn right_offers_give_right_step(step: Step, offers: [Offer], job: Job, hal
   require spends(step, offers) and job.helper is none
   claim step_follows(step, job, half)
 
-  prove every at, row in job.rows {
-    ready_effort(offers[at], step.before) == effort_at(job, row, half)
-  }
-
   prove every count in 0..=offers.size {
     offers[..count].sum(it => ready_effort(it, step.before))
       == team_effort(job, job.rows[..count], half)

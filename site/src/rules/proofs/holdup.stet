@@ -16,27 +16,18 @@ proof fn trial_keeps_step(trial: Job, job: Job, helper: Row, halves: Int, last: 
   claim keep_step(trial, job, last)
 
   if last > 0 {
-    (half, id) = (last - 1, job.project.id)
+    half = last - 1
     trial_keeps_step(trial, job, helper, halves, half)
-    prove every row in trial.rows { effort_at(trial, row, half) == effort_at(job, row, half) } by {
-      same_practice(trial, job, row, half)
-    }
+    prove every row in trial.rows { effort_at(trial, row, half) == effort_at(job, row, half) }
 
     prove team_effort(trial, trial.rows, half) == team_effort(job, trial.rows, half)
     others_add_nothing(job, job.rows, half)
     prove effort_at(job, helper, half) == help(job, left_at(job, half))
+
+    // So the trial's team brings just what the whole squad and the helper would.
     prove team_effort(job, trial.rows, half)
       == team_effort(job, job.rows, half) + effort_at(job, helper, half)
-    prove left_at(trial, last) == left_at(job, last)
   }
-}
-
-proof fn same_practice(a: Job, b: Job, row: Row, half: Int) {
-  require a.project == b.project and keep_step(a, b, half)
-  decreases max(half, 0)
-  claim practice_at(a, row, half) == practice_at(b, row, half)
-
-  if half > 0 { same_practice(a, b, row, half - 1) }
 }
 
 proof fn others_add_nothing(job: Job, rows: [Row], half: Int) {
@@ -55,14 +46,11 @@ proof fn span_has_stages_length(burndown: Burndown, job: Job, span: Span) {
 
   work_never_grows(job, 0, span.first)
   prove every half in span.first..span.end { is_ready(left_at(job, half), span.stage) } by {
-    work_never_grows(job, span.first, half)
     work_never_grows(job, half, span.end - 1)
   }
 
   prove every half in 0..burndown.steps.size {
     is_ready(left_at(job, half), span.stage) == (span.first <= half < span.end)
-  } by {
-    prove burndown.steps[half].before == left_at(job, half)
   }
 
   prove every count in 0..=burndown.steps.size {

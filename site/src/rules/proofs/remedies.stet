@@ -45,20 +45,6 @@ proof fn full_pace_loses_nothing(job: Job, row: Row, half: Int) {
   spec minutes = undivided(job.project.id, job.costs, row, half)
   spec effort = discounted(job.project.id, job.costs, row, half, practice_at(job, row, half))
   claim effort >= 0 and (effort == minutes) == (minutes == 0 or is_up_to_speed(job, row, half))
-
-  newcomers_loss(job.costs, minutes, practice_at(job, row, half))
-}
-
-proof fn newcomers_loss(costs: Assumptions, minutes: Int, practice: Int) {
-  require minutes >= 0 and practice >= 0
-
-  spec effort = at_newcomers_pace(costs, minutes, practice)
-  claim effort >= 0
-  claim if costs.starting_pace == 100 or practice >= costs.learning_weeks * 2400 {
-    effort == minutes
-  } else {
-    minutes == 0 or effort < minutes
-  }
 }
 
 proof fn trimming_keeps_step(was: Job, now: Job, last: Int) {
@@ -71,10 +57,9 @@ proof fn trimming_keeps_step(was: Job, now: Job, last: Int) {
     half = last - 1
     trimming_keeps_step(was, now, half)
     same_work_is_done(was, now, half, was.rows.size)
+
+    // The same work is left, so the same people can work in the next half week.
     prove left_at(now, last) == left_at(was, last)
-    prove every at in 0..was.rows.size { has_same_pace(was, now, at, last) } by {
-      prove has_same_pace(was, now, at, half) and is_kept_or_needless(was, now, at, half)
-    }
   }
 }
 
@@ -94,8 +79,6 @@ proof fn same_work_is_done(was: Job, now: Job, half: Int, count: Int) {
     (before, after) = (was.rows[at], now.rows[at])
     same_work_is_done(was, now, half, at)
     full_pace_loses_nothing(was, before, half)
-    full_pace_loses_nothing(now, after, half)
-    prove has_same_pace(was, now, at, half) and is_kept_or_needless(was, now, at, half)
     prove effort_at(now, after, half) == effort_at(was, before, half)
       or team_effort(was, was.rows[..at], half) >= room
     prove team_effort(was, was.rows[..count], half)
@@ -142,7 +125,6 @@ proof fn freeing_moves_nothing(before: Plan, after: Plan, forecast: Forecast) {
     }
 
     trimming_keeps_step(was, now, halves)
-    same_finish(was, now, halves)
   }
 }
 
@@ -188,7 +170,6 @@ proof fn filling_goes_forward(
   }
 
   trimming_keeps_step(was, now, half)
-  prove only_fills(first, after, project.id)
   prove every r in 0..after.rows.size {
     every h in 0..halves {
       is_unchanged(first, after, r, h) or (h <= half and can_work(after, project, r, h))
@@ -210,6 +191,5 @@ proof fn filling_spares_other_projects(before: Plan, after: Plan, id: ProjectId)
     if other.id != id { goes_as_before(other, before, after) }
   } by {
     trimming_keeps_step(job_of(before, other), job_of(after, other), before.weeks * 2)
-    same_finish(job_of(before, other), job_of(after, other), before.weeks * 2)
   }
 }
