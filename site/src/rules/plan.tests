@@ -35,3 +35,16 @@ test "a saved plan reads back, unless it breaks a rule" {
   expect json.try_decode<Plan>(text.replace(`"projects":[2]`, `"projects":[7]`)) is none
   expect json.try_decode<Plan>(text.replace(`"projects":[2]`, `"projects":[2,2]`)) is none
 }
+
+test "a saved plan is refused if it repeats an id, or has a number out of range" {
+  var plan = plan_needing([(5, 5, 5), (0, 2.5, 0)])
+  hire(edit plan, "Ann", [:design], "")
+  hire(edit plan, "Bo", [:build], "")
+  (good, bad) = each(
+    (`"id":2,"name":"Beta"`, `"id":1,"name":"Beta"`),
+    (`"id":2,"name":"Bo"`, `"id":1,"name":"Bo"`),
+    (`"switching_cost":20`, `"switching_cost":60`),
+  )
+  expect json.try_decode<Plan>(json.encode(plan)) == plan
+  expect json.try_decode<Plan>(json.encode(plan).replace(good, bad)) is none
+}
