@@ -47,43 +47,76 @@ Where it's silent, the page decides as follows.
   are painted but never open.
 - A project that falls short is held up by the stage where it stops. Any other is held up by the
   skill in which one more experienced, always free person would save the most time. Ties go to the
-  longer stage, and then to the earlier.
+  longer stage, and then to the earlier. Help that would delay the launch, by cutting short a
+  newcomer's practice, counts as saving nothing.
+- Fill the gap adds people only to the stage where the work stops. It doesn't hurry an earlier stage
+  that already finishes, even if that would make room.
+- Shortening the calendar drops the paint and time off past its end. The form warns only of the paint.
 - Time off isn't paint, and projects don't paint over it. Early and late are in calendar days.
 
 ## What's proved
 
 These hold for every plan. They're claims in site/src/rules, starting from `predict` in
-forecast.stet, and they say what a call returns, not that it can't panic. They share a few short
-definitions with the code, such as `Work.at`, `Account.total` and `Cell.is_free`, which are only tested.
+forecast.stet. Many are stated against definition.stet, which defines the forecast from the plan
+alone, and shares no code with it. Nothing proves that the definition is what the brief meant, so
+it's the file to read first.
+
+**The forecast**
 
 - A person's time is productive only if they have the skill for a stage that has work left, with
   none left in any earlier stage. Work goes down by just that time, and only in that stage.
+- Such a person loses exactly the two discounts that the assumptions give. All the rest is
+  productive, from the top row down, until the stage needs no more.
+- Anyone else's time is all wasted: as waiting if they could do a later stage that has work left, as
+  not needed if the project is finished, and otherwise as the wrong skill.
+- Only a newcomer has learning time, and only a split cell has switching time.
 - Each painted cell's productive, overhead and wasted minutes add up to exactly its half week, and
   are the same minutes that its projects' dates come from.
-- Time is put down to waiting just when the person can't do the open stage but could do a later one
-  that has work left.
-- A project has a finish just when its productive time covers all that it needs. The finish is the
-  first half week that leaves nothing undone, and the shortfall is the need less the productive time.
-- In each half week, the open stage uses all the discounted effort that it's offered, up to its need.
-  Neither discount can add time.
+- A project has a finish just when its productive time covers all the days that it needs. The finish
+  is the first half week that leaves nothing undone, and the shortfall is the need less that time.
+- The skill that holds up each project is the one that the rule above gives, ties included, and the
+  time that one more person would save is exact.
+- Working out the forecast always ends, and never panics. No other code is proved free of panics.
+
+**Changes to the plan**
+
+- Free wasted cells erases just the painted cells that have no productive time and no overhead.
+  Every project keeps its finish, and the same work left in every half week.
+- Fill the gap changes only free cells, paints only the chosen project, and only where the person
+  can do the stage that's then open. It moves no other project's work or finish.
+- Fill the gap always ends, and by then the project finishes, or else nobody with the skill where it
+  stops is free while that stage is open.
+- A stroke applies its brush to every cell in its block, and changes nothing else.
+- Changing the calendar keeps every cell that still fits, and adds only free ones. Adding, editing
+  or removing a person or a project, or changing the assumptions, keeps all the other paint, time
+  off, people and projects.
 - All paint belongs to a project that exists, and every row is as long as the calendar.
-- A stroke changes no cell outside its block, and Fill the gap changes only free cells.
+
+The proofs stop at these functions' arguments and results. Some claims share short accessors with
+the code, such as `Work.at` and `Account.total`, and suppose that an account's sums don't overflow.
 
 ## What's only tested
 
-- The size of the two discounts, and who gets them. Finishes and shortfalls are compared with a
-  separate, plain model on generated plans.
-- Which skill holds up a project that does finish.
-- That the order of the people changes no date, and that freeing wasted cells moves none.
-- Turning days into minutes and half weeks into dates, the totals, and rounding.
-- All that's drawn or handled. Page tests compare the figures, textures and charts with a plan that
-  was worked out by hand, in site/src/pages.tests. They also try interrupted drags, half-filled
-  forms, damaged files and a second tab.
+- That each button and form calls the right function with the right values, and that its message
+  describes the result. That includes the counts of cells painted, freed or dropped.
+- Whom Fill the gap prefers, and that it paints no more once the project finishes.
+- That the order of the people changes no date.
+- Turning half weeks into dates, the totals by person and by project, and rounding for display.
+- All that's drawn or handled, including undo and saving. Page tests compare the figures, textures
+  and charts with a plan that was worked out by hand, in site/src/pages.tests. They also try
+  interrupted drags, half-filled forms, damaged files and a second tab.
+
+As a check on the definition, a separate, plain model in forecast.tests has to give the same
+finishes, shortfalls, holdups and minutes in every cell, on generated plans and on the sample.
+
+A plan that's read from the browser or a file is checked at run time, and refused if a number is out
+of range, a row is the wrong length, an id is repeated or some paint has no project.
 
 ## The code
 
-site/src/rules has the rules, with no vars or views. The state is in document.stet (the saved plan
-and its history), painter.stet (the brush and the stroke) and dialogs.stet. site/src/views draws it.
+site/src/rules has the rules, with no vars or views, and their longer lemmas are in its proofs
+folder. The state is in document.stet (the saved plan and its history), painter.stet (the brush and
+the stroke) and dialogs.stet. site/src/views draws it.
 
 It uses Stet's look, icons, avatars, dialogs, menus, toasts, tooltips, shortcuts, uploads, undo and,
 for the ledger, data_table. These parts were left out:
