@@ -59,3 +59,13 @@ test "a holdup names its own skill and saving, or says that more help would save
   hire(edit plan, "Sam", [:design, :test], paint)
   expect open_plan(plan).texts(css(".verdict b, .why")) == [skill, why]
 }
+
+test "testers who wait through the whole plan aren't blamed for the launch" {
+  var plan = plan_needing([(0, 20, 2.5)])
+  hire(edit plan, "Bo", [:build], "1 1 1 1 1 1 1 1")
+  hire(edit plan, "Tess", [:test], "1 1 1 1 1 1 1 1")
+  tab = open_plan(plan)
+  expect tab.texts(css(".verdict b, .why"))
+    == ["building", "The plan ends before testing can start"]
+  expect tab.texts(css(".stage.holdup")) == ["Build"]
+}
