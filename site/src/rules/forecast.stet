@@ -1,7 +1,7 @@
 // All that the page predicts from a plan. The brief's rules are the claims on `predict`.
 import ./account { Account }
 import ./burndown {
-  Burndown, account_follows, accounts_for, burn_down, follows, is_finish, is_unbroken,
+  Burndown, account_follows, accounts_for, burn_down, follows, is_finish, is_unbroken, opens,
 }
 import ./cell { Cell, ProjectId }
 import ./definition { finish_of, job_of }
@@ -56,6 +56,7 @@ spec fn is_sound(outlook: Outlook, plan: Plan) -> Bool {
     and is_finish(outlook.finish, burndown)
     and outlook.finish == finish_of(job, plan.weeks * 2)
     and holds_up(outlook.holdup, job, plan.weeks * 2)
+    and opens(outlook.holdup.skill, burndown.steps)
 }
 
 spec fn explain_row(cells: [List<Share>], plan: Plan, outlooks: [Outlook], row: Int) -> Bool {

@@ -22,6 +22,9 @@ pub fn find_holdup(plan: Plan, project: Project, burndown: Burndown) -> Holdup {
   spec job = job_of(plan, project)
   proved require follows(burndown, job) and burndown.steps.size == plan.weeks * 2
   claim holds_up(result, job, plan.weeks * 2)
+
+  // A skill is never blamed unless it had at least one half week in which it could work.
+  claim opens(result.skill, burndown.steps)
   claim every stage: Skill {
     if is_ready(burndown.shortfall, stage) {
       result == Holdup { skill: stage, reason: :unfinished }
