@@ -49,6 +49,8 @@ Where it's silent, the page decides as follows.
   skill in which one more experienced, always free person would save the most time. Ties go to the
   longer stage, and then to the earlier. Help that would delay the launch, by cutting short a
   newcomer's practice, counts as saving nothing.
+- If the plan ends before the stage where it stops can even start, a project is held up by whatever
+  holds up the stages before that one.
 - Fill the gap adds people only to the stage where the work stops. It doesn't hurry an earlier stage
   that already finishes, even if that would make room.
 - Shortening the calendar drops the paint and time off past its end. The form warns only of the paint.
@@ -74,8 +76,8 @@ it's the file to read first.
   are the same minutes that its projects' dates come from.
 - A project has a finish just when its productive time covers all the days that it needs. The finish
   is the first half week that leaves nothing undone, and the shortfall is the need less that time.
-- The skill that holds up each project is the one that the rule above gives, ties included, and the
-  time that one more person would save is exact.
+- The skill that holds up each project is the one that the rules above give, ties included, and the
+  time that one more person would save is exact. It's never a skill whose stage doesn't open.
 - Working out the forecast always ends, and never panics. No other code is proved free of panics.
 
 **Changes to the plan**

@@ -1,5 +1,6 @@
 import ./assumptions { Assumptions }
 import ./fixtures { Sketch, date, hire, plan_needing }
+import ./plan { Days, Weeks }
 import ./sample { sample_plan }
 import ./work { Skill }
 
@@ -62,7 +63,13 @@ fn model_holdup(plan: Plan, project: Project) -> Holdup {
   run = model(plan, project)
   finish = run.finish else {
     stage = run.left.find_where(it => it > 0) else panic("it would have finished")
-    return Holdup { skill: Skill.all[stage], reason: :unfinished }
+    if run.stage_lengths[stage] > 0 {
+      return Holdup { skill: Skill.all[stage], reason: :unfinished }
+    }
+
+    build_days: Days = if stage > 1 { project.build_days } else { 0 }
+    earlier = model_holdup(plan, Project { ..project, build_days, test_days: 0 })
+    return Holdup { skill: earlier.skill, reason: :crowds_out(Skill.all[stage]) }
   }
 
   var best = 0, most_saved = 0, longest = 0
@@ -98,6 +105,13 @@ fn compare_with_model(plan: Plan) {
 
 test "finishes, shortfalls, holdups and each cell's minutes match a plain model" (sketch: Sketch) {
   compare_with_model(sketch.plan())
+}
+
+test "so do those of plans that end while their stages are under way" (sketch: Sketch) {
+  var plan = sketch.plan()
+  weeks: Weeks = each(1, 2)
+  plan.set_calendar(copy plan.start, weeks)
+  compare_with_model(plan)
 }
 
 // Generated projects are so small that their stages seldom last long.

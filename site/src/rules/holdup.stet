@@ -7,12 +7,13 @@ import ./definition {
 }
 import ./plan { Person, Plan, Project, Row }
 import ./step { is_ready }
-import ./work { Skill, amount }
+import ./work { Skill, Work, amount, work_before }
 
 part proofs/holdup
 
 pub type Reason =
   | unfinished  // The work gets no further than this stage.
+  | crowds_out(stage: Skill)  // The work before that stage takes up the whole plan.
   | understaffed(halves_saved: Int)  // One more person would save the most time here.
   | longest  // One more person wouldn't help anywhere, and this stage takes the longest.
 
@@ -26,12 +27,33 @@ pub fn find_holdup(plan: Plan, project: Project, burndown: Burndown) -> Holdup {
   // A skill is never blamed unless it had at least one half week in which it could work.
   claim opens(result.skill, burndown.steps)
   claim every stage: Skill {
-    if is_ready(burndown.shortfall, stage) {
+    if is_ready(burndown.shortfall, stage) and opens(stage, burndown.steps) {
       result == Holdup { skill: stage, reason: :unfinished }
     }
   }
 
-  if burndown.shortfall.open_stage() is some(skill) { return Holdup { skill, reason: :unfinished } }
+  stop = burndown.shortfall.open_stage() else return find_bottleneck(plan, project, burndown)
+  if burndown.spans().any(span => span.stage == stop) {
+    return Holdup { skill: stop, reason: :unfinished }
+  }
+
+  // Nobody could help with a stage that never opens, so the blame lies with the work before it.
+  proof work_never_grows(job, 0, plan.weeks * 2)
+  prove not is_ready(burndown.steps[0].before, stop)
+  earlier = project.before(stop) else panic("a project's first stage opens at once")
+  proof earlier_work_finishes(job, job_of(plan, earlier), stop, plan.weeks * 2)
+  lead_up = burn_down(earlier, plan.rows, plan.halves(), plan.assumptions)
+  skill = find_bottleneck(plan, earlier, lead_up).skill
+  proof unopened_stage_is_untouched(job, skill, plan.weeks * 2)
+  Holdup { skill, reason: :crowds_out(stop) }
+}
+
+// The holdup of a project that finishes.
+fn find_bottleneck(plan: Plan, project: Project, burndown: Burndown) -> Holdup {
+  spec job = job_of(plan, project)
+  proved require follows(burndown, job) and burndown.steps.size == plan.weeks * 2
+  proved require amount(burndown.shortfall) == 0
+  claim holds_up(result, job, plan.weeks * 2) and opens(result.skill, burndown.steps)
 
   // The longest stage isn't always the one to blame. Ending it sooner gains nothing if the next
   // stage's people aren't painted until later, so each stage is tried with more help.
@@ -52,17 +74,26 @@ pub fn find_holdup(plan: Plan, project: Project, burndown: Burndown) -> Holdup {
 }
 
 pub spec fn holds_up(holdup: Holdup, job: Job, halves: Int) -> Bool {
-  left = left_at(job, halves)
-  if amount(left) > 0 {
-    return is_ready(left, holdup.skill) and holdup.reason == :unfinished
+  (skill, left) = (holdup.skill, left_at(job, halves))
+  saved = time_saved(job, skill, halves)
+  match holdup.reason {
+    :unfinished => is_ready(left, skill) and gets_a_turn(job, skill, halves)
+    :crowds_out(stage) => {
+      earlier = job.project.before(stage) else return false
+      is_ready(left, stage)
+        and not gets_a_turn(job, stage, halves)
+        and is_bottleneck(skill, Job { ..job, project: earlier }, halves)
+    }
+    :understaffed(halves_saved) => amount(left) == 0
+      and is_bottleneck(skill, job, halves)
+      and halves_saved == saved
+      and saved > 0
+    :longest => amount(left) == 0 and is_bottleneck(skill, job, halves) and saved == 0
   }
+}
 
-  saved = time_saved(job, holdup.skill, halves)
-  is_bottleneck(holdup.skill, job, halves) and match holdup.reason {
-    :unfinished => false
-    :understaffed(halves_saved) => halves_saved == saved and saved > 0
-    :longest => saved == 0
-  }
+spec fn gets_a_turn(job: Job, stage: Skill, halves: Int) -> Bool {
+  any half in 0..halves { is_ready(left_at(job, half), stage) }
 }
 
 // The project needs this skill, and it outranks every other that the project needs.

@@ -1,4 +1,5 @@
 import ./fixtures { hire, plan_needing }
+import ./plan { Days }
 
 fn holdup_of(plan: Plan) -> Holdup {
   project = plan.projects[0]
@@ -9,6 +10,17 @@ test "a project that falls short is held up where it stalls, not where most work
   var plan = plan_needing([(2.5, 5, 50)])
   hire(edit plan, "Sam", [:design, :build], "1 1")
   expect holdup_of(plan) == Holdup { skill: :build, reason: :unfinished }
+}
+
+test "when testing never opens, the blame goes to the earlier stage that's worth hurrying" {
+  (design_days, build_days, designing, building, skill) = each(
+    (Days.units(175), Days.units(25), "1 1 1 1 1 1 1", "1 1 1 1 1 1 1 1", Skill.design),
+    (Days.units(125), Days.units(25), "1 1 1 1 1", ". . . . . . . 1", Skill.build),
+  )
+  var plan = plan_needing([(design_days, build_days, 2.5)])
+  hire(edit plan, "Dee", [:design], designing)
+  hire(edit plan, "Bo", [:build], building)
+  expect holdup_of(plan) == Holdup { skill, reason: :crowds_out(:test) }
 }
 
 test "a long build holds up the launch when the tester is already waiting" {

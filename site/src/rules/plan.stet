@@ -3,7 +3,7 @@ import json { Json }
 import time
 import ./assumptions { Assumptions }
 import ./cell { Cell, Dab, ProjectId }
-import ./work { Skill, Work, minutes_a_day }
+import ./work { Skill, Work, amount, minutes_a_day, work_before }
 
 pub type PersonId = Int
 pub type Weeks = Int where 1 <= it <= 52, "Plan for 1 to 52 weeks."
@@ -32,6 +32,20 @@ pub fn Project.need(self) -> Work {
     build: @build_days.units * minutes_a_tenth,
     test: @test_days.units * minutes_a_tenth,
   }
+}
+
+// The same project with just the stages that come before this one, if they need any work.
+pub fn Project.before(self, stage: Skill) -> Project? {
+  spec earlier = work_before(stage, @need())
+  claim if result is some(part) {
+    part.id == @id and part.need() == earlier
+  } else {
+    amount(earlier) == 0
+  }
+
+  build_days: Days = if stage == :test { @build_days } else { 0 }
+  if stage == :design or (@design_days == 0 and build_days == 0) { return none }
+  Project { ..self, build_days, test_days: 0 }
 }
 
 // A person is a newcomer to every project that isn't in `knows`.

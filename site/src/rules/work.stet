@@ -32,6 +32,15 @@ pub fn Work.total(self) -> Minutes { @design + @build + @test }
 // The total as claims use it, where it can't overflow.
 pub spec fn amount(work: Work) -> Int { work.design + work.build + work.test }
 
+// The part of the work that has to be done before this stage.
+pub spec fn work_before(stage: Skill, work: Work) -> Work {
+  match stage {
+    :design => Work { design: 0, build: 0, test: 0 }
+    :build => Work { ..work, build: 0, test: 0 }
+    :test => Work { ..work, test: 0 }
+  }
+}
+
 // The one stage that can be worked on. A stage that needs no work is passed over.
 pub fn Work.open_stage(self) -> Skill? {
   claim (result is none) == (amount(self) == 0)

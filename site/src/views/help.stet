@@ -46,7 +46,8 @@ view Rules() {
   </p>
   <h3>"What holds up a launch"</h3>
   <p>
-    "If a project falls short, it’s the stage where the work stops. Otherwise it’s the skill in "
-    "which one more person, who knew the project and was always free, would save the most time."
+    "If a project falls short, it’s the stage where the work stops. If it finishes, or the plan "
+    "ends before that stage can start, it’s the skill in which one more person, who knew the "
+    "project and was always free, would save the most time."
   </p>
 }

@@ -97,6 +97,7 @@ fn explanation(holdup: Holdup, shortfall: Work) -> Text {
   match holdup.reason {
     :understaffed(halves) => "One more {holdup.skill.worker} would save {words.weeks(halves)}"
     :longest => "It's the longest stage"
+    :crowds_out(stage) => "The plan ends before {stage.activity} can start"
     :unfinished => {
       stages = Skill.all.filter(stage => shortfall.at(stage) > 0)
       amounts = stages.map(stage => "{words.day_count(shortfall.at(stage))} {stage.name}")

@@ -114,3 +114,40 @@ proof fn best_trial_is_bottleneck(
     unopened_stage_is_untouched(job, stage, halves)
   }
 }
+
+// Until a stage opens, leaving it and the later ones out changes nothing about the work before it.
+proof fn earlier_work_keeps_step(job: Job, earlier: Job, stage: Skill, last: Int) {
+  require is_lead_up(earlier, job, stage) and last >= 0
+  require every half in 0..last { amount(work_before(stage, left_at(job, half))) > 0 }
+  decreases last
+  claim left_at(earlier, last) == work_before(stage, left_at(job, last))
+  claim every row in job.rows {
+    practice_at(earlier, row, last) == practice_at(job, row, last)
+  }
+
+  if last > 0 {
+    half = last - 1
+    earlier_work_keeps_step(job, earlier, stage, half)
+    prove every row in job.rows { effort_at(earlier, row, half) == effort_at(job, row, half) }
+    prove team_effort(earlier, job.rows, half) == team_effort(job, job.rows, half)
+  }
+}
+
+spec fn is_lead_up(earlier: Job, job: Job, stage: Skill) -> Bool {
+  earlier == Job { ..job, project: earlier.project }
+    and job.helper is none
+    and earlier.project.id == job.project.id
+    and need_of(earlier.project) == work_before(stage, need_of(job.project))
+}
+
+proof fn earlier_work_finishes(job: Job, earlier: Job, stage: Skill, halves: Int) {
+  require is_lead_up(earlier, job, stage) and halves >= 0
+  require is_ready(left_at(job, halves), stage) and not gets_a_turn(job, stage, halves)
+  claim amount(left_at(earlier, halves)) == 0
+
+  prove every half in 0..halves { amount(work_before(stage, left_at(job, half))) > 0 } by {
+    work_never_grows(job, half, halves)
+  }
+
+  earlier_work_keeps_step(job, earlier, stage, halves)
+}
