@@ -1,5 +1,6 @@
 import test_tabs { css }
 import ../pages { open_plan, saved_paint, worked_plan }
+import ../rules/fixtures { hire, plan_needing }
 
 with test_tabs
 
@@ -19,6 +20,19 @@ test "when there isn't room, it says whose skill ran out" {
     tab.click("Fill the gap in Beta")
     expect tab.is_visible("{lead} Beta is still short, as no tester is free in time.")
   }
+}
+
+test "when earlier work leaves no room, it doesn't say that an idle builder isn't free" {
+  (designing, reason) = each(
+    (". . . . . . 1", "no builder is free from Wed Mar 24, when building can start"),
+    (". . . . . . . 1", "the plan ends before building can start"),
+  )
+  var plan = plan_needing([(2.5, 5, 0)])
+  hire(edit plan, "Dee", [:design], designing)
+  hire(edit plan, "Bo", [:build], "")
+  tab = open_plan(plan)
+  tab.click("Fill the gap in Alpha")
+  expect tab.has_text(css(".toasts"), "Alpha is still short, as {reason}.")
 }
 
 test "freeing wasted cells leaves the partly useful ones, and the dates" {
