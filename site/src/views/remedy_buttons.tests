@@ -1,6 +1,6 @@
 import test_tabs { css }
-import ../pages { open_plan, saved_paint, worked_plan }
-import ../rules/fixtures { hire, plan_needing }
+import ../pages { open_plan, saved_paint, saved_plan, worked_plan }
+import ../rules/fixtures { Sketch, hire, plan_needing }
 
 with test_tabs
 
@@ -33,6 +33,19 @@ test "when earlier work leaves no room, it doesn't say that an idle builder isn'
   tab = open_plan(plan)
   tab.click("Fill the gap in Alpha")
   expect tab.has_text(css(".toasts"), "Alpha is still short, as {reason}.")
+}
+
+test "if it says that nobody is free, that's so from the date it gives" (sketch: Sketch) {
+  set_time_limit(120s)
+  tab = open_plan(sketch.plan())
+  if not tab.is_visible("Fill the gap in Alpha") { return }
+  tab.click("Fill the gap in Alpha")
+  (plan, said) = (saved_plan(tab), tab.texts(css(".toasts")).join(""))
+  first = [1, 3, 8, 10, 15, 17, 22, 24].find_where(day => said.contains("Mar {day},")) else 0
+  expect plan.rows.all(row => {
+    is_named = row.person.skills.any(skill => said.contains("no {skill.worker} is free"))
+    not is_named or not row.cells[first..].any(cell => cell.is_free())
+  })
 }
 
 test "freeing wasted cells leaves the partly useful ones, and the dates" {
