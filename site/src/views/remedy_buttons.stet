@@ -1,11 +1,12 @@
 import icons { Icon }
 import widgets/toasts
 import ../document
-import ../rules/burndown { burn_down }
+import ../rules/burndown { Burndown, burn_down }
 import ../rules/calendar
 import ../rules/forecast { Forecast }
-import ../rules/plan { Plan, Project }
+import ../rules/plan { Plan, PlanDate, Project }
 import ../rules/remedies
+import ../rules/work { Skill }
 import ../words
 
 pub view FillButton(project: Project) {
@@ -30,11 +31,19 @@ fn fill(project: Project) {
 fn outcome(plan: Plan, project: Project) -> Text {
   burndown = burn_down(project, plan.rows, plan.halves(), plan.assumptions)
   if burndown.shortfall.open_stage() is some(stage) {
-    return "{project.name} is still short, as no {stage.worker} is free in time."
+    return "{project.name} is still short, as {obstacle(plan.start, burndown, stage)}."
   }
 
   finish = burndown.finish() else panic("a project with no shortfall has finished")
   "{project.name} now finishes on {words.weekday_date(calendar.last_day(plan.start, finish))}."
+}
+
+// Filling doesn't hurry earlier work, so people may well be free before the stage can start.
+fn obstacle(start: PlanDate, burndown: Burndown, stage: Skill) -> Text {
+  span = burndown.spans().first_where(it => it.stage == stage)
+    else return "the plan ends before {stage.activity} can start"
+  opening = words.weekday_date(calendar.first_day(start, span.first))
+  "no {stage.worker} is free from {opening}, when {stage.activity} can start"
 }
 
 pub view FreeButton(forecast: Forecast) {

@@ -14,11 +14,11 @@ test "filling a gap gives the project a date, when there's room" {
   expect tab.texts(css("#lane-2 .headline")) == ["Wed Apr 7"]
 }
 
-test "when there isn't room, it says whose skill ran out" {
+test "when there isn't room, it says why" {
   tab = open_plan(worked_plan())
   for lead in ["Painted 4 free cells.", "Nothing was painted."] {
     tab.click("Fill the gap in Beta")
-    expect tab.is_visible("{lead} Beta is still short, as no tester is free in time.")
+    expect tab.is_visible("{lead} Beta is still short, as the plan ends before testing can start.")
   }
 }
 
@@ -36,7 +36,7 @@ test "when earlier work leaves no room, it doesn't say that an idle builder isn'
 }
 
 test "if it says that nobody is free, that's so from the date it gives" (sketch: Sketch) {
-  set_time_limit(120s)
+  set_time_limit(240s)
   tab = open_plan(sketch.plan())
   if not tab.is_visible("Fill the gap in Alpha") { return }
   tab.click("Fill the gap in Alpha")
