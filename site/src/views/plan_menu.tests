@@ -59,3 +59,12 @@ test "a longer plan keeps its paint and time off, and the new weeks are free" {
   expect saved_paint(tab)
     == ["1 1 1 . . . . off . .", ". 1 12 12 1 . . . . .", ". . . . 1 1 1 . . ."]
 }
+
+test "shortening the plan warns even if all that it drops is time off" {
+  var plan = worked_plan()
+  plan.dab(2, 6, :erase)
+  tab = open_plan(plan)
+  pick(tab, "Start and length…")
+  tab.type("Weeks", "3")
+  expect tab.texts(css("form .warning")) == ["That drops 1 cell of paint or time off."]
+}
