@@ -35,6 +35,11 @@ pub view CalendarForm() {
 }
 
 fn cells_dropped(plan: Plan, weeks: Weeks) -> Int {
+  // There's a warning just when something that was entered lies past the new end.
+  claim (result > 0) == any row in plan.rows {
+    any half, cell in row.cells { half >= weeks * 2 and not cell.is_free() }
+  }
+
   var resized = copy plan
   resized.set_calendar(plan.start, weeks)
   plan.painted_cells() - resized.painted_cells()
