@@ -53,7 +53,7 @@ Where it's silent, the page decides as follows.
   holds up the stages before that one.
 - Fill the gap adds people only to the stage where the work stops. It doesn't hurry an earlier stage
   that already finishes, even if that would make room.
-- Shortening the calendar drops the paint and time off past its end. The form warns only of the paint.
+- Shortening the calendar drops the paint and time off past its end, and the form warns of both.
 - Time off isn't paint, and projects don't paint over it. Early and late are in calendar days.
 
 ## What's proved
@@ -92,6 +92,7 @@ it's the file to read first.
 - Changing the calendar keeps every cell that still fits, and adds only free ones. Adding, editing
   or removing a person or a project, or changing the assumptions, keeps all the other paint, time
   off, people and projects.
+- The count behind the calendar's warning is above 0 just when some paint or time off would be lost.
 - All paint belongs to a project that exists, and every row is as long as the calendar.
 
 The proofs stop at these functions' arguments and results. Some claims share short accessors with

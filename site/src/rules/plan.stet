@@ -260,7 +260,16 @@ pub fn Plan.set_assumptions(edit self, assumptions: Assumptions) {
   @assumptions = assumptions
 }
 
-// The paint keeps its place in the grid, and any that's past the new end is dropped.
+// How many cells of paint or time off would be lost if the plan were cut to this length.
+pub fn Plan.used_cells_after(self, weeks: Weeks) -> Int {
+  claim (result > 0) == any row in @rows {
+    any half, cell in row.cells { half >= weeks * 2 and not cell.is_free() }
+  }
+
+  @rows.sum(row => row.cells[min(weeks, @weeks) * 2..].count(cell => not cell.is_free()))
+}
+
+// Paint and time off keep their places in the grid, and any that's past the new end is dropped.
 pub fn Plan.set_calendar(edit self, start: PlanDate, weeks: Weeks) {
   claim identical(self, Plan { ..old self, start, weeks, rows: @rows })
   claim @rows.size == old @rows.size

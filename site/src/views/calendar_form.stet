@@ -1,5 +1,5 @@
 import ../document
-import ../rules/plan { Plan, PlanDate, Weeks }
+import ../rules/plan { PlanDate, Weeks }
 import ./forms { FormDialog }
 
 pub view CalendarForm() {
@@ -12,7 +12,7 @@ pub view CalendarForm() {
     none
   }
 
-  live dropped = @weeks.map(it => cells_dropped(document.plan, it)) else 0
+  live dropped = @weeks.map(it => document.plan.used_cells_after(it)) else 0
 
   fn save() {
     (some(first_day), some(length)) = (@start, @weeks) else return
@@ -28,19 +28,8 @@ pub view CalendarForm() {
     <label>"Weeks" <input inputmode="numeric" value={edit @weeks}/></label>
     if @dropped > 0 {
       <p class="warning" role="status">
-        "That drops {@dropped.with_noun("painted cell", "painted cells")}."
+        "That drops {@dropped.with_noun("cell", "cells")} of paint or time off."
       </p>
     }
   </FormDialog>
-}
-
-fn cells_dropped(plan: Plan, weeks: Weeks) -> Int {
-  // There's a warning just when something that was entered lies past the new end.
-  claim (result > 0) == any row in plan.rows {
-    any half, cell in row.cells { half >= weeks * 2 and not cell.is_free() }
-  }
-
-  var resized = copy plan
-  resized.set_calendar(plan.start, weeks)
-  plan.painted_cells() - resized.painted_cells()
 }

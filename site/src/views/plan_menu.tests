@@ -16,14 +16,14 @@ test "a later start moves the finish by whole weeks" {
   expect tab.texts(css("#lane-1 .headline strong")) == ["Wed Mar 31"]
 }
 
-test "shortening the plan warns of the paint that it drops" {
+test "shortening the plan warns of all that it drops" {
   tab = open_plan(worked_plan())
   pick(tab, "Start and length…")
   tab.type("Weeks", "")
   tab.click("Save")
   expect tab.is_visible("Enter a date, and from 1 to 52 weeks.")
   tab.type("Weeks", "2")
-  expect tab.is_visible("That drops 4 painted cells.")
+  expect tab.is_visible("That drops 5 cells of paint or time off.")
   tab.click("Save")
   expect saved_paint(tab) == ["1 1 1 .", ". 1 12 12", ". . . ."]
 }
