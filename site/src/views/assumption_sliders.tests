@@ -32,3 +32,13 @@ test "an adjustment after painting is a step of its own" {
   tab.click("Undo")
   expect saved_plan(tab) == painted
 }
+
+test "Undo brings back the assumptions that the usual values replaced" {
+  tab = open_plan(worked_plan())
+  tab.click("Assumptions")
+  tab.type("Time to reach full pace", "5")
+  tab.click("Use the usual values")
+  tab.press("escape")
+  tab.click("Undo")
+  expect saved_plan(tab).assumptions.learning_weeks == 5
+}
