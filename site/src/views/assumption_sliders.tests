@@ -1,4 +1,4 @@
-import test_tabs { css }
+import test_tabs { BrowserTab, css }
 import ../pages { cell_at, open_plan, saved_plan, textures, worked_plan }
 
 with test_tabs
@@ -41,4 +41,35 @@ test "Undo brings back the assumptions that the usual values replaced" {
   tab.press("escape")
   tab.click("Undo")
   expect saved_plan(tab).assumptions.learning_weeks == 5
+}
+
+type Move = slide | use_usual | reopen
+
+fn learning_weeks(tab: BrowserTab) -> Int { saved_plan(tab).assumptions.learning_weeks }
+
+test "Undo can reach every setting that was left in the panel or reset, in any run of moves" {
+  set_time_limit(120s)
+  tab = open_plan(worked_plan())
+  tab.click("Assumptions")
+  var settled: List<Int> = [learning_weeks(tab)]
+  for at, move in [Move.slide, Move.all[each(0..3)], Move.all[each(0..3)], Move.all[each(0..3)]] {
+    if move != :slide { settled.push(learning_weeks(tab)) }
+    match move {
+      :slide => tab.type("Time to reach full pace", "{3 + at}")
+      :use_usual => tab.click("Use the usual values")
+      :reopen => {
+        tab.press("escape")
+        tab.click("Assumptions")
+      }
+    }
+  }
+
+  tab.press("escape")
+  var reached: List<Int> = [learning_weeks(tab)]
+  while not tab.is_disabled("Undo") {
+    tab.click("Undo")
+    reached.push(learning_weeks(tab))
+  }
+
+  expect settled.filter(it => not reached.has(it)) == []
 }
