@@ -21,7 +21,7 @@ It's written in Stet, whose pages are experimental, and has been tried only in C
   the board, erases the cells that do no good at all.
 - **Assumptions** sets what switching and learning cost. **Plan** sets the calendar, downloads or
   opens a file, and starts over. Changes can be undone until the page is reloaded or another tab
-  changes the plan.
+  changes the plan. The slides of one visit to Assumptions are one step.
 - Press **?** for the keys. On a touch screen, scroll sideways by the charts, or pick Inspect.
 
 ## The rules

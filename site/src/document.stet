@@ -9,7 +9,7 @@ import ./rules/sample { sample_plan }
 var first_plan = sample_plan(coming_monday())
 var history = undo.History<Plan>.new(max_steps: 200)
 pub var previous: Plan? = none  // The plan before the latest change, undo or redo.
-var is_adjusting = false        // Whether the latest change was to the assumptions.
+var is_adjusting = false        // Whether the latest change began or continued a run of slides.
 
 // After another tab has changed the plan, Undo here would erase that tab's work.
 live saved = storage.slot("plan", @first_plan, on.outside_change: forget_history())
@@ -40,6 +40,9 @@ pub fn assume(assumptions: Assumptions) {
   if @is_adjusting { @saved.set(next) } else { commit(next) }
   @is_adjusting = true
 }
+
+// The next slide will be a step of its own.
+pub fn end_adjusting() { @is_adjusting = false }
 
 pub fn undo_change() {
   var current = copy @plan

@@ -11,6 +11,8 @@ pub view AssumptionsButton() {
 }
 
 view Sliders(now: Assumptions) {
+  task begin_visit { document.end_adjusting() }
+
   <div class="stack">
     <label>
       <span>"Lost to each extra project" <b>"{now.switching_cost}%"</b></span>
@@ -47,6 +49,8 @@ view Sliders(now: Assumptions) {
         on.input={document.assume(Assumptions { ..now, learning_weeks: value })}
       />
     </label>
-    <button class="small" on.click={document.assume(Assumptions {})}>"Use the usual values"</button>
+    <button class="small" on.click={document.change(plan => plan.set_assumptions(Assumptions {}))}>
+      "Use the usual values"
+    </button>
   </div>
 }
