@@ -1,5 +1,6 @@
 import test_tabs { css }
 import ../pages { open_plan, worked_plan }
+import ../rules/assumptions { Assumptions }
 import ../rules/fixtures { date, hire, plan_needing }
 import ../rules/plan { Days }
 
@@ -68,4 +69,13 @@ test "testers who wait through the whole plan aren't blamed for the launch" {
   expect tab.texts(css(".verdict b, .why"))
     == ["building", "The plan ends before testing can start"]
   expect tab.texts(css(".stage.holdup")) == ["Build"]
+}
+
+test "a project that's just over one cell short doesn't look as if one cell would do" {
+  var plan = plan_needing([(0, 3.9, 0)])
+  plan.set_assumptions(Assumptions { starting_pace: 55 })
+  hire(edit plan, "Nia", [:build], "1", knows: [])
+
+  // Nia does 1.375 days, which leaves 2.525.
+  expect open_plan(plan).texts(css(".badge, .why")) == ["2.6 days short", "Days left: 2.6 build"]
 }
