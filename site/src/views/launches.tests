@@ -1,5 +1,5 @@
 import test_tabs { css }
-import ../pages { open_plan, worked_plan }
+import ../pages { cell_at, open_plan, worked_plan }
 import ../rules/assumptions { Assumptions }
 import ../rules/fixtures { date, hire, plan_needing }
 import ../rules/plan { Days }
@@ -78,4 +78,29 @@ test "a project that's just over one cell short doesn't look as if one cell woul
 
   // Nia does 1.375 days, which leaves 2.525.
   expect open_plan(plan).texts(css(".badge, .why")) == ["2.6 days short", "Days left: 2.6 build"]
+}
+
+type Tenths = Decimal(1)
+
+// Each of these paces leaves a different fraction of a tenth of a day.
+test "wherever work that's left is shown, it's the least number of tenths that would cover it" {
+  starting_pace = each(40, 41, 42, 43)
+  var plan = plan_needing([(0, 3.9, 1)])
+  plan.set_assumptions(Assumptions { starting_pace })
+  hire(edit plan, "Nia", [:build], "1", knows: [])
+  hire(edit plan, "Tess", [:test], ". 1")
+  building = 39 * 48 - 12 * starting_pace
+  tab = open_plan(plan)
+  tab.hover(cell_at(1, 1))
+  figures = [
+    (tab.texts(css(".badge"))[0], "", building + 480),
+    (tab.texts(css(".why"))[0], "Days left: ", building),
+    (tab.texts(css(".inspector .share p span"))[0], "waiting on ", building),
+    (tab.name_of(css(".chart > svg")), "days to ", building + 480),
+  ]
+  for (text, lead, minutes) in figures {
+    rest = if lead.is_empty() { text } else { text.cut_text(lead).1 else panic("no figure") }
+    shown = Tenths.read(rest.cut(' ').0) else panic("that isn't a number of days")
+    expect minutes <= shown.units * 48 < minutes + 48
+  }
 }
