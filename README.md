@@ -44,7 +44,7 @@ Where it's silent, the page decides as follows.
   on earlier work (hatched), or when the work that's left takes other skills or isn't enough to use
   it (dotted). In a stage's last half week, the rows nearer the top get the credit.
 - A shortfall is all the work that's left at the end of the grid, so it includes later stages that
-  are painted but never open.
+  are painted but never open. It's shown rounded up to a tenth of a day.
 - A project that falls short is held up by the stage where it stops. Any other is held up by the
   skill in which one more experienced, always free person would save the most time. Ties go to the
   longer stage, and then to the earlier. Help that would delay the launch, by cutting short a

@@ -6,7 +6,7 @@ import ./rules/calendar
 import ./rules/plan { PlanDate }
 import ./rules/work { Minutes, minutes_a_day }
 
-// To the nearest tenth. Only no time at all is written as 0, so a shortfall never looks met.
+// To the nearest tenth. Only no time at all is written as 0.
 fn count_in(minutes: Minutes, unit: Minutes) -> Text {
   nearest = (minutes * 10 + unit / 2) / unit
   tenths = if minutes > 0 { max(1, nearest) } else { 0 }
@@ -21,6 +21,16 @@ pub fn days(minutes: Minutes) -> Text {
   count = day_count(minutes)
   if count == "1" { "1 day" } else { "{count} days" }
 }
+
+// Work that's left is rounded up to a tenth of a day, so that the figure shown would cover it.
+pub fn rounded_up(left: Minutes) -> Minutes {
+  claim left <= result < left + 48 and result % 48 == 0
+
+  tenth = minutes_a_day / 10
+  left.ceil_div(tenth) * tenth
+}
+
+pub fn days_left(left: Minutes) -> Text { days(rounded_up(left)) }
 
 pub fn short_date(date: Date) -> Text { locale.date(date, style: :month_and_day) }
 

@@ -38,7 +38,7 @@ fn explanation(share: Share) -> Text {
   wasted = "{words.hours(account.wasted())} wasted"
   stage = share.left.open_stage() else return "{wasted}, as the project is already finished"
   if account.waiting > 0 {
-    return "{wasted}, waiting on {words.days(share.left.at(stage))} of {stage.activity}"
+    return "{wasted}, waiting on {words.days_left(share.left.at(stage))} of {stage.activity}"
   }
 
   if account.unskilled > 0 {

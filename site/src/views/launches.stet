@@ -68,7 +68,7 @@ view Verdict(outlook: Outlook) {
         if outlook.project.target is some(target) { <Margin finish={date} target={target}/> }
       } else {
         <strong class="danger">"No finish date"</strong>
-        <span class="badge danger">"{words.days(shortfall.total())} short"</span>
+        <span class="badge danger">"{words.days_left(shortfall.total())} short"</span>
       }
     </p>
     <p class="holdup">
@@ -100,7 +100,11 @@ fn explanation(holdup: Holdup, shortfall: Work) -> Text {
     :crowds_out(stage) => "The plan ends before {stage.activity} can start"
     :unfinished => {
       stages = Skill.all.filter(stage => shortfall.at(stage) > 0)
-      amounts = stages.map(stage => "{words.day_count(shortfall.at(stage))} {stage.name}")
+      amounts = stages.map(stage => {
+        count = words.day_count(words.rounded_up(shortfall.at(stage)))
+        "{count} {stage.name}"
+      })
+
       "Days left: {amounts.join(", ")}"
     }
   }
