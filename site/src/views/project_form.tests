@@ -1,4 +1,4 @@
-import test_tabs { css, role }
+import test_tabs { css, open_tab, role }
 import ../pages { cell_at, open_plan, saved_paint, saved_plan, worked_plan }
 import ../rules/fixtures { date }
 
@@ -61,4 +61,14 @@ test "editing a project keeps all the paint, and removing it keeps the rest" {
   tab.click("Edit Alpha")
   tab.click("Remove")
   expect saved_paint(tab) == [". . . . . . . off", ". . 2 2 . . . .", ". . . . . . . ."]
+}
+
+test "a half-filled form outlasts a cell that's painted in another tab" {
+  tab = open_plan(worked_plan())
+  tab.click("Add project")
+  tab.type("Name", "Round-ups")
+  other = open_tab("/")
+  other.press_in(css("#grid"), "t")
+  other.press("space")
+  expect tab.count(css("form")) == 1 and tab.value("Name") == "Round-ups"
 }
