@@ -22,6 +22,7 @@ It's written in Stet, whose pages are experimental, and has been tried only in C
 - **Assumptions** sets what switching and learning cost. **Plan** sets the calendar, downloads or
   opens a file, and starts over. Changes can be undone until the page is reloaded or another tab
   changes the plan. The slides of one visit to Assumptions are one step.
+- An open form closes, unsaved, if another tab changes the person, project or calendar that it shows.
 - Press **?** for the keys. On a touch screen, scroll sideways by the charts, or pick Inspect.
 
 ## The rules

@@ -1,20 +1,35 @@
 // Which dialog is open.
 import ./document
-import ./rules/plan { Person, Project }
+import ./rules/plan { Person, Plan, Project }
 
 // A form that's given none adds a new person or project.
 pub type Dialog = person(Person?) | project(Project?) | calendar | file | help
 
 pub var current: Dialog? = none
+var plan_at_opening: Plan? = none
 
-pub fn open(dialog: Dialog) { @current = dialog }
+pub fn open(dialog: Dialog) {
+  @current = dialog
+  @plan_at_opening = document.plan
+}
 
 pub fn close() { @current = none }
 
-// A form is filled in from the plan as it stood. Saving it after another tab's change would
-// quietly reverse that change.
+// A form is filled in from the plan as it stood. If another tab changes what it shows, saving it
+// would quietly reverse that change. This also closes the form of something that's removed.
 task close_stale_form {
   restart on document.plan
 
-  close()
+  (some(dialog), some(was)) = (@current, @plan_at_opening) else return
+  if is_stale(dialog, was, document.plan) { close() }
+}
+
+fn is_stale(dialog: Dialog, was: Plan, now: Plan) -> Bool {
+  match dialog {
+    :person(some(person)) => not now.rows.any(row => row.person == person)
+    :project(some(project)) =>
+      not now.projects.has(project) or now.veterans_of(project.id) != was.veterans_of(project.id)
+    :calendar => (now.start, now.weeks) != (was.start, was.weeks)
+    :person(none) | :project(none) | :file | :help => false
+  }
 }
