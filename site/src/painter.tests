@@ -148,3 +148,13 @@ test "the cursor stays in the grid when its row is taken away" {
   tab.press("ctrl+shift+z")
   expect tab.texts(css(".inspector > p strong")) == ["Bo"]
 }
+
+test "tabbing back into a long grid shows the cell that Space would paint" {
+  var plan = worked_plan()
+  plan.set_calendar(copy plan.start, 52)
+  tab = open_plan(plan)
+  tab.press_in(css("#grid"), "end")
+  for key in ["tab", "shift+tab"] { tab.press(key) }
+  expect tab.is_focused(css("#grid"))
+  expect tab.bounding_box(css(".cursor")).x < tab.bounding_box(css(".total .trail")).x
+}
