@@ -1,6 +1,6 @@
 import test_tabs { BrowserTab, css }
 import ./pages { cell_at, open_plan, saved_paint, saved_plan, textures, worked_plan }
-import ./rules/fixtures { plan_needing }
+import ./rules/fixtures { hire, plan_needing }
 
 with test_tabs
 
@@ -157,4 +157,24 @@ test "tabbing back into a long grid shows the cell that Space would paint" {
   for key in ["tab", "shift+tab"] { tab.press(key) }
   expect tab.is_focused(css("#grid"))
   expect tab.bounding_box(css(".cursor")).x < tab.bounding_box(css(".total .trail")).x
+}
+
+test "the cursor is in view after a Tab into the grid, from either side and in any corner" {
+  set_time_limit(120s)
+  var plan = worked_plan()
+  plan.set_calendar(copy plan.start, 26)
+  for at in 0..12 { hire(edit plan, "Person {at}", [:build], "") }
+  (neighbor, key) = each(("Add person", "tab"), ("Edit Dee", "shift+tab"))
+  tab = open_plan(plan)
+  tab.resize(1000, 500)
+  for corner in [["ctrl+home"], ["ctrl+home", "end"], ["ctrl+end"], ["ctrl+end", "home"]] {
+    for move in corner { tab.press_in(css("#grid"), move) }
+    tab.focus(neighbor)
+    tab.press(key)
+    ring = tab.bounding_box(css(".cursor"))
+    (lead, trail) = (tab.bounding_box(css(".total .lead")), tab.bounding_box(css(".total .trail")))
+    brushes = tab.bounding_box(css(".brushes"))
+    expect lead.x + lead.width < ring.x + ring.width / 2.0 < trail.x
+    expect brushes.y + brushes.height < ring.y + ring.height / 2.0 < 500.0
+  }
 }
