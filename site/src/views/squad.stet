@@ -37,6 +37,7 @@ pub view Squad(forecast: Forecast) {
     tabindex="0"
     class.can-paint={painter.brush != :inspect}
     on.keydown={if event.target_is_self { press_key(event) }}
+    on.keyup={if event.target_is_self and event.key == "Tab" { reveal_cursor() }}
     on.focus={painter.set_focused(true)}
     on.blur={painter.set_focused(false)}
   >
