@@ -12,6 +12,25 @@ It's written in Stet, whose pages are experimental, and has been tried only in C
     stet test           # runs its tests, many of them in Chromium
     stet release        # writes the site to site/dist
 
+## Open questions
+
+The brief doesn't settle these. Each says what the page does now, and what it could do instead.
+
+1. **Should the plan know today's date?** It doesn't, so in a plan that began weeks ago, Fill the gap
+   paints half weeks that have passed, and gives a date that relies on them. It could start from today.
+2. **Should a slow earlier stage be blamed for a shortfall, and hurried?** If design ends late and
+   leaves building one half week, the page blames building, and Fill the gap stops short though
+   designers are free. It could blame, and paint, the skill that would get the most done.
+3. **May more paint lose a launch its date?** It can. An extra designer ends design sooner, so a
+   newcomer who designs and then tests has less practice, and tests too slowly. It couldn't happen if
+   people learned in all their painted time, but then waiting wouldn't be wholly wasted.
+4. **Should paint and time off keep their dates when the start moves?** They move with it, as the
+   form says, so rolling a plan on by a week moves everyone's leave. They could stay where they are.
+5. **Should the shortfall include work that's painted but never reached?** It does, so a tenth of a
+   day of missing design can show as weeks short. It could count only what's unpainted.
+6. **Should starting over, or opening a file, ask first?** Neither does, and after a reload Undo
+   can't bring the old plan back. The page could ask, or keep the plan that was replaced.
+
 ## Using it
 
 - Pick a project and **drag** over the grid. The dates follow as you go, and Escape calls it off.
@@ -102,7 +121,8 @@ the code, such as `Work.at` and `Account.total`, and suppose that an account's s
 ## What's only tested
 
 - That each button and form calls the right function with the right values, and that its message
-  describes the result. That includes the counts of cells painted, freed or dropped.
+  describes the result. That includes the exact counts of cells painted, freed or dropped, and the
+  reason that Fill the gap gives for stopping short.
 - Whom Fill the gap prefers, and that it paints no more once the project finishes.
 - That the order of the people changes no date.
 - Turning half weeks into dates, the totals by person and by project, and rounding for display.
