@@ -129,7 +129,6 @@ proof fn earlier_work_keeps_step(job: Job, earlier: Job, stage: Skill, last: Int
     half = last - 1
     earlier_work_keeps_step(job, earlier, stage, half)
     prove every row in job.rows { effort_at(earlier, row, half) == effort_at(job, row, half) }
-    prove team_effort(earlier, job.rows, half) == team_effort(job, job.rows, half)
   }
 }
 
