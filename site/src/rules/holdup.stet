@@ -7,7 +7,7 @@ import ./definition {
 }
 import ./plan { Person, Plan, Project, Row }
 import ./step { is_ready }
-import ./work { Skill, Work, amount, work_before }
+import ./work { Skill, amount, work_before }
 
 part proofs/holdup
 

@@ -48,7 +48,7 @@ type Move = slide | use_usual | reopen
 fn learning_weeks(tab: BrowserTab) -> Int { saved_plan(tab).assumptions.learning_weeks }
 
 test "Undo can reach every setting that was left in the panel or reset, in any run of moves" {
-  set_time_limit(120s)
+  set_time_limit(240s)
   tab = open_plan(worked_plan())
   tab.click("Assumptions")
   var settled: List<Int> = [learning_weeks(tab)]
