@@ -12,35 +12,17 @@ It's written in Stet, whose pages are experimental, and has been tried only in C
     stet test           # runs its tests, many of them in Chromium
     stet release        # writes the site to site/dist
 
-## Open questions
-
-The brief doesn't settle these. Each says what the page does now, and what it could do instead.
-
-1. **Should the plan know today's date?** It doesn't, so in a plan that began weeks ago, Fill the gap
-   paints half weeks that have passed, and gives a date that relies on them. It could start from today.
-2. **Should a slow earlier stage be blamed for a shortfall, and hurried?** If design ends late and
-   leaves building one half week, the page blames building, and Fill the gap stops short though
-   designers are free. It could blame, and paint, the skill that would get the most done.
-3. **May more paint lose a launch its date?** It can. An extra designer ends design sooner, so a
-   newcomer who designs and then tests has less practice, and tests too slowly. It couldn't happen if
-   people learned in all their painted time, but then waiting wouldn't be wholly wasted.
-4. **Should paint and time off keep their dates when the start moves?** They move with it, as the
-   form says, so rolling a plan on by a week moves everyone's leave. They could stay where they are.
-5. **Should the shortfall include work that's painted but never reached?** It does, so a tenth of a
-   day of missing design can show as weeks short. It could count only what's unpainted.
-6. **Should starting over, or opening a file, ask first?** Neither does, and after a reload Undo
-   can't bring the old plan back. The page could ask, or keep the plan that was replaced.
-
 ## Using it
 
 - Pick a project and **drag** over the grid. The dates follow as you go, and Escape calls it off.
   Hold **Shift** to split cells between projects. Point at a cell to see where its hours went.
 - **Click a name** to change a person's skills, or a project's days of work and target date.
 - **Fill the gap** paints free people onto a project that falls short. **Free wasted cells**, under
-  the board, erases the cells that do no good at all.
+  the board, erases the cells that do no good at all, unless they wait on such a project.
 - **Assumptions** sets what switching and learning cost. **Plan** sets the calendar, downloads or
-  opens a file, and starts over. Changes can be undone until the page is reloaded or another tab
-  changes the plan. The slides of one visit to Assumptions are one step.
+  opens a file, and starts over. It asks before it replaces a plan. Changes can be undone until the
+  page is reloaded or another tab changes the plan. The slides of one visit to Assumptions are one
+  step.
 - An open form closes, unsaved, if another tab changes the person, project or calendar that it shows.
 - Press **?** for the keys. On a touch screen, scroll sideways by the charts, or pick Inspect.
 
@@ -52,29 +34,72 @@ The brief gives three.
 2. Every painted cell is accounted for as productive, overhead or wasted.
 3. A project without enough effort painted shows its shortfall, and gets no finish date.
 
-Where it's silent, the page decides as follows.
+The owner has added three.
+
+4. No skill is blamed for a shortfall if one more person with another skill would leave less undone.
+5. Free wasted cells moves no finish, and never erases paint that waits on a project with no finish
+   date.
+6. A plan with anything in it is never replaced without the user's saying so.
+
+The rest are as follows.
+
+**Time and work**
 
 - A cell is 2.5 days, and ends on a Wednesday or a Friday. A plan runs for 1 to 52 weeks.
+- The plan has no today. Half weeks that have passed count like any others, and Fill the gap may
+  paint them.
 - A stage opens in the half week *after* the one before it ends. A stage of 0 days is skipped.
 - Up to three projects share a cell equally. Each after the first takes 20% off every share, even
   if its own share is wasted.
 - A newcomer is anyone who isn't marked as knowing the project. They start at 40% of full pace, and
   reach it after two full weeks of work on that project. Waiting teaches them nothing.
+- More paint may lose a launch its date. An extra designer ends design sooner, so a newcomer who
+  designs and then tests has less practice, and may test too slowly.
+- Time is counted in whole minutes, with 480 to a day and 1,200 to a cell. Days of work, shares and
+  switching all come out exact. What a newcomer gets done in each share is rounded down to a minute,
+  and the fraction that's lost counts as learning.
+- Days and hours are shown to the nearest tenth, and only no time at all is shown as 0. Work that's
+  left is rounded up to a tenth of a day instead.
 - One cell can be partly productive, partly overhead and partly wasted. Time is wasted when it waits
   on earlier work (hatched), or when the work that's left takes other skills or isn't enough to use
   it (dotted). In a stage's last half week, the rows nearer the top get the credit.
 - A shortfall is all the work that's left at the end of the grid, so it includes later stages that
-  are painted but never open. It's shown rounded up to a tenth of a day.
-- A project that falls short is held up by the stage where it stops. Any other is held up by the
-  skill in which one more experienced, always free person would save the most time. Ties go to the
+  are painted but never open.
+- Time off isn't paint, and projects don't paint over it. Early and late are in calendar days.
+
+**What holds up a launch**
+
+The page tries one more experienced, always free person in each skill.
+
+- A project that finishes is held up by the skill in which they'd save the most time. Ties go to the
   longer stage, and then to the earlier. Help that would delay the launch, by cutting short a
   newcomer's practice, counts as saving nothing.
-- If the plan ends before the stage where it stops can even start, a project is held up by whatever
-  holds up the stages before that one.
+- A project with no finish date is held up by the skill in which they'd leave the least work undone,
+  in exact minutes. If several would finish it, the soonest wins, and any other tie goes to the
+  later stage. A line says when it would then finish, or how short it would still be.
+- If no extra person would leave less undone than now, there's no such line, and it's held up by the
+  stage where it stops. If the plan ends before that stage can start, it's held up by whatever holds
+  up the stages before that one. Help that would leave more undone counts as no help.
+- Whichever skill is blamed, a project with no finish date shows the days left in each stage, or
+  else that the plan ends before the stage where it stops can start.
+
+**Changing the plan**
+
 - Fill the gap adds people only to the stage where the work stops. It doesn't hurry an earlier stage
-  that already finishes, even if that would make room.
-- Shortening the calendar drops the paint and time off past its end, and the form warns of both.
-- Time off isn't paint, and projects don't paint over it. Early and late are in calendar days.
+  that already finishes, even if that would make room, or is the one that's blamed.
+- Free wasted cells keeps any cell, split or whole, that has time waiting on earlier work for a
+  project with no finish date. Such a cell stays hatched, and the ledger counts it as wasted. The
+  button counts only what it will erase, and is hidden if that's nothing. Its message says how many
+  wholly wasted cells it kept.
+- Paint and time off move with the start. Shortening the calendar drops those past its end, and the
+  form warns of both.
+- Starting an empty plan, starting from the sample and opening a file ask first, unless the present
+  plan has neither people nor projects, or is the same as the new one. A damaged file is refused
+  with no question.
+- The question counts the present plan's people and projects. Replace is one step to undo, and
+  Download saves the present plan and leaves the question open. Cancel has the focus at first, and
+  like Escape it changes nothing. If another tab changes the plan, the question closes and nothing
+  is replaced.
 
 ## What's proved
 
