@@ -79,7 +79,7 @@ The page tries one more experienced, always free person in each skill.
   later stage. A line says when it would then finish, or how short it would still be.
 - If no extra person would leave less undone than now, there's no such line, and it's held up by the
   stage where it stops. If the plan ends before that stage can start, it's held up by whatever holds
-  up the stages before that one. Help that would leave more undone counts as no help.
+  up the stages before that one.
 - Whichever skill is blamed, a project with no finish date shows the days left in each stage, or
   else that the plan ends before the stage where it stops can start.
 

@@ -60,6 +60,24 @@ fn model(plan: Plan, project: Project, helped: Int? = none) -> Run {
 }
 
 fn model_holdup(plan: Plan, project: Project) -> Holdup {
+  var holdup = model_plain_holdup(plan, project)
+  shortfall = model(plan, project).left.sum()
+  var least = shortfall, soonest = 999
+  for stage in [2, 1, 0] {
+    run = model(plan, project, helped: stage)
+    (left, finish) = (run.left.sum(), run.finish else 999)
+    if left < least or (shortfall > 0 and finish < soonest) {
+      (least, soonest) = (left, finish)
+      holdup.skill = Skill.all[stage]
+      holdup.prospect = if left == 0 { :finishes(finish) } else { :falls_short(left) }
+    }
+  }
+
+  holdup
+}
+
+// The holdup where there's no shortfall, or none that one more person would cut.
+fn model_plain_holdup(plan: Plan, project: Project) -> Holdup {
   run = model(plan, project)
   finish = run.finish else {
     stage = run.left.find_where(it => it > 0) else panic("it would have finished")
@@ -68,7 +86,7 @@ fn model_holdup(plan: Plan, project: Project) -> Holdup {
     }
 
     build_days: Days = if stage > 1 { project.build_days } else { 0 }
-    earlier = model_holdup(plan, Project { ..project, build_days, test_days: 0 })
+    earlier = model_plain_holdup(plan, Project { ..project, build_days, test_days: 0 })
     return Holdup { skill: earlier.skill, reason: :crowds_out(Skill.all[stage]) }
   }
 

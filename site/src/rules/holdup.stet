@@ -7,17 +7,21 @@ import ./definition {
 }
 import ./plan { Person, Plan, Project, Row }
 import ./step { is_ready }
-import ./work { Skill, amount, work_before }
+import ./work { Minutes, Skill, amount, work_before }
 
 part proofs/holdup
 
 pub type Reason =
-  | unfinished  // The work gets no further than this stage.
+  | unfinished  // The plan ends with a stage under way.
   | crowds_out(stage: Skill)  // The work before that stage takes up the whole plan.
   | understaffed(halves_saved: Int)  // One more person would save the most time here.
   | longest  // One more person wouldn't help anywhere, and this stage takes the longest.
 
-pub data Holdup { skill: Skill, reason: Reason }
+// How a project would end with one more person.
+pub type Prospect = finishes(half: Size) | falls_short(left: Minutes)
+
+// There's a `prospect` only if one more person with this skill would cut a shortfall.
+pub data Holdup { skill: Skill, reason: Reason, prospect: Prospect? = none }
 
 pub fn find_holdup(plan: Plan, project: Project, burndown: Burndown) -> Holdup {
   spec job = job_of(plan, project)
@@ -28,11 +32,45 @@ pub fn find_holdup(plan: Plan, project: Project, burndown: Burndown) -> Holdup {
   claim opens(result.skill, burndown.steps)
   claim every stage: Skill {
     if is_ready(burndown.shortfall, stage) and opens(stage, burndown.steps) {
-      result == Holdup { skill: stage, reason: :unfinished }
+      result.reason == :unfinished
+    }
+  }
+
+  // If someone with another skill would cut the shortfall, one with this skill cuts it as much.
+  claim every other: Skill {
+    undone = left_with_help(job, other, plan.weeks * 2)
+    if undone < amount(burndown.shortfall) {
+      left_with_help(job, result.skill, plan.weeks * 2) <= undone
     }
   }
 
   stop = burndown.shortfall.open_stage() else return find_bottleneck(plan, project, burndown)
+  at_stop = find_stoppage(plan, project, burndown, stop)
+  (skill, prospect) = find_best_help(plan, project, burndown) else return at_stop
+  Holdup { skill, reason: at_stop.reason, prospect }
+}
+
+// The skill in which one more person would cut the shortfall most, if any would cut it.
+fn find_best_help(plan: Plan, project: Project, burndown: Burndown) -> (Skill, Prospect)? {
+  trials = burndown.spans().map(span => {
+    helped = burn_down_with_help(plan, project, span.stage)
+    (span.stage, helped.shortfall.total(), helped.finish())
+  })
+
+  (best, undone, finish) =
+    try trials.min_by(((skill, left, last)) => (left, last else plan.halves(), -Int(skill)))
+  if undone >= burndown.shortfall.total() { return none }
+  (best, if finish is some(half) { :finishes(half) } else { :falls_short(undone) })
+}
+
+// The holdup of a project that falls short, going just by the stage where it stops.
+fn find_stoppage(plan: Plan, project: Project, burndown: Burndown, stop: Skill) -> Holdup {
+  spec job = job_of(plan, project)
+  proved require follows(burndown, job) and burndown.steps.size == plan.weeks * 2
+  proved require is_ready(burndown.shortfall, stop)
+  claim fits_reason(result, job, plan.weeks * 2) and opens(result.skill, burndown.steps)
+  claim result.prospect is none and tells_stop(result.reason, job, plan.weeks * 2)
+
   if burndown.spans().any(span => span.stage == stop) {
     return Holdup { skill: stop, reason: :unfinished }
   }
@@ -53,13 +91,14 @@ fn find_bottleneck(plan: Plan, project: Project, burndown: Burndown) -> Holdup {
   spec job = job_of(plan, project)
   proved require follows(burndown, job) and burndown.steps.size == plan.weeks * 2
   proved require amount(burndown.shortfall) == 0
-  claim holds_up(result, job, plan.weeks * 2) and opens(result.skill, burndown.steps)
+  claim fits_reason(result, job, plan.weeks * 2) and opens(result.skill, burndown.steps)
+  claim result.prospect is none
 
   // The longest stage isn't always the one to blame. Ending it sooner gains nothing if the next
   // stage's people aren't painted until later, so each stage is tried with more help.
   finish = burndown.finish() else panic("a project with no shortfall has finished")
   trials = burndown.spans().map(span => {
-    sooner = finish_with_help(plan, project, span.stage) else finish
+    sooner = burn_down_with_help(plan, project, span.stage).finish() else finish
     (span, max(0, finish - sooner))
   })
 
@@ -74,6 +113,61 @@ fn find_bottleneck(plan: Plan, project: Project, burndown: Burndown) -> Holdup {
 }
 
 pub spec fn holds_up(holdup: Holdup, job: Job, halves: Int) -> Bool {
+  prospect =
+    holdup.prospect else return is_past_help(job, halves) and fits_reason(holdup, job, halves)
+  helps_most(holdup.skill, job, halves)
+    and is_prospect(prospect, job, holdup.skill, halves)
+    and tells_stop(holdup.reason, job, halves)
+}
+
+// The work that would be left at the end, with one more person.
+spec fn left_with_help(job: Job, skill: Skill, halves: Int) -> Int {
+  amount(left_at(Job { ..job, helper: skill }, halves))
+}
+
+// No extra person would leave less undone.
+spec fn is_past_help(job: Job, halves: Int) -> Bool {
+  every skill: Skill {
+    left_with_help(job, skill, halves) >= amount(left_at(job, halves))
+  }
+}
+
+spec fn helps_most(skill: Skill, job: Job, halves: Int) -> Bool {
+  left_with_help(job, skill, halves) < amount(left_at(job, halves))
+    and every other: Skill { outdoes(skill, other, job, halves) }
+}
+
+// The one that would leave less undone wins, and then the sooner finish, and then the later stage.
+spec fn outdoes(skill: Skill, other: Skill, job: Job, halves: Int) -> Bool {
+  extra_work = left_with_help(job, skill, halves) - left_with_help(job, other, halves)
+  if extra_work != 0 { return extra_work < 0 }
+  finish = finish_of(Job { ..job, helper: skill }, halves)
+  rival = finish_of(Job { ..job, helper: other }, halves)
+  if finish is some(ours) and rival is some(theirs) and ours != theirs { return ours < theirs }
+  Int(skill) >= Int(other)
+}
+
+spec fn is_prospect(prospect: Prospect, job: Job, skill: Skill, halves: Int) -> Bool {
+  match prospect {
+    :finishes(half) => finish_of(Job { ..job, helper: skill }, halves) == half
+    :falls_short(left) => left > 0 and left == left_with_help(job, skill, halves)
+  }
+}
+
+// The reason says whether the stage where the work stops ever opened.
+spec fn tells_stop(reason: Reason, job: Job, halves: Int) -> Bool {
+  any stop: Skill {
+    is_ready(left_at(job, halves), stop)
+      and if gets_a_turn(job, stop, halves) {
+        reason == :unfinished
+      } else {
+        reason == :crowds_out(stop)
+      }
+  }
+}
+
+// Where there's no shortfall that help would cut, each reason has its own rule for the skill.
+spec fn fits_reason(holdup: Holdup, job: Job, halves: Int) -> Bool {
   (skill, left) = (holdup.skill, left_at(job, halves))
   saved = time_saved(job, skill, halves)
   match holdup.reason {
@@ -125,10 +219,11 @@ spec fn length_of(job: Job, stage: Skill, halves: Int) -> Int {
   range_list(0, halves).count(half => is_ready(left_at(job, half), stage))
 }
 
-// The finish if one more person, who has this skill and knows the project, were on it throughout.
-fn finish_with_help(plan: Plan, project: Project, skill: Skill) -> Size? {
+// The burndown if one more person, who has this skill and knows the project, were on it throughout.
+fn burn_down_with_help(plan: Plan, project: Project, skill: Skill) -> Burndown {
   spec helped = Job { ..job_of(plan, project), helper: skill }
-  claim result == finish_of(helped, plan.weeks * 2)
+  claim result.finish() == finish_of(helped, plan.weeks * 2)
+  claim result.shortfall == left_at(helped, plan.weeks * 2)
 
   var rows = plan.rows.filter(row => is_on(project.id, row))
   rows.push(Row {
@@ -139,7 +234,7 @@ fn finish_with_help(plan: Plan, project: Project, skill: Skill) -> Size? {
   spec trial = Job { project, rows, costs: plan.assumptions }
   spec halves = plan.weeks * 2
   proof trial_keeps_step(trial, helped, rows[rows.size - 1], halves, halves)
-  burn_down(project, rows, plan.halves(), plan.assumptions).finish()
+  burn_down(project, rows, plan.halves(), plan.assumptions)
 }
 
 fn is_on(project: ProjectId, row: Row) -> Bool { row.cells.any(cell => cell.projects.has(project)) }
