@@ -2,7 +2,7 @@
 import json
 import test_tabs { BrowserTab, css, open_blank_tab }
 import ./rules/fixtures { hire, paint_of, plan_needing }
-import ./rules/plan { Plan }
+import ./rules/plan { Days, Plan }
 
 pub fn open_plan(plan: Plan) -> BrowserTab {
   tab = open_blank_tab()
@@ -25,6 +25,23 @@ pub fn worked_plan() -> Plan {
   hire(edit plan, "Dee", [:design], "1 1 1 . . . . off", knows: [1, 2])
   hire(edit plan, "Bo", [:build], ". 1 12 12 1", knows: [1, 2])
   hire(edit plan, "Tess", [:test], ". . . . 1 1 1", knows: [])
+  plan
+}
+
+// Five weeks, of which Dee's design takes the first four.
+pub fn slow_design_plan(build_days: Days, building: Str = "1 1 1 1 1 1 1 1 1 1") -> Plan {
+  var plan = plan_needing([(20, build_days, 0)], weeks: 5)
+  hire(edit plan, "Dee", [:design], "1 1 1 1 1 1 1 1")
+  hire(edit plan, "Bo", [:build], building)
+  plan
+}
+
+// All the building and testing is painted, but a tenth of a day of design isn't.
+pub fn nearly_designed_plan() -> Plan {
+  var plan = plan_needing([(5.1, 30, 5)], weeks: 9)
+  hire(edit plan, "Dee", [:design], "1 1")
+  hire(edit plan, "Bo", [:build], ". ." + " 1".repeat(14))
+  hire(edit plan, "Tess", [:test], ". ".repeat(16) + "1 1")
   plan
 }
 

@@ -2,16 +2,16 @@
 import time
 import ./assumptions { Assumptions }
 import ./cell { ProjectId }
-import ./plan { Days, Person, Plan, PlanDate, Project }
+import ./plan { Days, Person, Plan, PlanDate, Project, Weeks }
 import ./work { Skill }
 
 pub fn date(text: Str) -> PlanDate { time.Date.parse(text) else panic("that isn't a date") }
 
-// Four weeks from Monday, March 1, 2027. The projects are Alpha, Beta and Gamma, whose ids are 1
-// to 3, and each needs these days of design, building and testing.
-pub fn plan_needing(needs: [(Days, Days, Days)]) -> Plan {
+// It starts on Monday, March 1, 2027. The projects are Alpha, Beta and Gamma, whose ids are 1 to 3,
+// and each needs these days of design, building and testing.
+pub fn plan_needing(needs: [(Days, Days, Days)], weeks: Weeks = 4) -> Plan {
   names = ["Alpha", "Beta", "Gamma"]
-  var plan = Plan(date("2027-03-01"), 4)
+  var plan = Plan(date("2027-03-01"), weeks)
   for at, (design_days, build_days, test_days) in needs {
     plan.put_project(Project {
       id: at + 1,

@@ -46,8 +46,9 @@ view Rules() {
   </p>
   <h3>"What holds up a launch"</h3>
   <p>
-    "If a project falls short, it’s the stage where the work stops. If it finishes, or the plan "
-    "ends before that stage can start, it’s the skill in which one more person, who knew the "
-    "project and was always free, would save the most time."
+    "It’s the skill in which one more person, who knew the project and was always free, would "
+    "help most. If the project finishes, that means saving the most time. If it falls short, it "
+    "means leaving the least work undone, and then finishing soonest. If nobody more would cut "
+    "the shortfall, it’s whatever holds up the work before the stage that can’t start."
   </p>
 }

@@ -6,7 +6,8 @@
 .headline, .holdup { display: flex; flex-wrap: wrap; align-items: center; justify-content: space-between; column-gap: 8px }
 .headline strong { font-size: 16px; font-weight: 700; letter-spacing: -0.01em }
 .holdup { font-size: 13px }
-.why { color: var(--muted-foreground); font-size: 12px }
+.why, .prospect { color: var(--muted-foreground); font-size: 12px }
+.prospect { text-wrap: balance }
 
 /* The verdict goes under its chart, and stays in view as the weeks scroll. */
 @media screen and (width < 800px) {

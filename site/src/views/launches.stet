@@ -5,7 +5,7 @@ import ../dialogs
 import ../document
 import ../rules/calendar
 import ../rules/forecast { Outlook }
-import ../rules/holdup { Holdup }
+import ../rules/holdup { Holdup, Prospect }
 import ../rules/plan { Project }
 import ../rules/work { Skill, Work }
 import ../words
@@ -78,6 +78,11 @@ view Verdict(outlook: Outlook) {
       <Movement outlook={outlook}/>
     </p>
     <p class="why">{explanation(outlook.holdup, shortfall)}</p>
+    if outlook.holdup.prospect is some(prospect) {
+      <p class="prospect">
+        "With one more {outlook.holdup.skill.worker}, it would {ending(prospect)}"
+      </p>
+    }
   </div>
 }
 
@@ -107,5 +112,13 @@ fn explanation(holdup: Holdup, shortfall: Work) -> Text {
 
       "Days left: {amounts.join(", ")}"
     }
+  }
+}
+
+fn ending(prospect: Prospect) -> Text {
+  match prospect {
+    :finishes(half) =>
+      "finish on {words.weekday_date(calendar.last_day(document.plan.start, half))}"
+    :falls_short(left) => "be {words.days_left(left)} short"
   }
 }
