@@ -7,7 +7,10 @@
 .headline strong { font-size: 16px; font-weight: 700; letter-spacing: -0.01em }
 .holdup { font-size: 13px }
 .why, .prospect { color: var(--muted-foreground); font-size: 12px }
-.prospect { text-wrap: balance }
+.unseen { visibility: hidden }
+
+/* At this width it always takes two lines, so a lane keeps its height as the words change. */
+.prospect { max-width: 13rem; text-wrap: balance }
 
 /* The verdict goes under its chart, and stays in view as the weeks scroll. */
 @media screen and (width < 800px) {

@@ -3,6 +3,7 @@ import icons { Icon }
 import time { Date }
 import ../dialogs
 import ../document
+import ../painter
 import ../rules/calendar
 import ../rules/forecast { Outlook }
 import ../rules/holdup { Holdup, Prospect }
@@ -11,7 +12,7 @@ import ../rules/work { Skill, Work }
 import ../words
 import ./heading { Heading }
 import ./chart { Chart }
-import ./movement { Movement }
+import ./movement { Movement, earlier_outlook }
 import ./paint { Tag }
 import ./remedy_buttons { FillButton }
 
@@ -78,12 +79,19 @@ view Verdict(outlook: Outlook) {
       <Movement outlook={outlook}/>
     </p>
     <p class="why">{explanation(outlook.holdup, shortfall)}</p>
-    if outlook.holdup.prospect is some(prospect) {
-      <p class="prospect">
-        "With one more {outlook.holdup.skill.worker}, it would {ending(prospect)}"
-      </p>
+    if outlook.holdup.prospect is not none {
+      <WithOneMore holdup={outlook.holdup}/>
+    } else if painter.is_stroking and earlier_outlook(outlook) is some(was) {
+      // The line keeps its room. A page that got shorter could slide the grid under the pointer.
+      <div class="unseen"><WithOneMore holdup={was.holdup}/></div>
     }
   </div>
+}
+
+view WithOneMore(holdup: Holdup) {
+  prospect = holdup.prospect else return
+
+  <p class="prospect">"With one more {holdup.skill.worker}, it would {ending(prospect)}"</p>
 }
 
 view Margin(finish: Date, target: Date) {

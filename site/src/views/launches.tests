@@ -196,3 +196,25 @@ test "on the sample, only the short project says what one more person would leav
   expect tab.texts(css("#lane-4 .badge, .prospect"))
     == ["11.3 days short", "With one more builder, it would be 5 days short"]
 }
+
+// If the page got shorter while scrolled to its end, the grid would slide down under the pointer.
+test "a drag that gives a project its date doesn't move the grid" {
+  var plan = plan_needing([(0, 7.5, 0)])
+  hire(edit plan, "Al", [:build], "1")
+  hire(edit plan, "Bo", [:build], "")
+  tab = open_plan(plan)
+  tab.resize(1280, 560)
+  tab.scroll_by(css(".total"), 0.0, 2000.0)
+  expect tab.bounding_box(css("h1")).y < 0.0
+  line = "With one more builder, it would finish on Fri Mar 5"
+  expect tab.is_visible(line)
+  tab.hover(cell_at(1, 0))
+  top = tab.bounding_box(cell_at(1, 0)).y
+  tab.pointer_down()
+  tab.hover(cell_at(1, 1))
+  expect tab.texts(css(".headline strong")) == ["Fri Mar 5"]
+  expect tab.bounding_box(cell_at(1, 0)).y == top
+  expect not tab.is_visible(line)
+  tab.pointer_up()
+  expect tab.count(css(".prospect")) == 0
+}

@@ -12,12 +12,14 @@ live baseline = if painter.is_stroking {
 
 live earlier = predict(@baseline).outlooks
 
-// The project's finish before the latest change, unless that change moved or replaced the plan.
-pub fn earlier_finish(outlook: Outlook) -> Size? {
+// The project's outlook before the latest change, unless that change moved or replaced the plan.
+pub fn earlier_outlook(outlook: Outlook) -> Outlook? {
   if @baseline.start != document.plan.start { return none }
   (id, name) = (outlook.project.id, outlook.project.name)
-  @earlier.first_where(it => it.project.id == id and it.project.name == name)?.finish
+  @earlier.first_where(it => it.project.id == id and it.project.name == name)
 }
+
+pub fn earlier_finish(outlook: Outlook) -> Size? { earlier_outlook(outlook)?.finish }
 
 pub view Movement(outlook: Outlook) {
   (some(was), some(now)) = (earlier_finish(outlook), outlook.finish) else return
