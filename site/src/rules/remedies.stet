@@ -7,7 +7,7 @@ import ./definition {
 }
 import ./forecast { Forecast, Share, is_forecast_of, predict, share_follows }
 import ./plan { Plan, Project, Row, is_repainted }
-import ./step { has_ready_skill, is_ready, ready_work }
+import ./step { has_ready_skill, is_ready, is_too_early, ready_work }
 import ./work { Skill, Work }
 
 part proofs/remedies
@@ -137,10 +137,12 @@ fn familiarity(row: Row, project: ProjectId) -> (Bool, Int) {
   (row.person.knows.has(project), row.cells.count(cell => cell.projects.has(project)))
 }
 
-// Erases the cells in which every minute is wasted. One that's partly useful is left whole.
+// Erases the cells in which every minute is wasted. One that's partly useful is left whole, and so
+// is one that waits on a project with no finish date, since filling the gap may put it to work.
 pub fn free_wasted_cells(edit plan: Plan) {
   claim is_freed_up_to(plan.rows.size, 0, old plan, plan, predict(old plan))
   claim every project in plan.projects { goes_as_before(project, old plan, plan) }
+  claim every project in plan.projects { keeps_waiting_paint(project, old plan, plan) }
 
   forecast = predict(plan)
   for row, cells in forecast.cells {
@@ -149,14 +151,14 @@ pub fn free_wasted_cells(edit plan: Plan) {
     for half, shares in cells {
       invariant is_freed_up_to(row, half, old plan, plan, forecast)
 
-      if is_all_wasted(shares) { plan.dab(row, half, :erase) }
+      if should_free(shares, forecast) { plan.dab(row, half, :erase) }
     }
   }
 
   proof freeing_moves_nothing(old plan, plan, forecast)
 }
 
-// The wasted cells that come before this one are now free, and nothing else has changed.
+// The freeable cells that come before this one are now free, and nothing else has changed.
 spec fn is_freed_up_to(
   next_row: Int,
   next_half: Int,
@@ -168,7 +170,16 @@ spec fn is_freed_up_to(
     every half in 0..before.weeks * 2 {
       is_reached = row < next_row or (row == next_row and half < next_half)
       (was, now) = (before.rows[row].cells[half], after.rows[row].cells[half])
-      if is_reached and does_no_good(forecast, row, half) { now.is_free() } else { now == was }
+      if is_reached and is_freeable(forecast, row, half) { now.is_free() } else { now == was }
+    }
+  }
+}
+
+spec fn is_freeable(forecast: Forecast, row: Int, half: Int) -> Bool {
+  shares = forecast.cells.get(row)?.get(half) else return false
+  does_no_good(forecast, row, half) and every share in shares {
+    share.account.waiting == 0 or every outlook in forecast.outlooks {
+      outlook.project.id != share.project.id or outlook.finish is not none
     }
   }
 }
@@ -186,8 +197,38 @@ spec fn goes_as_before(project: Project, before: Plan, after: Plan) -> Bool {
   keep_step(was, now, halves) and finish_of(now, halves) == finish_of(was, halves)
 }
 
-pub fn count_wasted_cells(forecast: Forecast) -> Int {
-  forecast.cells.sum(cells => cells.count(shares => is_all_wasted(shares)))
+// If the project has no finish, each cell where someone is painted with it too early is unchanged.
+spec fn keeps_waiting_paint(project: Project, before: Plan, after: Plan) -> Bool {
+  job = job_of(before, project)
+  finish_of(job, before.weeks * 2) is not none or every row, line in before.rows {
+    every half, cell in line.cells {
+      if cell.projects.has(project.id) and is_too_early(line.person.skills, left_at(job, half)) {
+        is_unchanged(before, after, row, half)
+      }
+    }
+  }
+}
+
+pub fn count_cells_to_free(forecast: Forecast) -> Int {
+  forecast.cells.sum(cells => cells.count(shares => should_free(shares, forecast)))
+}
+
+// How many cells are wholly wasted, but won't be freed.
+pub fn count_cells_to_keep(forecast: Forecast) -> Int {
+  forecast.cells.sum(
+    cells => cells.count(shares => is_all_wasted(shares) and waits_on_gap(shares, forecast))
+  )
+}
+
+fn should_free(shares: [Share], forecast: Forecast) -> Bool {
+  is_all_wasted(shares) and not waits_on_gap(shares, forecast)
+}
+
+fn waits_on_gap(shares: [Share], forecast: Forecast) -> Bool {
+  shares.any(share => {
+    share.account.waiting > 0
+      and forecast.outlooks.any(it => it.project.id == share.project.id and it.finish is none)
+  })
 }
 
 fn is_all_wasted(shares: [Share]) -> Bool {

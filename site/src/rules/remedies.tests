@@ -29,12 +29,36 @@ test "freeing the wasted cells leaves every burndown as it was" (sketch: Sketch)
   was = predict(plan)
   free_wasted_cells(edit plan)
   now = predict(plan)
-  expect was.account().total() - now.account().total() == 1200 * count_wasted_cells(was)
-  expect count_wasted_cells(now) == 0
+  expect was.account().total() - now.account().total() == 1200 * count_cells_to_free(was)
+  expect count_cells_to_free(now) == 0
+  still_wasted = now.cells.sum(cells => cells.count(shares => is_all_wasted(shares)))
+  expect still_wasted == count_cells_to_keep(was)
   for at, outlook in now.outlooks {
     expect outlook.burndown.steps.map(it => it.after)
       == was.outlooks[at].burndown.steps.map(it => it.after)
   }
+}
+
+test "freeing takes no waiting time from a project with no finish date" (sketch: Sketch) {
+  var plan = sketch.plan()
+  was = predict(plan).outlooks
+  free_wasted_cells(edit plan)
+  for at, outlook in predict(plan).outlooks {
+    if outlook.finish is not none { continue }
+    expect outlook.burndown.account().waiting == was[at].burndown.account().waiting
+  }
+}
+
+// Alpha finishes, and Beta's design never does.
+test "a cell is kept, split or whole, just if some of it waits on a project with no finish date" {
+  var plan = plan_needing([(5, 2.5, 0), (9, 5, 0)])
+  hire(edit plan, "Dee", [:design], "1 1")
+  hire(edit plan, "Bo", [:build], "1 12 1 12 1 2")
+  hire(edit plan, "Tess", [:test], "2 12")
+  forecast = predict(plan)
+  expect (count_cells_to_free(forecast), count_cells_to_keep(forecast)) == (4, 3)
+  free_wasted_cells(edit plan)
+  expect [1, 2].map(row => paint_of(plan, row)) == [". 12 1 12 . 2 . .", ". . . . . . . ."]
 }
 
 // Nia's first cell gets nothing done, but that practice makes her a faster builder.

@@ -44,6 +44,11 @@ view Rules() {
     "to speed after {costs.learning_weeks.with_noun("week", "weeks")} of full-time work on it. "
     "Waiting teaches them nothing."
   </p>
+  <h3>"Freeing wasted cells"</h3>
+  <p>
+    "This erases the cells that do no good at all, and moves no finish. It keeps any that wait on "
+    "earlier work for a project with no finish date, since filling the gap may put them to work."
+  </p>
   <h3>"What holds up a launch"</h3>
   <p>
     "It’s the skill in which one more person, who knew the project and was always free, would "

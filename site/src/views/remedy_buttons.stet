@@ -47,16 +47,22 @@ fn obstacle(start: PlanDate, burndown: Burndown, stage: Skill) -> Text {
 }
 
 pub view FreeButton(forecast: Forecast) {
-  count = remedies.count_wasted_cells(forecast)
+  count = remedies.count_cells_to_free(forecast)
 
   if count > 0 {
-    <button class="small" on.click={free(count)}>
+    <button class="small" on.click={free(count, remedies.count_cells_to_keep(forecast))}>
       <Icon name={icons.eraser}/>"Free {count.with_noun("wasted cell", "wasted cells")}"
     </button>
   }
 }
 
-fn free(count: Int) {
+fn free(count: Int, kept: Int) {
   document.change(plan => remedies.free_wasted_cells(edit plan))
-  toasts.show("Freed {count.with_noun("cell", "cells")}. No finish date moved.")
+  freed = "Freed {count.with_noun("cell", "cells")}. No finish date moved."
+  if kept == 0 {
+    toasts.show(freed)
+  } else {
+    waiting = kept.with_noun("cell that waits", "cells that wait")
+    toasts.show("{freed} Kept {waiting} on a project with no finish date.", duration: 8s)
+  }
 }

@@ -1,6 +1,10 @@
 import test_tabs { css }
-import ../pages { open_plan, saved_paint, saved_plan, worked_plan }
-import ../rules/fixtures { Sketch, hire, plan_needing }
+import ../pages {
+  cell_at, nearly_designed_plan, open_plan, saved_paint, saved_plan, slow_design_plan, textures,
+  worked_plan,
+}
+import ../rules/fixtures { Sketch, date, hire, plan_needing }
+import ../rules/sample { sample_plan }
 
 with test_tabs
 
@@ -53,4 +57,44 @@ test "freeing wasted cells leaves the partly useful ones, and the dates" {
   tab.click("Free 3 wasted cells")
   expect saved_paint(tab) == ["1 1 . . . . . off", ". . 12 12 1 . . .", ". . . . . 1 1 ."]
   expect tab.texts(css(".headline > *")) == ["Wed Mar 24", "No finish date", "11 days short"]
+}
+
+const free_button = ".ledger header button"
+
+test "freeing isn't offered when all the wasted cells wait on a project with no finish date" {
+  tab = open_plan(slow_design_plan(15))
+  expect tab.count(css(".cell:has(.texture-waiting)")) == 8
+  expect tab.count(css(free_button)) == 0
+}
+
+test "once the gap is filled, the cells that are still wasted can be freed" {
+  tab = open_plan(nearly_designed_plan())
+  expect tab.count(css(free_button)) == 0
+  tab.click(cell_at(0, 2))
+  expect tab.texts(css(".headline strong")) == ["Fri Apr 30"]
+  expect tab.texts(css(free_button)) == ["Free 2 wasted cells"]
+}
+
+test "the sample has 11 cells to free, and none to keep" {
+  tab = open_plan(sample_plan(date("2027-03-01")))
+  tab.click("Free 11 wasted cells")
+  expect tab.is_visible("Freed 11 cells. No finish date moved.")
+}
+
+// Bo's split cell waits too, but it's partly productive, so it was never one to erase.
+test "the message counts the wasted cells that are kept, which stay hatched and in the ledger" {
+  (testing, kept, wasted) =
+    each(("1", "1 cell that waits", "3.8 days"), ("1 1 1", "3 cells that wait", "8.8 days"))
+  var plan = plan_needing([(5, 5, 5), (0, 1, 0)])
+  hire(edit plan, "Bo", [:build], "12 2 2")
+  hire(edit plan, "Tess", [:test], testing)
+  tab = open_plan(plan)
+  tab.click("Free 2 wasted cells")
+  expect tab.is_visible(
+    "Freed 2 cells. No finish date moved. Kept {kept} on a project with no finish date."
+  )
+  expect saved_paint(tab)[0] == "12 . . . . . . ."
+  expect textures(tab, "#cell-1-0") == ["waiting 1200"]
+  expect tab.texts(css(".stats dt + dd")).last() == wasted
+  expect tab.count(css(free_button)) == 0
 }
