@@ -14,6 +14,7 @@ import ./views/ledger { Ledger }
 import ./views/person_form { PersonForm }
 import ./views/plan_file { OpenFile }
 import ./views/project_form { ProjectForm }
+import ./views/replacement { ReplaceQuestion }
 import ./views/squad { Squad }
 import ./views/top_bar { TopBar }
 
@@ -52,6 +53,7 @@ view OpenDialog() {
     :project(project) => <ProjectForm key={project?.id} project={project}/>
     :calendar => <CalendarForm/>
     :file => <OpenFile/>
+    :replace(proposed) => <ReplaceQuestion replacement={proposed}/>
     :help => <Help/>
   }
 }

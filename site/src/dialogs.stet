@@ -2,8 +2,17 @@
 import ./document
 import ./rules/plan { Person, Plan, Project }
 
+// A plan to put in place of the present one, and anything to say once that's done.
+pub data Replacement { plan: Plan, notice: Text? = none }
+
 // A form that's given none adds a new person or project.
-pub type Dialog = person(Person?) | project(Project?) | calendar | file | help
+pub type Dialog =
+  | person(Person?)
+  | project(Project?)
+  | calendar
+  | file
+  | replace(Replacement)
+  | help
 
 pub var current: Dialog? = none
 var plan_at_opening: Plan? = none
@@ -16,7 +25,8 @@ pub fn open(dialog: Dialog) {
 pub fn close() { @current = none }
 
 // A form is filled in from the plan as it stood. If another tab changes what it shows, saving it
-// would quietly reverse that change. This also closes the form of something that's removed.
+// would quietly reverse that change. This also closes the form of something that's removed, and a
+// question about replacing a plan that's no longer the present one.
 task close_stale_form {
   restart on document.plan
 
@@ -30,6 +40,7 @@ fn is_stale(dialog: Dialog, was: Plan, now: Plan) -> Bool {
     :project(some(project)) =>
       not now.projects.has(project) or now.veterans_of(project.id) != was.veterans_of(project.id)
     :calendar => (now.start, now.weeks) != (was.start, was.weeks)
+    :replace(_) => now != was
     :person(none) | :project(none) | :file | :help => false
   }
 }

@@ -18,6 +18,11 @@ pub view Help() {
       </p>
       <Legend/>
       <Rules/>
+      <h3>"Replacing the plan"</h3>
+      <p>
+        "Starting over or opening a file asks first, if the plan has any people or projects to lose. "
+        "Undo brings the old plan back, until you reload or another tab changes the new one."
+      </p>
       <h3>"Keys"</h3>
       <p>"In the grid, the arrows move, Shift and the arrows mark a block, and Space paints."</p>
       <shortcuts.Sheet commands={commands.all}/>

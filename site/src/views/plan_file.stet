@@ -2,9 +2,10 @@
 import json
 import uploads
 import widgets/dialog
-import ../dialogs
+import ../dialogs { Replacement }
 import ../document
 import ../rules/plan { Plan }
+import ./replacement { propose }
 
 pub fn download() {
   Files.download(
@@ -24,15 +25,14 @@ pub view OpenFile() {
       return
     }
 
-    document.commit(plan)
-    dialogs.close()
+    propose(Replacement { plan })
   }
 
   <dialog.Dialog aria-label="Open a file" on.close={dialogs.close()}>
     <div class="stack">
       <h2>"Open a file"</h2>
       <uploads.DropZone class="empty" on.files={for file in value { open(file) }}>
-        <p>"Drop a downloaded plan here. It replaces this one, which Undo brings back."</p>
+        <p>"Drop a downloaded plan here. You’re asked before it replaces any of your work."</p>
         <uploads.FileButton
           accept=".json"
           multiple={false}

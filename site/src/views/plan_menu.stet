@@ -1,11 +1,11 @@
 import icons { Icon }
 import widgets/menus { Menu, MenuItem }
-import widgets/toasts
-import ../dialogs
+import ../dialogs { Replacement }
 import ../document
 import ../rules/plan { Plan }
 import ../rules/sample { sample_plan }
 import ./plan_file
+import ./replacement { propose }
 
 pub view PlanMenu() {
   <Menu class="ghost">
@@ -25,7 +25,5 @@ pub view PlanMenu() {
 }
 
 fn start_over(plan: Plan) {
-  if plan == document.plan { return }
-  document.commit(plan)
-  toasts.show("Started over. Undo brings your plan back.")
+  propose(Replacement { plan, notice: "Started over. Undo brings your plan back." })
 }

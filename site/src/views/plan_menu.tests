@@ -40,12 +40,14 @@ test "a downloaded plan opens in another browser, and a damaged one is refused" 
   other.drop_files(css(".drop-zone"), ["bad.json"])
   expect other.is_visible("That file isn’t a plan from this page, so nothing has changed.")
   other.drop_files(css(".drop-zone"), ["good.json"])
+  other.click("Replace")
   expect saved_plan(other) == worked_plan() and other.count(css("dialog")) == 0
 }
 
 test "an empty plan says what to do, and Undo brings the old one back" {
   tab = open_plan(worked_plan())
   pick(tab, "Start an empty plan")
+  tab.click("Replace")
   expect tab.count(css(".nothing-yet")) == 2
   tab.click("Undo")
   expect saved_plan(tab) == worked_plan()
