@@ -4,9 +4,10 @@ import ./burndown {
   Burndown, account_follows, accounts_for, burn_down, follows, is_finish, is_unbroken, opens,
 }
 import ./cell { Cell, ProjectId }
-import ./definition { finish_of, job_of }
+import ./definition { finish_of, job_of, left_at }
 import ./holdup { Holdup, find_holdup, holds_up }
 import ./plan { Plan, Project }
+import ./step { is_too_early }
 import ./work { Work, amount, minutes_a_cell }
 
 // `finish` is the half week in which the project's last work is done.
@@ -146,6 +147,40 @@ pub proof fn share_follows(
     and account_follows(share.account, job_of(plan, project), row, half)
 
   prove explain_row(forecast.cells[row], plan, forecast.outlooks, row)
+}
+
+// Someone who's painted too early has a share that waits, and its project has the defined finish.
+pub proof fn early_share_waits(
+  forecast: Forecast,
+  plan: Plan,
+  project: Project,
+  row: Int,
+  half: Int,
+  at: Int,
+) {
+  spec job = job_of(plan, project)
+
+  require is_forecast_of(forecast, plan) and plan.projects.has(project)
+  require 0 <= row < plan.rows.size and 0 <= half < plan.weeks * 2
+  require plan.rows[row].cells[half].projects.get(at) == project.id
+  require is_too_early(plan.rows[row].person.skills, left_at(job, half))
+
+  claim forecast.cells[row][half].get(at) is some(share)
+    and share.project.id == project.id
+    and share.account.waiting > 0
+  claim any outlook in forecast.outlooks {
+    outlook.project.id == project.id and outlook.finish == finish_of(job, plan.weeks * 2)
+  }
+
+  prove explain_row(forecast.cells[row], plan, forecast.outlooks, row)
+  prove every outlook in forecast.outlooks {
+    if outlook.project.id == project.id { outlook.burndown.steps[half].accounts[row].waiting > 0 }
+  } by {
+    unfold is_sound(outlook, plan)
+    prove outlook.project == project
+    prove outlook.burndown.steps[half].before == left_at(job, half)
+    prove plan.rows[row].cells[half].share(project.id) > 0
+  }
 }
 
 pub fn Forecast.row_account(self, row: Size) -> Account {

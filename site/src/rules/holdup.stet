@@ -52,15 +52,36 @@ pub fn find_holdup(plan: Plan, project: Project, burndown: Burndown) -> Holdup {
 
 // The skill in which one more person would cut the shortfall most, if any would cut it.
 fn find_best_help(plan: Plan, project: Project, burndown: Burndown) -> (Skill, Prospect)? {
-  trials = burndown.spans().map(span => {
-    helped = burn_down_with_help(plan, project, span.stage)
-    (span.stage, helped.shortfall.total(), helped.finish())
-  })
+  spec job = job_of(plan, project)
+  spec halves = plan.weeks * 2
+  proved require follows(burndown, job) and burndown.steps.size == halves
+  claim match result {
+    none => is_past_help(job, halves)
+    some((skill, prospect)) => helps_most(skill, job, halves)
+      and is_prospect(prospect, job, skill, halves)
+      and opens(skill, burndown.steps)
+  }
 
-  (best, undone, finish) =
-    try trials.min_by(((skill, left, last)) => (left, last else plan.halves(), -Int(skill)))
-  if undone >= burndown.shortfall.total() { return none }
-  (best, if finish is some(half) { :finishes(half) } else { :falls_short(undone) })
+  // Only the stages that open are tried, as nobody could help with any other.
+  trials = burndown.spans().map(span => try_help(plan, project, span.stage))
+  best = trials.min_by(it => (it.left, it.finish else plan.halves(), -Int(it.skill)))
+    else panic("every project has a stage")
+  proof work_never_grows(job, 0, halves)
+  proof best_trial_helps_most(burndown, job, trials, best)
+  if best.left >= burndown.shortfall.total() { return none }
+  (best.skill, if best.finish is some(half) { :finishes(half) } else { :falls_short(best.left) })
+}
+
+// What would be left undone with one more person who has this skill, and any finish.
+data Trial { skill: Skill, left: Minutes, finish: Size? }
+
+fn try_help(plan: Plan, project: Project, skill: Skill) -> Trial {
+  spec job = job_of(plan, project)
+  claim result.skill == skill and is_trial_of(result, job, plan.weeks * 2)
+
+  helped = burn_down_with_help(plan, project, skill)
+  proof work_never_grows(Job { ..job, helper: skill }, 0, plan.weeks * 2)
+  Trial { skill, left: helped.shortfall.total(), finish: helped.finish() }
 }
 
 // The holdup of a project that falls short, going just by the stage where it stops.

@@ -5,7 +5,7 @@ import ./definition {
   Job, discounted, effort_at, finish_of, job_of, keep_step, left_at, painted, practice_at,
   team_effort, undivided, work_never_grows,
 }
-import ./forecast { Forecast, Share, is_forecast_of, predict, share_follows }
+import ./forecast { Forecast, Share, early_share_waits, is_forecast_of, predict, share_follows }
 import ./plan { Plan, Project, Row, is_repainted }
 import ./step { has_ready_skill, is_ready, is_too_early, ready_work }
 import ./work { Skill, Work }
@@ -156,6 +156,7 @@ pub fn free_wasted_cells(edit plan: Plan) {
   }
 
   proof freeing_moves_nothing(old plan, plan, forecast)
+  proof freeing_keeps_waiting_paint(old plan, plan, forecast)
 }
 
 // The freeable cells that come before this one are now free, and nothing else has changed.
@@ -197,16 +198,21 @@ spec fn goes_as_before(project: Project, before: Plan, after: Plan) -> Bool {
   keep_step(was, now, halves) and finish_of(now, halves) == finish_of(was, halves)
 }
 
-// If the project has no finish, each cell where someone is painted with it too early is unchanged.
+// If the project has no finish, each cell that waits on it is unchanged.
 spec fn keeps_waiting_paint(project: Project, before: Plan, after: Plan) -> Bool {
-  job = job_of(before, project)
-  finish_of(job, before.weeks * 2) is not none or every row, line in before.rows {
-    every half, cell in line.cells {
-      if cell.projects.has(project.id) and is_too_early(line.person.skills, left_at(job, half)) {
-        is_unchanged(before, after, row, half)
-      }
+  (job, halves) = (job_of(before, project), before.weeks * 2)
+  finish_of(job, halves) is not none or every row in 0..before.rows.size {
+    every half in 0..halves {
+      if waits_on(job, before.rows[row], half) { is_unchanged(before, after, row, half) }
     }
   }
+}
+
+// The person is painted with the project, and their stage is still to come.
+spec fn waits_on(job: Job, row: Row, half: Int) -> Bool {
+  row.cells.get(half) is some(cell)
+    and cell.projects.has(job.project.id)
+    and is_too_early(row.person.skills, left_at(job, half))
 }
 
 pub fn count_cells_to_free(forecast: Forecast) -> Int {

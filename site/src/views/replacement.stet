@@ -6,6 +6,10 @@ import ../document
 import ./plan_file
 
 pub fn propose(replacement: Replacement) {
+  // Without an answer, no person or project is lost.
+  spec was = old document.plan
+  claim before document.commit(_) { was.rows.size == 0 and was.projects.size == 0 }
+
   present = document.plan
   is_blank = present.rows.is_empty() and present.projects.is_empty()
   if is_blank or present == replacement.plan {
@@ -16,10 +20,12 @@ pub fn propose(replacement: Replacement) {
 }
 
 fn carry_out(replacement: Replacement) {
+  if replacement.plan != document.plan {
+    document.commit(replacement.plan)
+    if replacement.notice is some(text) { toasts.show(text) }
+  }
+
   dialogs.close()
-  if replacement.plan == document.plan { return }
-  document.commit(replacement.plan)
-  if replacement.notice is some(text) { toasts.show(text) }
 }
 
 pub view ReplaceQuestion(replacement: Replacement) {

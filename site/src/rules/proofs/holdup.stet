@@ -150,3 +150,72 @@ proof fn earlier_work_finishes(job: Job, earlier: Job, stage: Skill, halves: Int
 
   earlier_work_keeps_step(job, earlier, stage, halves)
 }
+
+// Help with a stage that never opens changes nothing.
+proof fn idle_help_keeps_step(job: Job, stage: Skill, last: Int) {
+  require job.helper is none and last >= 0 and not gets_a_turn(job, stage, last)
+  decreases last
+
+  spec helped = Job { ..job, helper: stage }
+  claim left_at(helped, last) == left_at(job, last)
+  claim every row in job.rows {
+    practice_at(helped, row, last) == practice_at(job, row, last)
+  }
+
+  if last > 0 {
+    half = last - 1
+    idle_help_keeps_step(job, stage, half)
+    prove every row in job.rows { effort_at(helped, row, half) == effort_at(job, row, half) }
+  }
+}
+
+spec fn is_trial_of(trial: Trial, job: Job, halves: Int) -> Bool {
+  trial.left == left_with_help(job, trial.skill, halves)
+    and trial.finish == finish_of(Job { ..job, helper: trial.skill }, halves)
+}
+
+// A trial has a finish just when it leaves nothing undone.
+proof fn trial_finishes_or_falls_short(trial: Trial, job: Job, halves: Int) {
+  require is_trial_of(trial, job, halves) and halves > 0
+  claim (trial.finish is none) == (trial.left > 0)
+
+  if trial.finish is some(last) {
+    work_never_grows(Job { ..job, helper: trial.skill }, last + 1, halves)
+  }
+}
+
+proof fn best_trial_helps_most(burndown: Burndown, job: Job, trials: [Trial], best: Trial) {
+  spec halves = burndown.steps.size
+
+  require follows(burndown, job) and job.helper is none and halves > 0
+  require is_trial_of(best, job, halves)
+  require every trial in trials { is_trial_of(trial, job, halves) }
+  require every trial in trials {
+    (best.left, best.finish else halves, -Int(best.skill))
+      <= (trial.left, trial.finish else halves, -Int(trial.skill))
+  }
+
+  require every stage: Skill {
+    if opens(stage, burndown.steps) {
+      any trial in trials { trial.skill == stage }
+    }
+  }
+
+  claim (best.finish is none) == (best.left > 0)
+  claim if best.left < amount(burndown.shortfall) {
+    helps_most(best.skill, job, halves)
+  } else {
+    is_past_help(job, halves)
+  }
+
+  trial_finishes_or_falls_short(best, job, halves)
+  prove every trial in trials { outdoes(best.skill, trial.skill, job, halves) } by {
+    trial_finishes_or_falls_short(trial, job, halves)
+  }
+
+  prove every stage: Skill {
+    opens(stage, burndown.steps) or left_with_help(job, stage, halves) == amount(burndown.shortfall)
+  } by {
+    if not gets_a_turn(job, stage, halves) { idle_help_keeps_step(job, stage, halves) }
+  }
+}

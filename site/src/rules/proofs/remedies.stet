@@ -128,6 +128,45 @@ proof fn freeing_moves_nothing(before: Plan, after: Plan, forecast: Forecast) {
   }
 }
 
+proof fn waiting_cell_is_kept(
+  plan: Plan,
+  forecast: Forecast,
+  project: Project,
+  row: Int,
+  half: Int,
+) {
+  spec job = job_of(plan, project)
+
+  require is_forecast_of(forecast, plan) and plan.projects.has(project)
+  require 0 <= row < plan.rows.size and 0 <= half < plan.weeks * 2
+  require finish_of(job, plan.weeks * 2) is none and waits_on(job, plan.rows[row], half)
+
+  claim not is_freeable(forecast, row, half)
+
+  if plan.rows[row].cells[half].projects.find(project.id) is some(at) {
+    early_share_waits(forecast, plan, project, row, half, at)
+  }
+}
+
+proof fn freeing_keeps_waiting_paint(before: Plan, after: Plan, forecast: Forecast) {
+  require is_forecast_of(forecast, before)
+    and is_freed_up_to(before.rows.size, 0, before, after, forecast)
+  claim every project in before.projects { keeps_waiting_paint(project, before, after) }
+
+  prove every project in before.projects { keeps_waiting_paint(project, before, after) } by {
+    job = job_of(before, project)
+    if finish_of(job, before.weeks * 2) is none {
+      prove every row in 0..before.rows.size {
+        every half in 0..before.weeks * 2 {
+          if waits_on(job, before.rows[row], half) { not is_freeable(forecast, row, half) }
+        }
+      } by {
+        waiting_cell_is_kept(before, forecast, project, row, half)
+      }
+    }
+  }
+}
+
 // Filling goes forward in time, so it never changes the stage that an earlier cell was painted for.
 // The latest cell was in half week `reached`.
 spec fn is_filled_up_to(reached: Int, before: Plan, after: Plan, project: Project) -> Bool {
