@@ -172,12 +172,10 @@ pub proof fn early_share_waits(
     outlook.project.id == project.id and outlook.finish == finish_of(job, plan.weeks * 2)
   }
 
-  prove explain_row(forecast.cells[row], plan, forecast.outlooks, row)
   prove every outlook in forecast.outlooks {
     if outlook.project.id == project.id { outlook.burndown.steps[half].accounts[row].waiting > 0 }
   } by {
     unfold is_sound(outlook, plan)
-    prove outlook.project == project
     prove outlook.burndown.steps[half].before == left_at(job, half)
     prove plan.rows[row].cells[half].share(project.id) > 0
   }

@@ -209,9 +209,7 @@ proof fn best_trial_helps_most(burndown: Burndown, job: Job, trials: [Trial], be
   }
 
   trial_finishes_or_falls_short(best, job, halves)
-  prove every trial in trials { outdoes(best.skill, trial.skill, job, halves) } by {
-    trial_finishes_or_falls_short(trial, job, halves)
-  }
+  prove every trial in trials { outdoes(best.skill, trial.skill, job, halves) }
 
   prove every stage: Skill {
     opens(stage, burndown.steps) or left_with_help(job, stage, halves) == amount(burndown.shortfall)
