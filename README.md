@@ -18,7 +18,7 @@ It's written in Stet, whose pages are experimental, and has been tried only in C
   Hold **Shift** to split cells between projects. Point at a cell to see where its hours went.
 - **Click a name** to change a person's skills, or a project's days of work and target date.
 - **Fill the gap** paints free people onto a project that falls short. **Free wasted cells**, under
-  the board, erases the cells that do no good at all, unless they wait on such a project.
+  the board, erases the cells that do no good at all, unless they wait on a short project.
 - **Assumptions** sets what switching and learning cost. **Plan** sets the calendar, downloads or
   opens a file, and starts over. It asks before it replaces a plan. Changes can be undone until the
   page is reloaded or another tab changes the plan. The slides of one visit to Assumptions are one
@@ -103,7 +103,7 @@ The page tries one more experienced, always free person in each skill.
 
 ## What's proved
 
-These hold for every plan. They're claims in site/src/rules, starting from `predict` in
+These hold for every plan. All but the last are claims in site/src/rules, starting from `predict` in
 forecast.stet. Many are stated against definition.stet, which defines the forecast from the plan
 alone, and shares no code with it. Nothing proves that the definition is what the brief meant, so
 it's the file to read first.
@@ -123,12 +123,16 @@ it's the file to read first.
   is the first half week that leaves nothing undone, and the shortfall is the need less that time.
 - The skill that holds up each project is the one that the rules above give, ties included, and the
   time that one more person would save is exact. It's never a skill whose stage doesn't open.
+- If one more person with any skill would cut a shortfall, one with the blamed skill would cut it at
+  least as much. Just then, the forecast gives the exact finish or shortfall that they'd bring.
 - Working out the forecast always ends, and never panics. No other code is proved free of panics.
 
 **Changes to the plan**
 
-- Free wasted cells erases just the painted cells that have no productive time and no overhead.
-  Every project keeps its finish, and the same work left in every half week.
+- Free wasted cells erases just the painted cells that have no productive time, no overhead and no
+  time waiting on a project with no finish date. Every project keeps its finish, and the same work
+  left in every half week.
+- It never changes a cell where someone is painted too early for a project with no finish date.
 - Fill the gap changes only free cells, paints only the chosen project, and only where the person
   can do the stage that's then open. It moves no other project's work or finish.
 - Fill the gap always ends, and by then the project finishes, or else nobody with the skill where it
@@ -139,6 +143,8 @@ it's the file to read first.
   off, people and projects.
 - The count behind the calendar's warning is above 0 just when some paint or time off would be lost.
 - All paint belongs to a project that exists, and every row is as long as the calendar.
+- `propose`, in site/src/views/replacement.stet, replaces a plan without asking only if it has no
+  people and no projects. This one rests on Stet's experimental model of a page.
 
 The proofs stop at these functions' arguments and results. Some claims share short accessors with
 the code, such as `Work.at` and `Account.total`, and suppose that an account's sums don't overflow.
@@ -146,8 +152,11 @@ the code, such as `Work.at` and `Account.total`, and suppose that an account's s
 ## What's only tested
 
 - That each button and form calls the right function with the right values, and that its message
-  describes the result. That includes the exact counts of cells painted, freed or dropped, and the
-  reason that Fill the gap gives for stopping short.
+  describes the result. That includes the exact counts of cells painted, freed, kept or dropped, and
+  the reason that Fill the gap gives for stopping short.
+- That starting over and opening a file go through `propose`, and all that the question then does:
+  its counts, its focus, its three buttons, and closing when another tab changes the plan.
+- That where no extra person would cut a shortfall, one with the blamed skill wouldn't add to it.
 - Whom Fill the gap prefers, and that it paints no more once the project finishes.
 - That the order of the people changes no date.
 - Turning half weeks into dates, the totals by person and by project, and rounding for display.
