@@ -23,7 +23,10 @@ It's written in Stet, whose pages are experimental, and has been tried only in C
   opens a file, and starts over. It asks before it replaces a plan. Changes can be undone until the
   page is reloaded or another tab changes the plan. The slides of one visit to Assumptions are one
   step.
+- **Carry forward**, in the Plan menu, drops the weeks that have gone, and takes the work that's
+  really left. Once the plan's first week has passed, a notice offers it too.
 - An open form closes, unsaved, if another tab changes the person, project or calendar that it shows.
+  Carry forward closes at any change to the plan.
 - Press **?** for the keys. On a touch screen, scroll sideways by the charts, or pick Inspect.
 
 ## The rules
@@ -34,20 +37,25 @@ The brief gives three.
 2. Every painted cell is accounted for as productive, overhead or wasted.
 3. A project without enough effort painted shows its shortfall, and gets no finish date.
 
-The owner has added three.
+The owner has added five. All eight hold of the work that's left after a carry.
 
 4. No skill is blamed for a shortfall if one more person with another skill would leave less undone.
 5. Free wasted cells moves no finish, and never erases paint that waits on a project with no finish
    date.
 6. A plan with anything in it is never replaced without the user's saying so.
+7. Carrying forward with no corrections, however often, changes no finish date, no shortfall, and no
+   minute of any cell that stays.
+8. Correcting one project changes no other project's finish or shortfall.
 
 The rest are as follows.
 
 **Time and work**
 
 - A cell is 2.5 days, and ends on a Wednesday or a Friday. A plan runs for 1 to 52 weeks.
-- The plan has no today. Half weeks that have passed count like any others, and Fill the gap may
-  paint them.
+- The clock never changes a saved plan or its forecast. Until the plan is carried forward, half weeks
+  that have passed count like any others, and Fill the gap may paint them.
+- A line marks the end of today, by the device's date, if it's in one of the grid's weeks. Like a
+  target, a weekend lies at the end of Friday. The notice counts weeks from Monday to Monday.
 - A stage opens in the half week *after* the one before it ends. A stage of 0 days is skipped.
 - Up to three projects share a cell equally. Each after the first takes 20% off every share, even
   if its own share is wasted.
@@ -59,7 +67,8 @@ The rest are as follows.
   switching all come out exact. What a newcomer gets done in each share is rounded down to a minute,
   and the fraction that's lost counts as learning.
 - Days and hours are shown to the nearest tenth, and only no time at all is shown as 0. Work that's
-  left is rounded up to a tenth of a day instead.
+  left, which includes a project's days of work, is rounded up to a tenth of a day instead. A figure
+  that's saved as it was shown, in either form, keeps its exact minutes.
 - One cell can be partly productive, partly overhead and partly wasted. Time is wasted when it waits
   on earlier work (hatched), or when the work that's left takes other skills or isn't enough to use
   it (dotted). In a stage's last half week, the rows nearer the top get the credit.
@@ -92,7 +101,7 @@ The page tries one more experienced, always free person in each skill.
   button counts only what it will erase, and is hidden if that's nothing. Its message says how many
   wholly wasted cells it kept.
 - Paint and time off move with the start. Shortening the calendar drops those past its end, and the
-  form warns of both.
+  form warns of both. Targets, launches and remembered finishes keep their dates.
 - Starting an empty plan, starting from the sample and opening a file ask first, unless the present
   plan has neither people nor projects, or is the same as the new one. A damaged file is refused
   with no question.
@@ -100,6 +109,28 @@ The page tries one more experienced, always free person in each skill.
   Download saves the present plan and leaves the question open. Cancel has the focus at first, and
   like Escape it changes nothing. If another tab changes the plan, the question closes and nothing
   is replaced.
+
+**Carrying forward**
+
+- The date stands for its week, which has to be after the plan's first, and may be past its end. The
+  form opens on this week, or on the plan's second if that's later.
+- For each project that hasn't launched, the form has the days that the forecast leaves in each stage
+  as that week begins, and the finish or shortfall that they'd give. Each can be corrected, from 0 to
+  9999 days in tenths. A blank is refused, so that a slip can't launch a project. Another week resets
+  the figures, and another day of the same week doesn't.
+- Saving is one step to undo. The plan starts on that week's Monday and keeps its length, with free
+  weeks at the end. Paint, time off and targets keep their dates. Holdups, the ledger, Fill the gap
+  and Free wasted cells see only the new grid and the work that's left.
+- Everyone keeps the practice that the forecast gave them in the weeks that left, whatever was
+  corrected. It's kept as time worked, so it marks nobody as knowing a project, and later assumptions
+  apply to it. A person's form lists any that they have on projects that they're new to. It goes when
+  that person or project is removed.
+- A project with nothing left has launched: on its forecast finish if that's in the weeks that left,
+  and otherwise on the Friday before the new start. It has no holdup, and its paint is wasted as not
+  needed. Only a launched project's form can be saved with no days, and giving it days reopens it.
+- Each project remembers its finish, or its launch, from just before the latest carry and its
+  corrections. While its finish differs from that, its lane says "Was Wed Apr 7" or "Had no finish
+  date". A project that's added later has no such line.
 
 ## What's proved
 
