@@ -1,4 +1,5 @@
 import test_tabs { css, open_blank_tab, open_tab }
+import ./pages { older_plan }
 
 with test_tabs
 
@@ -23,6 +24,28 @@ test "a saved plan that can't be read isn't silently swapped for the sample" {
   tab.visit("/")
   expect tab.has_text(css(".alert"), "can’t be read")
   expect tab.stored(:local, "plan") == `{"weeks":99}`
+}
+
+test "an older plan opens from the browser or a file, and is the same once it's saved again" {
+  tab = open_blank_tab()
+  is_file = each(false, true)
+  if not is_file { tab.store(:local, "plan", older_plan) }
+  tab.visit("/")
+  if is_file {
+    tab.add_file("old.json", "application/json", older_plan.bytes)
+    for button in ["Plan", "Open a file…"] { tab.click(button) }
+    tab.drop_files(css(".drop-zone"), ["old.json"])
+    tab.click("Replace")
+  }
+
+  lane = css(".lane .name small, .headline > *")
+  expect tab.texts(lane) == ["2.4 days of work", "Wed Mar 3", "2 days early"]
+  tab.click("Edit Alpha")
+  tab.type("Name", "Omega")
+  tab.click("Save")
+  tab.reload()
+  expect tab.texts(lane) == ["2.4 days of work", "Wed Mar 3", "2 days early"]
+  expect tab.count("Edit Omega") == 1
 }
 
 test "random clicks and keys never break the page" {

@@ -1,6 +1,7 @@
 import json
 import test_tabs { css }
 import ./pages { open_plan, saved_plan, worked_plan }
+import ./rules/fixtures { days_of }
 import ./rules/plan { Plan }
 
 with test_tabs
@@ -12,7 +13,7 @@ fn changed(take plan: Plan, change: Change) -> Plan {
     :paint => plan.dab(2, 0, :fill(2))
     :rename_bo => plan.put_person(Person { ..copy plan.rows[1].person, name: "Bob" })
     :teach_tess_alpha => plan.set_veterans(1, [1, 2, 3])
-    :resize_alpha => plan.put_project(Project { ..copy plan.projects[0], build_days: 9 })
+    :resize_alpha => plan.put_project(Project { ..copy plan.projects[0], need: days_of(5, 9, 2) })
     :lengthen => plan.set_calendar(copy plan.start, 5)
     :remove_bo => plan.remove_person(2)
   }

@@ -28,6 +28,15 @@ pub fn worked_plan() -> Plan {
   plan
 }
 
+// A plan as the page wrote it when it kept days of work in tenths. It finishes on Wednesday,
+// March 3.
+pub const older_plan = `{"start":"2027-03-01","weeks":1,`
+  + `"assumptions":{"switching_cost":20,"starting_pace":40,"learning_weeks":2},`
+  + `"projects":[{"id":1,"name":"Alpha","color":"blue",`
+  + `"design_days":0.0,"build_days":2.4,"test_days":0.0,"target":"2027-03-05"}],`
+  + `"rows":[{"person":{"id":1,"name":"Bo","skills":["build"],"knows":[1]},`
+  + `"cells":[{"projects":[1]},{"is_off":true}]}]}`
+
 // Five weeks, of which Dee's design takes the first four.
 pub fn slow_design_plan(build_days: Days, building: Str = "1 1 1 1 1 1 1 1 1 1") -> Plan {
   var plan = plan_needing([(20, build_days, 0)], weeks: 5)

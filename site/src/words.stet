@@ -4,7 +4,7 @@ import time { Date }
 import unicode
 import ./rules/calendar
 import ./rules/plan { PlanDate }
-import ./rules/work { Minutes, minutes_a_day }
+import ./rules/work { Minutes, minutes_a_day, minutes_a_tenth }
 
 // To the nearest tenth. Only no time at all is written as 0.
 fn count_in(minutes: Minutes, unit: Minutes) -> Text {
@@ -26,8 +26,7 @@ pub fn days(minutes: Minutes) -> Text {
 pub fn rounded_up(left: Minutes) -> Minutes {
   claim left <= result < left + 48 and result % 48 == 0
 
-  tenth = minutes_a_day / 10
-  left.ceil_div(tenth) * tenth
+  left.ceil_div(minutes_a_tenth) * minutes_a_tenth
 }
 
 pub fn days_left(left: Minutes) -> Text { days(rounded_up(left)) }

@@ -25,12 +25,12 @@ pub fn burn_down(
 ) -> Burndown {
   proved require every row in rows { row.cells.size == halves }
   proved require halves * minutes_a_cell <= Int.max_value()
-  claim result.need == project.need() and result.steps.size == halves
+  claim result.need == project.need and result.steps.size == halves
   claim is_unbroken(result) and accounts_for(result, project.id, rows)
   spec job = Job { project, rows, costs: assumptions }
   claim follows(result, job)
 
-  need = project.need()
+  need = project.need
   var left = need, steps = List<Step>()
   var practice: List<Minutes> = List.filled(rows.size, 0)
   for half in 0..halves {

@@ -29,22 +29,13 @@ pub spec fn finish_of(job: Job, halves: Int) -> Int? {
 pub spec fn left_at(job: Job, half: Int) -> Work {
   decreases (max(half, 0), 0)
 
-  if half <= 0 { return need_of(job.project) }
+  if half <= 0 { return job.project.need }
   left = left_at(job, half - 1)
   burned(left, team_effort(job, job.rows, half - 1) + help(job, left))
 }
 
 pub spec fn help(job: Job, left: Work) -> Int {
   if job.helper is some(skill) and is_ready(left, skill) { 1200 } else { 0 }
-}
-
-// A tenth of a day is 48 minutes.
-pub spec fn need_of(project: Project) -> Work {
-  Work {
-    design: project.design_days.units * 48,
-    build: project.build_days.units * 48,
-    test: project.test_days.units * 48,
-  }
 }
 
 // The first stage that has work left takes as much of the effort as it needs.

@@ -3,24 +3,22 @@ import time
 import ./assumptions { Assumptions }
 import ./cell { ProjectId }
 import ./plan { Days, Person, Plan, PlanDate, Project, Weeks }
-import ./work { Skill }
+import ./work { Skill, Work }
 
 pub fn date(text: Str) -> PlanDate { time.Date.parse(text) else panic("that isn't a date") }
+
+pub fn days_of(design: Days, build: Days, testing: Days) -> Work {
+  Work { design: design.units * 48, build: build.units * 48, test: testing.units * 48 }
+}
 
 // It starts on Monday, March 1, 2027. The projects are Alpha, Beta and Gamma, whose ids are 1 to 3,
 // and each needs these days of design, building and testing.
 pub fn plan_needing(needs: [(Days, Days, Days)], weeks: Weeks = 4) -> Plan {
   names = ["Alpha", "Beta", "Gamma"]
   var plan = Plan(date("2027-03-01"), weeks)
-  for at, (design_days, build_days, test_days) in needs {
-    plan.put_project(Project {
-      id: at + 1,
-      name: names[at],
-      color: plan.least_used_color(),
-      design_days,
-      build_days,
-      test_days,
-    })
+  for at, (design, build, testing) in needs {
+    (color, need) = (plan.least_used_color(), days_of(design, build, testing))
+    plan.put_project(Project { id: at + 1, name: names[at], color, need })
   }
 
   plan

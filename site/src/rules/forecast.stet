@@ -49,7 +49,7 @@ spec fn is_sound(outlook: Outlook, plan: Plan) -> Bool {
   opaque
 
   (burndown, job) = (outlook.burndown, job_of(plan, outlook.project))
-  burndown.need == outlook.project.need()
+  burndown.need == outlook.project.need
     and burndown.steps.size == plan.weeks * 2
     and is_unbroken(burndown)
     and accounts_for(burndown, outlook.project.id, plan.rows)

@@ -1,6 +1,6 @@
 import ./assumptions { Assumptions }
 import ./fixtures { Sketch, date, hire, plan_needing }
-import ./plan { Days, Weeks }
+import ./plan { Weeks }
 import ./sample { sample_plan }
 import ./work { Skill }
 
@@ -12,7 +12,7 @@ data Run { finish: Int?, left: List<Int>, spent: List<List<Account>>, stage_leng
 // another whole cell in every half week.
 fn model(plan: Plan, project: Project, helped: Int? = none) -> Run {
   costs = plan.assumptions
-  var left = [project.design_days, project.build_days, project.test_days].map(it => it.units * 48)
+  var left = Skill.all.map(stage => project.need.at(stage))
   var worked = List.filled(plan.rows.size, 0), stage_lengths = List.filled(3, 0)
   var spent = List.filled(plan.weeks * 2, List.filled(plan.rows.size, Account {}))
   var finish: Int? = none
@@ -85,8 +85,8 @@ fn model_plain_holdup(plan: Plan, project: Project) -> Holdup {
       return Holdup { skill: Skill.all[stage], reason: :unfinished }
     }
 
-    build_days: Days = if stage > 1 { project.build_days } else { 0 }
-    earlier = model_plain_holdup(plan, Project { ..project, build_days, test_days: 0 })
+    need = Work { ..project.need, build: if stage > 1 { project.need.build } else { 0 }, test: 0 }
+    earlier = model_plain_holdup(plan, Project { ..project, need })
     return Holdup { skill: earlier.skill, reason: :crowds_out(Skill.all[stage]) }
   }
 

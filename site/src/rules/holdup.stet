@@ -2,8 +2,8 @@
 import ./burndown { Burndown, Span, burn_down, follows, is_span, opens }
 import ./cell { Cell, ProjectId }
 import ./definition {
-  Job, effort_at, finish_of, help, job_of, keep_step, left_at, need_of, practice_at,
-  work_never_grows, team_effort,
+  Job, effort_at, finish_of, help, job_of, keep_step, left_at, practice_at, work_never_grows,
+  team_effort,
 }
 import ./plan { Person, Plan, Project, Row }
 import ./step { is_ready }
@@ -213,7 +213,7 @@ spec fn gets_a_turn(job: Job, stage: Skill, halves: Int) -> Bool {
 
 // The project needs this skill, and it outranks every other that the project needs.
 spec fn is_bottleneck(skill: Skill, job: Job, halves: Int) -> Bool {
-  need = need_of(job.project)
+  need = job.project.need
   need.at(skill) > 0
     and every other: Skill { need.at(other) == 0 or outranks(skill, other, job, halves) }
 }

@@ -3,6 +3,7 @@ import json { Json }
 import time
 import ./assumptions { Assumptions }
 import ./cell { Cell, Dab, ProjectId }
+import ./estimate { Estimate }
 import ./work { Skill, Work, amount, minutes_a_day, work_before }
 
 pub type PersonId = Int
@@ -13,7 +14,29 @@ pub type PlanDate = time.Date where 2000 <= it.year <= 2999, "Choose a year from
 pub type Color = blue | orange | green | violet | pink | teal | gold | brown | slate
 pub Color is Json
 
-pub data Project is Json {
+// No stage takes more days than a form can show.
+pub type Need = Work where max(it.design, max(it.build, it.test)) <= 9999 * minutes_a_day
+
+// `need` is the work that's left as the plan begins.
+pub data Project {
+  key id: ProjectId,
+  name: Text,
+  color: Color,
+  need: Need,
+  target: PlanDate? = none,
+} where need.design > 0 or need.build > 0 or need.test > 0
+
+pub Project is Json {
+  version = 2
+
+  fn upgrade(take old: ProjectV1) -> Project {
+    days = Estimate { design: old.design_days, build: old.build_days, test: old.test_days }
+    Project { id: old.id, name: old.name, color: old.color, need: days.work(), target: old.target }
+  }
+}
+
+// A project as older plans have it, in tenths of a day.
+data ProjectV1 {
   key id: ProjectId,
   name: Text,
   color: Color,
@@ -23,29 +46,20 @@ pub data Project is Json {
   target: PlanDate? = none,
 } where design_days > 0 or build_days > 0 or test_days > 0
 
-pub fn Project.need(self) -> Work {
-  claim result.design > 0 or result.build > 0 or result.test > 0
-
-  minutes_a_tenth = minutes_a_day / 10
-  Work {
-    design: @design_days.units * minutes_a_tenth,
-    build: @build_days.units * minutes_a_tenth,
-    test: @test_days.units * minutes_a_tenth,
-  }
-}
+pub ProjectV1 is Json
 
 // The same project with just the stages that come before this one, if they need any work.
 pub fn Project.before(self, stage: Skill) -> Project? {
-  spec earlier = work_before(stage, @need())
+  spec earlier = work_before(stage, @need)
   claim if result is some(part) {
-    part.id == @id and part.need() == earlier
+    part.id == @id and part.need == earlier
   } else {
     amount(earlier) == 0
   }
 
-  build_days: Days = if stage == :test { @build_days } else { 0 }
-  if stage == :design or (@design_days == 0 and build_days == 0) { return none }
-  Project { ..self, build_days, test_days: 0 }
+  build = if stage == :test { @need.build } else { 0 }
+  if stage == :design or (@need.design == 0 and build == 0) { return none }
+  Project { ..self, need: Work { ..@need, build, test: 0 } }
 }
 
 // A person is a newcomer to every project that isn't in `knows`.
@@ -84,7 +98,7 @@ pub type Plan {
     every a in 0..b { @rows[a].person.id != @rows[b].person.id }
   }
 
-pub Plan is Json
+pub Plan is Json { is_saved = true }
 
 pub fn Plan.new(start: PlanDate, weeks: Weeks) -> Plan {
   Plan { start, weeks, assumptions: Assumptions {}, projects: [], rows: [] }

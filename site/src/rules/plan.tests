@@ -44,6 +44,8 @@ test "a saved plan is refused if it repeats an id, or has a number out of range"
     (`"id":2,"name":"Beta"`, `"id":1,"name":"Beta"`),
     (`"id":2,"name":"Bo"`, `"id":1,"name":"Bo"`),
     (`"switching_cost":20`, `"switching_cost":60`),
+    (`"build":1200`, `"build":4799521`),
+    (`"build":1200`, `"build":0`),
   )
   expect json.try_decode<Plan>(json.encode(plan)) == plan
   expect json.try_decode<Plan>(json.encode(plan).replace(good, bad)) is none

@@ -1,5 +1,6 @@
 // The plan that a first visit opens with. It has some of each kind of trouble to put right.
 import ./cell { Dab, ProjectId }
+import ./estimate { Estimate }
 import ./plan { Days, Person, Plan, PlanDate, Project }
 import ./work { Skill }
 
@@ -43,13 +44,14 @@ fn add_project(
   edit plan: Plan,
   id: ProjectId,
   name: Str,
-  need: (Days, Days, Days),
+  days: (Days, Days, Days),
   due_in_week: Int,
 ) {
-  (design_days, build_days, test_days) = need
+  (design, build, testing) = days
+  need = Estimate { design, build, test: testing }.work()
   friday = plan.start.monday().plus_days(due_in_week * 7 - 3)
   color = plan.least_used_color()
-  plan.put_project(Project { id, name, color, design_days, build_days, test_days, target: friday })
+  plan.put_project(Project { id, name, color, need, target: friday })
 }
 
 fn add_person(edit plan: Plan, name: Str, skills: [Skill], knows: [ProjectId]) {

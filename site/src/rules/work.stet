@@ -4,6 +4,7 @@
 import json { Json }
 
 pub const minutes_a_day = 480
+pub const minutes_a_tenth = 48
 pub const minutes_a_cell = 1200  // Half of a five-day week.
 
 pub type Minutes = Int where it >= 0
@@ -17,7 +18,7 @@ pub table Skill | label: Str | activity: Str | worker: Str {
 
 pub Skill is Json
 
-pub data Work { design: Minutes, build: Minutes, test: Minutes }
+pub data Work is Json { design: Minutes, build: Minutes, test: Minutes }
 
 pub fn Work.at(self, stage: Skill) -> Minutes {
   match stage {

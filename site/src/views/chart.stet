@@ -74,6 +74,7 @@ fn point(x: Int, left: Work, need: Work) -> Text {
 }
 
 fn description(outlook: Outlook) -> Text {
-  (need, left) = (outlook.burndown.need.total(), outlook.burndown.shortfall.total())
-  "The work left in {outlook.project.name} goes from {words.days(need)} to {words.days_left(left)}"
+  need = words.days_left(outlook.burndown.need.total())
+  left = words.days_left(outlook.burndown.shortfall.total())
+  "The work left in {outlook.project.name} goes from {need} to {left}"
 }

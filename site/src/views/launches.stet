@@ -52,7 +52,7 @@ view Title(project: Project) {
     <Tag project={project}/>
     <span class="name-words">
       <strong>{project.name}</strong>
-      <small>"{words.days(project.need().total())} of work"</small>
+      <small>"{words.days_left(project.need.total())} of work"</small>
     </span>
     <Icon name={icons.pencil}/>
   </button>

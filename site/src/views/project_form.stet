@@ -2,26 +2,27 @@ import unicode
 import widgets/toasts
 import ../document
 import ../painter
+import ../rules/estimate { Estimate, estimate_of, revised }
 import ../rules/plan { Color, Days, PersonId, PlanDate, Project }
 import ./forms { FormDialog, Tick, Ticks }
 
 pub view ProjectForm(project: Project?) {
+  live shown = project.map(it => estimate_of(it.need))
   var name: Text = project?.name else ""
   var color: Color = project?.color else document.plan.least_used_color()
-  var design: Days? = project?.design_days
-  var build: Days? = project?.build_days
-  var testing: Days? = project?.test_days
+  var design: Days? = @shown?.design
+  var build: Days? = @shown?.build
+  var testing: Days? = @shown?.test
   var target: PlanDate? = project?.target
   var veterans: List<PersonId> = project.map(it => document.plan.veterans_of(it.id)) else []
 
   fn save() {
+    entered = Estimate { design: @design else 0, build: @build else 0, test: @testing else 0 }
     changed = Project {
       id: project?.id else document.plan.unused_project_id(),
       name: unicode.trim(@name),
       color: @color,
-      design_days: @design else 0,
-      build_days: @build else 0,
-      test_days: @testing else 0,
+      need: project.map(it => revised(it.need, entered)) else entered.work(),
       target: @target,
     }
 

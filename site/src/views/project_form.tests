@@ -1,6 +1,7 @@
 import test_tabs { css, open_tab, role }
 import ../pages { cell_at, open_plan, saved_paint, saved_plan, worked_plan }
-import ../rules/fixtures { date }
+import ../rules/fixtures { date, days_of }
+import ../rules/work { Work }
 
 with test_tabs
 
@@ -56,7 +57,7 @@ test "editing a project keeps all the paint, and removing it keeps the rest" {
   tab.click("Edit Alpha")
   tab.type("Build days", "7")
   tab.click("Save")
-  expect saved_plan(tab).projects.map(it => "{it.build_days}") == ["7.0", "10.0"]
+  expect saved_plan(tab).projects.map(it => it.need) == [days_of(5, 7, 2), days_of(0, 10, 3)]
   expect saved_plan(tab).rows == worked_plan().rows
   tab.click("Edit Alpha")
   tab.click("Remove")
@@ -71,4 +72,22 @@ test "a half-filled form outlasts a cell that's painted in another tab" {
   other.press_in(css("#grid"), "t")
   other.press("space")
   expect tab.count(css("form")) == 1 and tab.value("Name") == "Round-ups"
+}
+
+test "days of work are shown rounded up, and keep their minutes unless they're changed" {
+  var plan = worked_plan()
+  plan.put_project(Project {
+    ..copy plan.projects[0],
+    need: Work { design: 1, build: 3036, test: 1 },
+  })
+
+  tab = open_plan(plan)
+  expect tab.texts(css("#lane-1 .name small")) == ["6.4 days of work"]
+  expect tab.name_of(css("#lane-1 .chart > svg")).contains("from 6.4 days")
+  tab.click("Edit Alpha")
+  expect ["Design days", "Build days", "Test days"].map(it => tab.value(it))
+    == ["0.1", "6.4", "0.1"]
+  tab.type("Test days", "0.2")
+  tab.click("Save")
+  expect saved_plan(tab).projects[0].need == Work { design: 1, build: 3036, test: 96 }
 }

@@ -42,7 +42,7 @@ proof fn others_add_nothing(job: Job, rows: [Row], half: Int) {
 proof fn span_has_stages_length(burndown: Burndown, job: Job, span: Span) {
   require follows(burndown, job) and is_span(span, burndown.steps)
   claim length_of(job, span.stage, burndown.steps.size) == span.end - span.first
-  claim need_of(job.project).at(span.stage) > 0
+  claim job.project.need.at(span.stage) > 0
 
   work_never_grows(job, 0, span.first)
   prove every half in span.first..span.end { is_ready(left_at(job, half), span.stage) } by {
@@ -67,7 +67,7 @@ proof fn spans_are_in_order(burndown: Burndown, job: Job, a: Span, b: Span) {
 
 proof fn unopened_stage_is_untouched(job: Job, stage: Skill, halves: Int) {
   decreases max(halves, 0)
-  claim left_at(job, halves).at(stage) == need_of(job.project).at(stage)
+  claim left_at(job, halves).at(stage) == job.project.need.at(stage)
     or any half in 0..halves { is_ready(left_at(job, half), stage) }
 
   if halves > 0 { unopened_stage_is_untouched(job, stage, halves - 1) }
@@ -109,7 +109,7 @@ proof fn best_trial_is_bottleneck(
   }
 
   prove every stage: Skill {
-    need_of(job.project).at(stage) == 0 or opens(stage, burndown.steps)
+    job.project.need.at(stage) == 0 or opens(stage, burndown.steps)
   } by {
     unopened_stage_is_untouched(job, stage, halves)
   }
@@ -136,7 +136,7 @@ spec fn is_lead_up(earlier: Job, job: Job, stage: Skill) -> Bool {
   earlier == Job { ..job, project: earlier.project }
     and job.helper is none
     and earlier.project.id == job.project.id
-    and need_of(earlier.project) == work_before(stage, need_of(job.project))
+    and earlier.project.need == work_before(stage, job.project.need)
 }
 
 proof fn earlier_work_finishes(job: Job, earlier: Job, stage: Skill, halves: Int) {
