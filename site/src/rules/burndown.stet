@@ -5,7 +5,7 @@ import ./cell { Cell, ProjectId }
 import ./definition {
   Job, discounted, effort_at, finish_of, left_at, painted, practice_at, team_effort, undivided,
 }
-import ./plan { Person, Project, Row }
+import ./plan { Person, Project, Row, max_practice }
 import ./step {
   Offer, Step, burns_only_ready_work, has_ready_skill, is_fair, is_ready, ready_effort, ready_work,
   spends, take_step,
@@ -24,7 +24,7 @@ pub fn burn_down(
   assumptions: Assumptions,
 ) -> Burndown {
   proved require every row in rows { row.cells.size == halves }
-  proved require halves * minutes_a_cell <= Int.max_value()
+  proved require max_practice + halves * minutes_a_cell <= Int.max_value()
   claim result.need == project.need and result.steps.size == halves
   claim is_unbroken(result) and accounts_for(result, project.id, rows)
   spec job = Job { project, rows, costs: assumptions }
@@ -32,11 +32,11 @@ pub fn burn_down(
 
   need = project.need
   var left = need, steps = List<Step>()
-  var practice: List<Minutes> = List.filled(rows.size, 0)
+  var practice: List<Minutes> = rows.map(row => row.practice_on(project.id))
   for half in 0..halves {
     invariant left == left_at(job, half) and steps.size == half and practice.size == rows.size
     invariant every at, row in rows { practice[at] == practice_at(job, row, half) }
-    invariant every minutes in practice { minutes <= half * minutes_a_cell }
+    invariant every minutes in practice { minutes <= max_practice + half * minutes_a_cell }
     invariant every past in 0..half { step_follows(steps[past], job, past) }
 
     offers =

@@ -1,4 +1,4 @@
-import ./fixtures { hire, plan_needing }
+import ./fixtures { hire, plan_needing, with_practice }
 import ./plan { Plan }
 
 fn alpha(plan: Plan) -> Burndown {
@@ -39,6 +39,13 @@ test "a newcomer who is split pays both costs, and learns half as fast" {
   var plan = plan_needing([(0, 99, 0), (0, 99, 0)])
   hire(edit plan, "Nia", [:build], "12 12 1", knows: [])
   expect done_each_half(alpha(plan))[..3] == [192, 228, 660]
+}
+
+test "a newcomer takes up from the practice that they've carried on that project" {
+  var plan = plan_needing([(0, 99, 0), (0, 99, 0)])
+  hire(edit plan, "Nia", [:build], "1 1 1", knows: [])
+  practiced = with_practice(plan, [(2, 600), (1, 2400)]) else panic("it's a valid plan")
+  expect done_each_half(alpha(practiced))[..3] == [840, 1020, 1200]
 }
 
 test "with nobody in the squad, the shortfall is all of the work" {

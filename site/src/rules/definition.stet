@@ -65,7 +65,7 @@ pub spec fn practice_at(job: Job, row: Row, half: Int) -> Int {
   decreases (max(half, 0), 0)
   claim result >= 0
 
-  if half <= 0 { return 0 }
+  if half <= 0 { return row.practice.get(job.project.id) else 0 }
   is_working = has_ready_skill(row.person.skills, left_at(job, half - 1))
   gained = if is_working { painted(job.project.id, row, half - 1) } else { 0 }
   practice_at(job, row, half - 1) + gained

@@ -1,4 +1,5 @@
 // Small plans for tests, drawn as text.
+import json
 import time
 import ./assumptions { Assumptions }
 import ./cell { ProjectId }
@@ -41,6 +42,12 @@ pub fn hire(
       if letter.to_digit(10) is some(id) { plan.dab(row, half, :split(id)) }
     }
   }
+}
+
+// The plan as it would be read from a file that gave its first person these minutes of practice.
+pub fn with_practice(plan: Plan, minutes: [(ProjectId, Int)]) -> Plan? {
+  (head, tail) = json.encode(plan).cut_text(`"practice":[]`)
+  json.try_decode<Plan>(head + `"practice":` + json.encode(minutes) + try tail)
 }
 
 // A row's paint, as `hire` takes it.

@@ -13,7 +13,8 @@ data Run { finish: Int?, left: List<Int>, spent: List<List<Account>>, stage_leng
 fn model(plan: Plan, project: Project, helped: Int? = none) -> Run {
   costs = plan.assumptions
   var left = Skill.all.map(stage => project.need.at(stage))
-  var worked = List.filled(plan.rows.size, 0), stage_lengths = List.filled(3, 0)
+  var worked: List<Int> = plan.rows.map(row => Int(row.practice.get(project.id) else 0))
+  var stage_lengths = List.filled(3, 0)
   var spent = List.filled(plan.weeks * 2, List.filled(plan.rows.size, Account {}))
   var finish: Int? = none
   for half in 0..plan.weeks * 2 {

@@ -4,7 +4,7 @@ import time
 import ./assumptions { Assumptions }
 import ./cell { Cell, Dab, ProjectId }
 import ./estimate { Estimate }
-import ./work { Skill, Work, amount, minutes_a_day, work_before }
+import ./work { Minutes, Skill, Work, amount, minutes_a_day, work_before }
 
 pub type PersonId = Int
 pub type Weeks = Int where 1 <= it <= 52, "Plan for 1 to 52 weeks."
@@ -70,7 +70,18 @@ pub data Person is Json {
   knows: List<ProjectId> = [],
 }
 
-pub data Row is Json { person: Person, cells: List<Cell> }
+// This is millions of years, so it refuses only a damaged file, whose sums could overflow.
+pub const max_practice = 1_000_000_000_000
+pub type Practice = Minutes where it <= max_practice
+
+// `practice` has the time that the person worked on each project, in weeks that have left the grid.
+pub data Row is Json {
+  person: Person,
+  cells: List<Cell>,
+  practice: Map<ProjectId, Practice> = Map(),
+}
+
+pub fn Row.practice_on(self, project: ProjectId) -> Practice { @practice.get(project) else 0 }
 
 pub type Plan {
   pub readonly start: PlanDate,  // The plan begins on the Monday of this date's week.
@@ -87,6 +98,13 @@ pub type Plan {
       every id in cell.projects {
         any project in @projects { project.id == id }
       }
+    }
+  }
+  // A new project may get an old one's id, and mustn't inherit its practice.
+  // allow(slow-guard): As above.
+  claim every row in @rows {
+    every id, _ in row.practice {
+      any project in @projects { project.id == id }
     }
   }
   // allow(slow-guard): As above.
@@ -109,7 +127,11 @@ pub spec fn is_repainted(before: Plan, after: Plan) -> Bool {
   (after.start, after.weeks, after.assumptions) == (before.start, before.weeks, before.assumptions)
     and after.projects == before.projects
     and after.rows.size == before.rows.size
-    and every at in 0..before.rows.size { after.rows[at].person == before.rows[at].person }
+    and every at in 0..before.rows.size { differ_only_in_cells(before.rows[at], after.rows[at]) }
+}
+
+pub spec fn differ_only_in_cells(was: Row, now: Row) -> Bool {
+  now.person == was.person and identical(now.practice, was.practice)
 }
 
 // How many half weeks the grid has.
@@ -191,6 +213,8 @@ spec fn lose_only(project: ProjectId, before: [Row], after: [Row]) -> Bool {
 spec fn loses_only(project: ProjectId, was: Row, now: Row) -> Bool {
   now.person == Person { ..was.person, knows: now.person.knows }
     and now.person.knows == was.person.knows.filter(id => id != project)
+    and not now.practice.has(project)
+    and (every id: ProjectId { id == project or now.practice_on(id) == was.practice_on(id) })
     and now.cells.size == was.cells.size
     and every half, cell in was.cells {
       now.cells[half].is_off == cell.is_off and every id: ProjectId {
@@ -202,9 +226,12 @@ spec fn loses_only(project: ProjectId, was: Row, now: Row) -> Bool {
 fn Row.without(self, project: ProjectId) -> Row {
   claim loses_only(project, self, result)
 
+  var practice = @practice
+  _ = practice.swap_remove(project)
   Row {
     person: Person { ..@person, knows: @person.knows.filter(id => id != project) },
     cells: @cells.map(cell => cell.without(project)),
+    practice,
   }
 }
 
@@ -219,7 +246,9 @@ pub fn Plan.put_person(edit self, person: Person) {
   spec is_new = every was in old @rows { was.person.id != person.id }
   claim @rows.size == if is_new { count + 1 } else { count }
   claim if is_new {
-    @rows[count].person == person and every cell in @rows[count].cells { cell.is_free() }
+    @rows[count].person == person
+      and @rows[count].practice.is_empty()
+      and every cell in @rows[count].cells { cell.is_free() }
   }
 
   match @rows.find_where(row => row.person.id == person.id) {
@@ -262,6 +291,7 @@ pub fn Plan.set_veterans(edit self, project: ProjectId, veterans: [PersonId]) {
 // All that changes in the row is whether its person knows this project.
 spec fn is_marked(project: ProjectId, is_veteran: Bool, was: Row, now: Row) -> Bool {
   now.cells == was.cells
+    and now.practice == was.practice
     and now.person == Person { ..was.person, knows: now.person.knows }
     and every id: ProjectId {
       now.person.knows.has(id) == if id == project { is_veteran } else { was.person.knows.has(id) }
@@ -288,7 +318,7 @@ pub fn Plan.set_calendar(edit self, start: PlanDate, weeks: Weeks) {
   claim identical(self, Plan { ..old self, start, weeks, rows: @rows })
   claim @rows.size == old @rows.size
   claim every at, was in old @rows {
-    @rows[at].person == was.person and every half, cell in @rows[at].cells {
+    differ_only_in_cells(was, @rows[at]) and every half, cell in @rows[at].cells {
       if half < was.cells.size { cell == was.cells[half] } else { cell.is_free() }
     }
   }

@@ -1,4 +1,4 @@
-import ./fixtures { hire, paint_of, plan_needing }
+import ./fixtures { hire, paint_of, plan_needing, with_practice }
 
 fn small_plan() -> Plan {
   var plan = plan_needing([(5, 5, 5), (0, 2.5, 0)])
@@ -49,4 +49,20 @@ test "a saved plan is refused if it repeats an id, or has a number out of range"
   )
   expect json.try_decode<Plan>(json.encode(plan)) == plan
   expect json.try_decode<Plan>(json.encode(plan).replace(good, bad)) is none
+}
+
+test "practice outlasts other changes, and goes with its project or its person" {
+  var plan = with_practice(small_plan(), [(1, 1200), (2, 600)]) else panic("it's a valid plan")
+  plan.put_person(Person { ..copy plan.rows[0].person, name: "Anna" })
+  plan.set_veterans(1, [])
+  plan.set_calendar(copy plan.start, 1)
+  plan.remove_project(2)
+  expect [1, 2].map(id => plan.rows[0].practice_on(id)) == [1200, 0]
+  plan.remove_person(1)
+  hire(edit plan, "Bo", [:build], "")
+  expect plan.rows[0].practice.is_empty()
+}
+
+test "a saved plan is refused if its practice is out of range, or has no project" {
+  expect with_practice(small_plan(), [each((1, -1), (1, max_practice + 1), (3, 1200))]) is none
 }

@@ -2,8 +2,9 @@ import unicode
 import widgets/toasts
 import ../document
 import ../rules/cell { ProjectId }
-import ../rules/plan { Person }
+import ../rules/plan { Person, Row }
 import ../rules/work { Skill }
+import ../words
 import ./forms { FormDialog, Tick, Ticks }
 
 pub view PersonForm(person: Person?) {
@@ -49,7 +50,24 @@ pub view PersonForm(person: Person?) {
         }
       </Ticks>
     }
+    if document.plan.rows.first_where(it => it.person.id == person?.id) is some(row) {
+      <CarriedPractice row={row} knows={@knows}/>
+    }
   </FormDialog>
+}
+
+view CarriedPractice(row: Row, knows: [ProjectId]) {
+  practiced =
+    document.plan.projects.filter(it => row.practice_on(it.id) > 0 and not knows.has(it.id))
+
+  if not practiced.is_empty() {
+    <fieldset class="practice">
+      <legend>"Carried from earlier weeks"</legend>
+      for project in practiced {
+        <small>"{words.days(row.practice_on(project.id))} of practice on {project.name}"</small>
+      }
+    </fieldset>
+  }
 }
 
 fn problem_with(name: Str, skills: [Skill]) -> Text? {

@@ -1,5 +1,6 @@
 import test_tabs { css, open_tab, role }
 import ../pages { cell_at, open_plan, saved_paint, saved_plan, worked_plan }
+import ../rules/fixtures { with_practice }
 
 with test_tabs
 
@@ -75,4 +76,19 @@ test "editing someone keeps their paint and time off, and removing them keeps th
   tab.click("Remove")
   expect saved_plan(tab).rows.map(row => row.person.skills) == [[:design, :test], [:test]]
   expect saved_paint(tab) == ["1 1 1 . . . . off", ". . . . 1 1 1 ."]
+}
+
+test "a person's form shows their carried practice on just the projects that they're new to" {
+  var plan = with_practice(worked_plan(), [(1, 2400), (2, 600)]) else panic("it's a valid plan")
+  plan.set_veterans(2, [])
+  tab = open_plan(plan)
+  tab.click("Edit Dee")
+  expect tab.texts(css(".practice small")) == ["1.3 days of practice on Beta"]
+  tab.click(role(:checkbox, "Alpha"))
+  expect tab.texts(css(".practice small"))
+    == ["5 days of practice on Alpha", "1.3 days of practice on Beta"]
+  tab.click("Save")
+  expect saved_plan(tab).rows[0].practice == plan.rows[0].practice
+  tab.click("Edit Tess")
+  expect tab.count(css(".practice")) == 0
 }

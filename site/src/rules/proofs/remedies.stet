@@ -22,7 +22,7 @@ spec fn is_trimmed(was: Job, now: Job, last: Int) -> Bool {
     and was.helper is none
     and now.rows.size == was.rows.size
     and every at, row in was.rows {
-      now.rows[at].person == row.person
+      differ_only_in_cells(row, now.rows[at])
         and every half in 0..last { is_kept_or_needless(was, now, at, half) }
     }
 }
