@@ -166,7 +166,7 @@ fn gain_practice(edit practice: [Minutes], offers: [Offer], left: Work) {
 
 // The half week in which the last of the work is done.
 pub fn Burndown.finish(self) -> Size? {
-  claim if is_unbroken(self) and amount(@need) > 0 { is_finish(result, self) }
+  claim if is_unbroken(self) and (amount(@need) > 0 or @steps.size > 0) { is_finish(result, self) }
   claim every job: Job {
     if follows(self, job) { result == finish_of(job, @steps.size) }
   }

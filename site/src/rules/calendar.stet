@@ -14,6 +14,8 @@ pub fn last_day(start: PlanDate, half: Size) -> Date {
   day_of(start, half / 2 * 7 + half % 2 * 2 + 2)
 }
 
+pub fn friday_before(start: PlanDate) -> Date { day_of(start, -3) }
+
 test "half weeks count from the Monday of the start's week" {
   sunday = Date { year: 2028, month: 1, day: 2 }
   spans = List.filled_by(3, half => "{first_day(sunday, half)} to {last_day(sunday, half)}")

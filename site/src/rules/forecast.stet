@@ -10,8 +10,14 @@ import ./plan { Plan, Project }
 import ./step { is_too_early }
 import ./work { Work, amount, minutes_a_cell }
 
-// `finish` is the half week in which the project's last work is done.
-pub data Outlook { project: Project, burndown: Burndown, finish: Size?, holdup: Holdup }
+// `finish` is the first half week that leaves nothing undone. For a project that has launched,
+// that's the first of all, and there's no holdup.
+pub data Outlook { project: Project, burndown: Burndown, finish: Size?, holdup: Holdup? }
+
+// The half week in which the project's last work is done.
+pub fn Outlook.finish_in_grid(self) -> Size? {
+  if @project.launched is none { @finish } else { none }
+}
 
 // One project's part of a cell. `left` is that project's work as the half week began.
 pub data Share { project: Project, left: Work, account: Account }
@@ -56,8 +62,10 @@ spec fn is_sound(outlook: Outlook, plan: Plan) -> Bool {
     and follows(burndown, job)
     and is_finish(outlook.finish, burndown)
     and outlook.finish == finish_of(job, plan.weeks * 2)
-    and holds_up(outlook.holdup, job, plan.weeks * 2)
-    and opens(outlook.holdup.skill, burndown.steps)
+    and (outlook.holdup is none) == (outlook.project.launched is not none)
+    and if outlook.holdup is some(holdup) {
+      holds_up(holdup, job, plan.weeks * 2) and opens(holdup.skill, burndown.steps)
+    }
 }
 
 spec fn explain_row(cells: [List<Share>], plan: Plan, outlooks: [Outlook], row: Int) -> Bool {
@@ -92,7 +100,7 @@ fn outlook_for(plan: Plan, project: Project) -> Outlook {
     project,
     burndown,
     finish: burndown.finish(),
-    holdup: find_holdup(plan, project, burndown),
+    holdup: if project.launched is none { find_holdup(plan, project, burndown) } else { none },
   }
 }
 

@@ -60,7 +60,8 @@ fn model(plan: Plan, project: Project, helped: Int? = none) -> Run {
   Run { finish, left, spent, stage_lengths }
 }
 
-fn model_holdup(plan: Plan, project: Project) -> Holdup {
+fn model_holdup(plan: Plan, project: Project) -> Holdup? {
+  if project.need.total() == 0 { return none }
   var holdup = model_plain_holdup(plan, project)
   shortfall = model(plan, project).left.sum()
   var least = shortfall, soonest = 999

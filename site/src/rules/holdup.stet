@@ -26,6 +26,7 @@ pub data Holdup { skill: Skill, reason: Reason, prospect: Prospect? = none }
 pub fn find_holdup(plan: Plan, project: Project, burndown: Burndown) -> Holdup {
   spec job = job_of(plan, project)
   proved require follows(burndown, job) and burndown.steps.size == plan.weeks * 2
+  proved require project.launched is none
   claim holds_up(result, job, plan.weeks * 2)
 
   // A skill is never blamed unless it had at least one half week in which it could work.
@@ -55,6 +56,7 @@ fn find_best_help(plan: Plan, project: Project, burndown: Burndown) -> (Skill, P
   spec job = job_of(plan, project)
   spec halves = plan.weeks * 2
   proved require follows(burndown, job) and burndown.steps.size == halves
+  proved require project.launched is none
   claim match result {
     none => is_past_help(job, halves)
     some((skill, prospect)) => helps_most(skill, job, halves)
@@ -111,7 +113,7 @@ fn find_stoppage(plan: Plan, project: Project, burndown: Burndown, stop: Skill) 
 fn find_bottleneck(plan: Plan, project: Project, burndown: Burndown) -> Holdup {
   spec job = job_of(plan, project)
   proved require follows(burndown, job) and burndown.steps.size == plan.weeks * 2
-  proved require amount(burndown.shortfall) == 0
+  proved require amount(burndown.shortfall) == 0 and project.launched is none
   claim fits_reason(result, job, plan.weeks * 2) and opens(result.skill, burndown.steps)
   claim result.prospect is none
 

@@ -2,8 +2,9 @@
 import json { Json }
 import time
 import ./assumptions { Assumptions }
+import ./calendar
 import ./cell { Cell, Dab, ProjectId }
-import ./estimate { Estimate }
+import ./estimate { Estimate, is_revision }
 import ./work { Minutes, Skill, Work, amount, minutes_a_day, work_before }
 
 pub type PersonId = Int
@@ -17,14 +18,15 @@ pub Color is Json
 // No stage takes more days than a form can show.
 pub type Need = Work where max(it.design, max(it.build, it.test)) <= 9999 * minutes_a_day
 
-// `need` is the work that's left as the plan begins.
+// `need` is the work that's left as the plan begins. A project has launched just if there's none.
 pub data Project {
   key id: ProjectId,
   name: Text,
   color: Color,
   need: Need,
   target: PlanDate? = none,
-} where need.design > 0 or need.build > 0 or need.test > 0
+  launched: time.Date? = none,
+} where (launched is none) == (need.design > 0 or need.build > 0 or need.test > 0)
 
 pub Project is Json {
   version = 2
@@ -47,6 +49,22 @@ data ProjectV1 {
 } where design_days > 0 or build_days > 0 or test_days > 0
 
 pub ProjectV1 is Json
+
+// With no work left, it launches on `last_day`, unless it already has. Any work reopens it.
+pub fn Project.needing(self, need: Need, last_day: time.Date) -> Project {
+  claim result == Project { ..self, need, launched: result.launched }
+  claim if amount(need) == 0 { result.launched == (@launched else last_day) }
+
+  Project { ..self, need, launched: if need.total() == 0 { @launched else last_day } else { none } }
+}
+
+// The project with the days that were entered in a form, for a plan that begins on `start`.
+pub fn Project.revised(self, entered: Estimate, start: PlanDate) -> Project {
+  claim result == @needing(result.need, calendar.friday_before(start))
+  claim is_revision(result.need, @need, entered)
+
+  @needing(estimate.revised(@need, entered), calendar.friday_before(start))
+}
 
 // The same project with just the stages that come before this one, if they need any work.
 pub fn Project.before(self, stage: Skill) -> Project? {

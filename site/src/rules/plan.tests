@@ -46,6 +46,7 @@ test "a saved plan is refused if it repeats an id, or has a number out of range"
     (`"switching_cost":20`, `"switching_cost":60`),
     (`"build":1200`, `"build":4799521`),
     (`"build":1200`, `"build":0`),
+    (`"test":0}`, `"test":0},"launched":"2027-02-26"`),
   )
   expect json.try_decode<Plan>(json.encode(plan)) == plan
   expect json.try_decode<Plan>(json.encode(plan).replace(good, bad)) is none

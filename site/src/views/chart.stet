@@ -23,14 +23,14 @@ pub view Chart(outlook: Outlook) {
       for span in burndown.spans() {
         edge = top_edge(burndown, span)
         <polygon
-          class.holdup={span.stage == outlook.holdup.skill}
+          class.holdup={span.stage == outlook.holdup?.skill}
           points="{span.first},100 {edge} {span.end},100"
         />
         <polyline points={edge}/>
       }
     </svg>
     for span in burndown.spans() {
-      is_holdup = span.stage == outlook.holdup.skill
+      is_holdup = span.stage == outlook.holdup?.skill
       <div class="stage" class.holdup={is_holdup} style.--from={span.first} style.--to={span.end}>
         <span>
           if is_holdup { <Icon name={icons.hourglass}/> }
@@ -39,10 +39,10 @@ pub view Chart(outlook: Outlook) {
       </div>
     }
     if outlook.project.target is some(target) { <Target date={target}/> }
-    if earlier_finish(outlook) is some(was) and outlook.finish != was {
+    if earlier_finish(outlook) is some(was) and outlook.finish_in_grid() != was {
       <span class="flag former" style.--from={was + 1}></span>
     }
-    if outlook.finish is some(finish) {
+    if outlook.finish_in_grid() is some(finish) {
       <span class="flag" style.--from={finish + 1}><Icon name={icons.rocket}/></span>
     }
   </div>

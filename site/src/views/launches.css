@@ -3,9 +3,7 @@
 
 .verdict { flex: 1; min-width: 0; padding-block: 4px; line-height: 1.35 }
 .verdict p { margin: 0 }
-.headline, .holdup { display: flex; flex-wrap: wrap; align-items: center; justify-content: space-between; column-gap: 8px }
-.headline strong { font-size: 16px; font-weight: 700; letter-spacing: -0.01em }
-.holdup { font-size: 13px }
+.holdup { display: flex; flex-wrap: wrap; align-items: center; justify-content: space-between; column-gap: 8px; font-size: 13px }
 .why, .prospect { color: var(--muted-foreground); font-size: 12px }
 .unseen { visibility: hidden }
 

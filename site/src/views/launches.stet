@@ -1,10 +1,10 @@
 // A lane for each project, with its burndown and when it launches.
 import icons { Icon }
-import time { Date }
 import ../dialogs
 import ../document
 import ../painter
 import ../rules/calendar
+import ../rules/ending { ending_of }
 import ../rules/forecast { Outlook }
 import ../rules/holdup { Holdup, Prospect }
 import ../rules/plan { Project }
@@ -12,6 +12,7 @@ import ../rules/work { Skill, Work }
 import ../words
 import ./heading { Heading }
 import ./chart { Chart }
+import ./headline { Headline }
 import ./movement { Movement, earlier_outlook }
 import ./paint { Tag }
 import ./remedy_buttons { FillButton }
@@ -59,51 +60,37 @@ view Title(project: Project) {
 }
 
 view Verdict(outlook: Outlook) {
-  shortfall = outlook.burndown.shortfall
+  project = outlook.project
 
   <div class="verdict">
-    <p class="headline">
-      if outlook.finish is some(half) {
-        date = calendar.last_day(document.plan.start, half)
-        <strong>{words.weekday_date(date)}</strong>
-        if outlook.project.target is some(target) { <Margin finish={date} target={target}/> }
-      } else {
-        <strong class="danger">"No finish date"</strong>
-        <span class="badge danger">"{words.days_left(shortfall.total())} short"</span>
-      }
-    </p>
-    <p class="holdup">
-      <span>"Held up by " <b>{outlook.holdup.skill.activity}</b></span> if outlook.finish is none {
-        <FillButton project={outlook.project}/>
-      }
-      <Movement outlook={outlook}/>
-    </p>
-    <p class="why">{explanation(outlook.holdup, shortfall)}</p>
-    if outlook.holdup.prospect is not none {
-      <WithOneMore holdup={outlook.holdup}/>
-    } else if painter.is_stroking and earlier_outlook(outlook) is some(was) {
-      // The line keeps its room. A page that got shorter could slide the grid under the pointer.
-      <div class="unseen"><WithOneMore holdup={was.holdup}/></div>
-    }
+    <Headline
+      ending={ending_of(project, outlook.burndown, document.plan.start)}
+      target={project.target}
+    />
+    if outlook.holdup is some(holdup) { <Blame outlook={outlook} holdup={holdup}/> }
   </div>
+}
+
+view Blame(outlook: Outlook, holdup: Holdup) {
+  <p class="holdup">
+    <span>"Held up by " <b>{holdup.skill.activity}</b></span> if outlook.finish is none {
+      <FillButton project={outlook.project}/>
+    }
+    <Movement outlook={outlook}/>
+  </p>
+  <p class="why">{explanation(holdup, outlook.burndown.shortfall)}</p>
+  if holdup.prospect is not none {
+    <WithOneMore holdup={holdup}/>
+  } else if painter.is_stroking and earlier_outlook(outlook)?.holdup is some(was) {
+    // The line keeps its room. A page that got shorter could slide the grid under the pointer.
+    <div class="unseen"><WithOneMore holdup={was}/></div>
+  }
 }
 
 view WithOneMore(holdup: Holdup) {
   prospect = holdup.prospect else return
 
   <p class="prospect">"With one more {holdup.skill.worker}, it would {ending(prospect)}"</p>
-}
-
-view Margin(finish: Date, target: Date) {
-  late = time.days_between(target, finish)
-
-  if late > 0 {
-    <span class="badge warning">"{late.with_noun("day", "days")} late"</span>
-  } else if late < 0 {
-    <span class="badge success">"{late.abs().with_noun("day", "days")} early"</span>
-  } else {
-    <span class="badge success">"On target"</span>
-  }
 }
 
 fn explanation(holdup: Holdup, shortfall: Work) -> Text {

@@ -2,7 +2,7 @@ import unicode
 import widgets/toasts
 import ../document
 import ../painter
-import ../rules/estimate { Estimate, estimate_of, revised }
+import ../rules/estimate { Estimate, estimate_of }
 import ../rules/plan { Color, Days, PersonId, PlanDate, Project }
 import ./forms { FormDialog, Tick, Ticks }
 
@@ -18,14 +18,17 @@ pub view ProjectForm(project: Project?) {
 
   fn save() {
     entered = Estimate { design: @design else 0, build: @build else 0, test: @testing else 0 }
-    changed = Project {
-      id: project?.id else document.plan.unused_project_id(),
-      name: unicode.trim(@name),
-      color: @color,
-      need: project.map(it => revised(it.need, entered)) else entered.work(),
-      target: @target,
+    base = match project {
+      some(existing) => existing.revised(entered, document.plan.start)
+      none => Project {
+        id: document.plan.unused_project_id(),
+        name: "",
+        color: @color,
+        need: entered.work(),
+      }
     }
 
+    changed = Project { ..base, name: unicode.trim(@name), color: @color, target: @target }
     document.change(plan => {
       plan.put_project(changed)
       plan.set_veterans(changed.id, @veterans)
@@ -36,7 +39,7 @@ pub view ProjectForm(project: Project?) {
 
   <FormDialog
     title={if project is none { "New project" } else { "Edit project" }}
-    problem={problem_with(@name, [@design, @build, @testing])}
+    problem={problem_with(@name, [@design, @build, @testing], project?.launched is not none)}
     on.save={save()}
   >
     view extra_button() {
@@ -87,9 +90,12 @@ view Colors(edit chosen: Color) {
   </fieldset>
 }
 
-fn problem_with(name: Str, needs: [Days?]) -> Text? {
+fn problem_with(name: Str, needs: [Days?], has_launched: Bool) -> Text? {
   if unicode.trim(name).is_empty() { return "Give the project a name." }
-  if needs.all(days => (days else 0) == 0) { return "Enter some days for at least one stage." }
+  if not has_launched and needs.all(days => (days else 0) == 0) {
+    return "Enter some days for at least one stage."
+  }
+
   none
 }
 

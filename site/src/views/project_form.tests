@@ -1,6 +1,7 @@
 import test_tabs { css, open_tab, role }
-import ../pages { cell_at, open_plan, saved_paint, saved_plan, worked_plan }
+import ../pages { cell_at, open_plan, saved_paint, saved_plan, textures, worked_plan }
 import ../rules/fixtures { date, days_of }
+import ../rules/plan { Plan }
 import ../rules/work { Work }
 
 with test_tabs
@@ -90,4 +91,37 @@ test "days of work are shown rounded up, and keep their minutes unless they're c
   tab.type("Test days", "0.2")
   tab.click("Save")
   expect saved_plan(tab).projects[0].need == Work { design: 1, build: 3036, test: 96 }
+}
+
+fn launched_plan() -> Plan {
+  var plan = worked_plan()
+  alpha = Project { ..plan.projects[0], target: date("2027-02-26") }
+  plan.put_project(alpha.needing(days_of(0, 0, 0), date("2027-02-24")))
+  plan
+}
+
+test "a launched project has its date and margin, but no holdup, stage or flag" {
+  tab = open_plan(launched_plan())
+  expect tab.texts(css("#lane-1 .verdict p > *")) == ["Launched Wed Feb 24", "2 days early"]
+  expect tab.count(css("#lane-1 :is(.why, .stage, .flag)")) == 0
+  expect textures(tab, "#cell-0-0") == ["unused 1200"]
+}
+
+test "a launched project can be saved with no days, until some days reopen it" {
+  tab = open_plan(launched_plan())
+  tab.click("Edit Alpha")
+  tab.type("Name", "Omega")
+  tab.type("Test days", "")
+  tab.click("Save")
+  expect tab.texts(css(".lane .name strong, #lane-1 .headline strong"))
+    == ["Omega", "Launched Wed Feb 24", "Beta"]
+  tab.click("Edit Omega")
+  tab.type("Design days", "5")
+  tab.click("Save")
+  expect tab.texts(css("#lane-1 .headline strong")) == ["Fri Mar 5"]
+  expect tab.count(css(".moved, .flag.former")) == 0
+  tab.click("Edit Omega")
+  tab.type("Design days", "0")
+  tab.click("Save")
+  expect tab.texts(css("form [role=alert]")) == ["Enter some days for at least one stage."]
 }
