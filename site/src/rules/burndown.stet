@@ -14,21 +14,25 @@ import ./work { Minutes, Skill, Work, amount, minutes_a_cell }
 
 part proofs/burndown
 
-// There's a step for each half week, and `shortfall` is the work that's left after the last.
-pub data Burndown { need: Work, steps: List<Step>, shortfall: Work }
+// There's a step for each half week. After the last, `shortfall` is the work that's left, and
+// `practice` is how long each row's person has worked on the project.
+pub data Burndown { need: Work, steps: List<Step>, shortfall: Work, practice: List<Minutes> }
 
+// It covers the first `halves` half weeks of the rows.
 pub fn burn_down(
   project: Project,
   rows: [Row],
   halves: Size,
   assumptions: Assumptions,
 ) -> Burndown {
-  proved require every row in rows { row.cells.size == halves }
+  proved require every row in rows { row.cells.size >= halves }
   proved require max_practice + halves * minutes_a_cell <= Int.max_value()
   claim result.need == project.need and result.steps.size == halves
   claim is_unbroken(result) and accounts_for(result, project.id, rows)
   spec job = Job { project, rows, costs: assumptions }
   claim follows(result, job)
+  claim result.practice.size == rows.size
+    and every at, row in rows { result.practice[at] == practice_at(job, row, halves) }
 
   need = project.need
   var left = need, steps = List<Step>()
@@ -49,7 +53,7 @@ pub fn burn_down(
     steps.push(step)
   }
 
-  Burndown { need, steps, shortfall: left }
+  Burndown { need, steps, shortfall: left, practice }
 }
 
 // Each half week takes up where the last left off, and only productive time brings the work down.

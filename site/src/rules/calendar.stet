@@ -16,6 +16,11 @@ pub fn last_day(start: PlanDate, half: Size) -> Date {
 
 pub fn friday_before(start: PlanDate) -> Date { day_of(start, -3) }
 
+// How many weeks after the plan's first the date's week is.
+pub fn week_of(start: PlanDate, date: Date) -> Int {
+  time.days_between(start.monday(), date).floor_div(7)
+}
+
 test "half weeks count from the Monday of the start's week" {
   sunday = Date { year: 2028, month: 1, day: 2 }
   spans = List.filled_by(3, half => "{first_day(sunday, half)} to {last_day(sunday, half)}")
@@ -25,8 +30,7 @@ test "half weeks count from the Monday of the start's week" {
 
 // Where the end of a day lies along the grid, in half weeks. A weekend lies at the end of Friday.
 pub fn position(start: PlanDate, date: Date) -> F64 {
-  week = time.days_between(start.monday(), date).floor_div(7)
-  F64(week * 2) + F64(min(date.weekday(), 5)) / 2.5
+  F64(week_of(start, date) * 2) + F64(min(date.weekday(), 5)) / 2.5
 }
 
 test "a weekend takes up no room, and an earlier date lies before the grid" {

@@ -316,6 +316,22 @@ spec fn is_marked(project: ProjectId, is_veteran: Bool, was: Row, now: Row) -> B
     }
 }
 
+// Sets everyone's practice on one project. `minutes` has a figure for each row.
+pub fn Plan.set_practice(edit self, project: ProjectId, minutes: [Minutes]) {
+  require minutes.size == @rows.size and @projects.any(it => it.id == project)
+  claim identical(self, Plan { ..old self, rows: @rows }) and @rows.size == old @rows.size
+  claim every at, was in old @rows { has_practiced(project, minutes[at], was, @rows[at]) }
+
+  for at, edit row in @rows { row.practice[project] = minutes[at] }
+}
+
+// All that changes in the row is its practice on this project.
+spec fn has_practiced(project: ProjectId, minutes: Int, was: Row, now: Row) -> Bool {
+  now.person == was.person and now.cells == was.cells and every id: ProjectId {
+    now.practice_on(id) == if id == project { minutes } else { was.practice_on(id) }
+  }
+}
+
 pub fn Plan.set_assumptions(edit self, assumptions: Assumptions) {
   claim identical(self, Plan { ..old self, assumptions })
 
@@ -348,6 +364,36 @@ pub fn Plan.set_calendar(edit self, start: PlanDate, weeks: Weeks) {
 
 fn Row.resized(self, halves: Size) -> Row {
   Row { ..self, cells: List.filled_by(halves, half => @cells.get(half) else Cell()) }
+}
+
+// How many cells of paint or time off would be lost if the plan dropped its first weeks.
+pub fn Plan.used_cells_before(self, weeks: Size) -> Int {
+  claim (result > 0) == any row in @rows {
+    any half, cell in row.cells { half < weeks * 2 and not cell.is_free() }
+  }
+
+  @rows.sum(row => row.cells[..min(weeks, @weeks) * 2].count(cell => not cell.is_free()))
+}
+
+// The first weeks leave the grid, and free ones at the end keep its length.
+pub fn Plan.drop_weeks(edit self, weeks: Size, start: PlanDate) {
+  claim identical(self, Plan { ..old self, start, rows: @rows }) and @rows.size == old @rows.size
+  claim every at, was in old @rows {
+    differ_only_in_cells(was, @rows[at]) and is_shifted(was.cells, @rows[at].cells, weeks * 2)
+  }
+
+  @start = start
+  @rows = @rows.map(row => row.shifted(weeks * 2))
+}
+
+pub spec fn is_shifted(was: [Cell], now: [Cell], gone: Int) -> Bool {
+  now.size == was.size and every half, cell in now {
+    if was.get(gone + half) is some(later) { cell == later } else { cell.is_free() }
+  }
+}
+
+fn Row.shifted(self, gone: Int) -> Row {
+  Row { ..self, cells: List.filled_by(@cells.size, half => @cells.get(gone + half) else Cell()) }
 }
 
 // A brush whose project has been removed does nothing.
