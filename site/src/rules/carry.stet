@@ -2,8 +2,9 @@
 import ./burndown { Burndown, burn_down }
 import ./calendar
 import ./cell { ProjectId }
+import ./ending { ending_of }
 import ./estimate { Estimate }
-import ./plan { Plan, PlanDate, Project }
+import ./plan { Plan, PlanDate, Project, Remembered }
 
 // The plan as the forecast leaves it when this date's week begins.
 pub fn carried_to(plan: Plan, date: PlanDate) -> Plan {
@@ -23,9 +24,12 @@ pub fn carried_to(plan: Plan, date: PlanDate) -> Plan {
 
 // `past` covers the weeks that leave.
 fn carried_project(plan: Plan, project: Project, past: Burndown) -> Project {
+  whole = burn_down(project, plan.rows, plan.halves(), plan.assumptions)
+  remembered = Remembered { finish: ending_of(project, whole, plan.start).date() }
   match past.finish() {
-    some(half) => project.needing(past.shortfall, calendar.last_day(plan.start, half))
-    none => Project { ..project, need: past.shortfall }
+    some(half) =>
+      Project { ..project, remembered }.needing(past.shortfall, calendar.last_day(plan.start, half))
+    none => Project { ..project, remembered, need: past.shortfall }
   }
 }
 

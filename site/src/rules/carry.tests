@@ -1,4 +1,4 @@
-import ./ending { Ending, ending_of }
+import ./ending { Ending }
 import ./estimate { estimate_of }
 import ./fixtures { Sketch, date, days_of, hire, paint_of, plan_needing }
 import ./forecast { predict }
@@ -43,6 +43,7 @@ test "carries that are saved as shown move no date, shortfall or minute" (
   var plan = copy first, gone = 0
   for days in hops {
     plan = carried_to(plan, later(plan, days))
+    expect plan.projects.map(it => it.remembered?.finish) == endings(first).map(it => it.date())
     for project in copy plan.projects { correct(edit plan, project.id, estimate_of(project.need)) }
     gone += days / 7 * 2
     expect_same_forecast(first, plan, gone)

@@ -18,6 +18,9 @@ pub Color is Json
 // No stage takes more days than a form can show.
 pub type Need = Work where max(it.design, max(it.build, it.test)) <= 9999 * minutes_a_day
 
+// What the forecast said just before the latest carry.
+pub data Remembered is Json { finish: time.Date? = none }
+
 // `need` is the work that's left as the plan begins. A project has launched just if there's none.
 pub data Project {
   key id: ProjectId,
@@ -26,6 +29,7 @@ pub data Project {
   need: Need,
   target: PlanDate? = none,
   launched: time.Date? = none,
+  remembered: Remembered? = none,
 } where (launched is none) == (need.design > 0 or need.build > 0 or need.test > 0)
 
 pub Project is Json {

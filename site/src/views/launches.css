@@ -4,7 +4,7 @@
 .verdict { flex: 1; min-width: 0; padding-block: 4px; line-height: 1.35 }
 .verdict p { margin: 0 }
 .holdup { display: flex; flex-wrap: wrap; align-items: center; justify-content: space-between; column-gap: 8px; font-size: 13px }
-.why, .prospect { color: var(--muted-foreground); font-size: 12px }
+.why, .prospect, .slip { color: var(--muted-foreground); font-size: 12px }
 .unseen { visibility: hidden }
 
 /* At this width it always takes two lines, so a lane keeps its height as the words change. */

@@ -4,10 +4,10 @@ import ../dialogs
 import ../document
 import ../painter
 import ../rules/calendar
-import ../rules/ending { ending_of }
+import ../rules/ending { Ending, ending_of }
 import ../rules/forecast { Outlook }
 import ../rules/holdup { Holdup, Prospect }
-import ../rules/plan { Project }
+import ../rules/plan { Project, Remembered }
 import ../rules/work { Skill, Work }
 import ../words
 import ./heading { Heading }
@@ -60,15 +60,38 @@ view Title(project: Project) {
 }
 
 view Verdict(outlook: Outlook) {
-  project = outlook.project
-
   <div class="verdict">
-    <Headline
-      ending={ending_of(project, outlook.burndown, document.plan.start)}
-      target={project.target}
-    />
+    <Headline ending={ending_for(outlook)} target={outlook.project.target}/>
     if outlook.holdup is some(holdup) { <Blame outlook={outlook} holdup={holdup}/> }
+    if slipped_from(outlook) is some(remembered) {
+      <Slip remembered={remembered}/>
+    } else if painter.is_stroking
+        and earlier_outlook(outlook) is some(was)
+        and slipped_from(was) is some(remembered) {
+      // The line keeps its room. A page that got shorter could slide the grid under the pointer.
+      <div class="unseen"><Slip remembered={remembered}/></div>
+    }
   </div>
+}
+
+fn ending_for(outlook: Outlook) -> Ending {
+  ending_of(outlook.project, outlook.burndown, document.plan.start)
+}
+
+// The finish from before the latest carry, if it's not the same now.
+fn slipped_from(outlook: Outlook) -> Remembered? {
+  remembered = try outlook.project.remembered
+  if remembered.finish == ending_for(outlook).date() { none } else { remembered }
+}
+
+view Slip(remembered: Remembered) {
+  <p class="slip">
+    if remembered.finish is some(date) {
+      "Was {words.weekday_date(date)}"
+    } else {
+      "Had no finish date"
+    }
+  </p>
 }
 
 view Blame(outlook: Outlook, holdup: Holdup) {
@@ -82,7 +105,7 @@ view Blame(outlook: Outlook, holdup: Holdup) {
   if holdup.prospect is not none {
     <WithOneMore holdup={holdup}/>
   } else if painter.is_stroking and earlier_outlook(outlook)?.holdup is some(was) {
-    // The line keeps its room. A page that got shorter could slide the grid under the pointer.
+    // This line keeps its room too.
     <div class="unseen"><WithOneMore holdup={was}/></div>
   }
 }

@@ -1,6 +1,7 @@
 import test_tabs { css }
 import ../pages { cell_at, nearly_designed_plan, open_plan, slow_design_plan, worked_plan }
 import ../rules/assumptions { Assumptions }
+import ../rules/carry { carried_to }
 import ../rules/fixtures { date, hire, plan_needing }
 import ../rules/plan { Days, Plan }
 import ../rules/sample { sample_plan }
@@ -217,4 +218,45 @@ test "a drag that gives a project its date doesn't move the grid" {
   expect not tab.is_visible(line)
   tab.pointer_up()
   expect tab.count(css(".prospect")) == 0
+}
+
+test "a later start shows as a slip from a remembered date, and moves no launch" {
+  var plan = carried_to(sample_plan(date("2027-03-01")), date("2027-04-12"))
+  expect open_plan(plan).count(css(".slip")) == 0
+  plan.set_calendar(date("2027-04-19"), 12)
+  expect open_plan(plan).texts(css(".headline strong, .slip")) == [
+    "Launched Wed Apr 7",
+    "Fri Apr 30",
+    "Was Fri Apr 23",
+    "Wed May 19",
+    "Was Wed May 12",
+    "No finish date",
+  ]
+}
+
+test "a project that's added after a carry has nothing to have slipped from" {
+  tab = open_plan(carried_to(worked_plan(), date("2027-03-08")))
+  tab.click("Add project")
+  tab.type("Name", "Gamma")
+  tab.type("Build days", "0.5")
+  tab.click("Save")
+  tab.click(cell_at(1, 7))
+  expect tab.texts(css("#lane-3 .headline strong")) == ["Fri Apr 2"]
+  expect tab.count(css(".slip")) == 0
+}
+
+test "a drag that undoes a slip leaves the lane its height until it ends" {
+  var plan = plan_needing([(0, 5, 0)])
+  hire(edit plan, "Bo", [:build], ". . 1 1 1")
+  plan = carried_to(plan, date("2027-03-08"))
+  plan.dab(0, 1, :erase)
+  tab = open_plan(plan)
+  expect tab.is_visible("Was Fri Mar 12")
+  tab.hover(cell_at(0, 0))
+  height = tab.bounding_box(css(".lane")).height
+  tab.pointer_down()
+  tab.hover(cell_at(0, 1))
+  expect tab.bounding_box(css(".lane")).height == height and not tab.is_visible("Was Fri Mar 12")
+  tab.pointer_up()
+  expect tab.count(css(".slip")) == 0 and tab.bounding_box(css(".lane")).height < height
 }
