@@ -28,6 +28,7 @@ main { display: grid; grid-template-columns: minmax(0, 1fr); gap: 12px; max-widt
 h1 { margin: 0; font-size: 20px; letter-spacing: -0.02em }
 h2 { margin: 0; font-size: 14px; color: var(--foreground) }
 dialog h2 { font-size: 17px }
+dialog:has(.carry-week) { width: 50rem }
 
 /* The board is a stack of lines that share one time axis, between a lead and a trail. */
 .board {

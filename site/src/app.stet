@@ -7,6 +7,7 @@ import ./painter
 import ./rules/forecast { predict }
 import ./views/brushes { Brushes }
 import ./views/calendar_form { CalendarForm }
+import ./views/carry_form { CarryForm }
 import ./views/help { Help }
 import ./views/inspector { Inspector }
 import ./views/launches { Launches }
@@ -52,6 +53,7 @@ view OpenDialog() {
     :person(person) => <PersonForm key={person?.id} person={person}/>
     :project(project) => <ProjectForm key={project?.id} project={project}/>
     :calendar => <CalendarForm/>
+    :carry => <CarryForm/>
     :file => <OpenFile/>
     :replace(proposed) => <ReplaceQuestion replacement={proposed}/>
     :help => <Help/>

@@ -10,6 +10,7 @@ pub type Dialog =
   | person(Person?)
   | project(Project?)
   | calendar
+  | carry
   | file
   | replace(Replacement)
   | help
@@ -40,7 +41,7 @@ fn is_stale(dialog: Dialog, was: Plan, now: Plan) -> Bool {
     :project(some(project)) =>
       not now.projects.has(project) or now.veterans_of(project.id) != was.veterans_of(project.id)
     :calendar => (now.start, now.weeks) != (was.start, was.weeks)
-    :replace(_) => now != was
+    :carry | :replace(_) => now != was
     :person(none) | :project(none) | :file | :help => false
   }
 }

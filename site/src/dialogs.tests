@@ -30,6 +30,7 @@ test "another tab's change closes a form just when saving it would reverse that 
     (["Edit Tess"], [:teach_tess_alpha]),
     (["Edit Alpha"], [:teach_tess_alpha, :resize_alpha, :remove_bo]),
     (["Plan", "Start and length…"], [:lengthen]),
+    (["Plan", "Carry forward…"], Change.all),
   ]
   (buttons, clashes) = forms[each(0..forms.size)]
   tab = open_plan(worked_plan())

@@ -1,10 +1,10 @@
 // The plan that's open, which is kept in the browser.
-import locale
 import storage
 import extra/undo
 import ./rules/assumptions { Assumptions }
 import ./rules/plan { Plan, PlanDate }
 import ./rules/sample { sample_plan }
+import ./today
 
 var first_plan = sample_plan(coming_monday())
 var history = undo.History<Plan>.new(max_steps: 200)
@@ -68,6 +68,6 @@ fn forget_history() {
 
 // Today, if it's a Monday.
 pub fn coming_monday() -> PlanDate {
-  in_six_days = locale.local_date(Clock.now())?.plus_days(6) else panic("today has a date")
+  in_six_days = today.read_clock().plus_days(6) else panic("today has a date")
   in_six_days.monday()
 }

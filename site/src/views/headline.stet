@@ -13,7 +13,9 @@ pub view Headline(ending: Ending, target: Date?) {
         <span class="badge danger">"{words.days_left(left.total())} short"</span>
       }
     }
-    if ending.date() is some(finish) and target is some(due) { <Margin finish={finish} target={due}/> }
+    if ending.date() is some(finish) and target is some(due) {
+      <Margin finish={finish} target={due}/>
+    }
   </p>
 }
 

@@ -10,6 +10,7 @@ import ./replacement { propose }
 pub view PlanMenu() {
   <Menu class="ghost">
     view label() { <Icon name={icons.calendar_range}/>"Plan" }
+    <MenuItem on.click={dialogs.open(:carry)}>"Carry forward…"</MenuItem>
     <MenuItem on.click={dialogs.open(:calendar)}>"Start and length…"</MenuItem>
     <hr/>
     <MenuItem on.click={plan_file.download()}>"Download"</MenuItem>

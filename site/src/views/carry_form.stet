@@ -1,0 +1,142 @@
+// Moving the plan on to a later week, with the work that's really left.
+import fields
+import extra/data_table { column }
+import ../document
+import ../rules/burndown { burn_down }
+import ../rules/calendar
+import ../rules/carry { carried_to, correct }
+import ../rules/cell { ProjectId }
+import ../rules/ending { ending_of }
+import ../rules/estimate { Estimate, estimate_of }
+import ../rules/plan { Days, Plan, PlanDate, Project }
+import ../rules/work { Skill }
+import ../today
+import ../words
+import ./forms { FormDialog }
+import ./headline { Headline }
+import ./paint { Tag }
+import ./plan_file
+
+// What's in a project's fields, in the order of the stages. A blank or invalid figure is none.
+data Line { id: ProjectId, days: List<Days?> }
+
+pub view CarryForm() {
+  var date = first_choice(document.plan.start)
+  live week = week_for(@date)
+  live carried = @week.map(monday => carried_to(document.plan, monday))
+
+  var lines = lines_for(@carried)
+  var week_of_lines = @week
+
+  live problem: Text? = if @week is none {
+    "Choose a date after the plan’s first week."
+  } else if @lines.any(line => line.entered() is none) {
+    "Enter 0 to 9999 days for each stage."
+  } else {
+    none
+  }
+
+  // A date that's half typed has no week, and doesn't count as a change of week.
+  fn follow_week() {
+    if @week is none or @week == @week_of_lines { return }
+    @week_of_lines = @week
+    @lines = lines_for(@carried)
+  }
+
+  fn save() {
+    var plan = copy @carried else return
+    for line in @lines { correct(edit plan, line.id, line.entered() else return) }
+    document.commit(plan)
+  }
+
+  <FormDialog title="Carry forward" problem={@problem} on.save={save()}>
+    view extra_button() {
+      <button type="button" on.click={plan_file.download()}>"Download"</button>
+    }
+    <label class="carry-week">
+      "Start from the week of"
+      <input type="date" value={edit @date} on.input={follow_week()}/>
+      <small>
+        "Any week after the plan’s first. Paint, time off and targets keep their dates."
+      </small>
+    </label>
+    if @carried is some(plan) {
+      <WorkLeft plan={plan} lines={edit @lines}/>
+      leaving = document.plan.used_cells_before(calendar.week_of(document.plan.start, plan.start))
+      <p class="leaving" role="status">
+        "{leaving.with_noun("cell", "cells")} of paint or time off will leave the grid. "
+        "Download keeps a copy of the plan as it is now."
+      </p>
+    }
+  </FormDialog>
+}
+
+// This week, or the plan's second if that's later.
+fn first_choice(start: PlanDate) -> PlanDate? {
+  week = max(1, calendar.week_of(start, today.read_clock()))
+  PlanDate.of(calendar.week_start(start, week))
+}
+
+// The Monday of the date's week, if the plan can be carried to it.
+fn week_for(date: PlanDate?) -> PlanDate? {
+  day = try date
+  if calendar.week_of(document.plan.start, day) > 0 { day.monday() } else { none }
+}
+
+fn lines_for(carried: Plan?) -> List<Line> {
+  plan = carried else return []
+  plan.projects.filter(it => document.plan.project(it.id)?.launched is none).map(project => {
+    shown = estimate_of(project.need)
+    Line { id: project.id, days: Skill.all.map(stage => some(shown.at(stage))) }
+  })
+}
+
+fn Line.entered(self) -> Estimate? {
+  Estimate { design: try @days[0], build: try @days[1], test: try @days[2] }
+}
+
+// A row of the table. `at` is its place among the lines.
+data Entry { at: Size, name: Text }
+
+Entry is fields.Fields
+
+view WorkLeft(plan: Plan, edit lines: List<Line>) {
+  live entries =
+    List.filled_by(@lines.size, at => Entry { at, name: plan.project(@lines[at].id)?.name else "" })
+  live columns = [column("name", "Project", sortable: false)]
+    + Skill.all.map(it => column(it.name, it.label, sortable: false, width: 90, has_data: false))
+    + [column("ending", "Finish", sortable: false, width: 260, has_data: false)]
+  live table = data_table.table(@entries, entry => "{entry.at}", @columns, is_paged: false)
+
+  <fieldset>
+    <legend>"Days of work left on {words.weekday_date(plan.start)}"</legend>
+    <data_table.Table table={@table} label="Days of work left" empty="No project is under way.">
+      view cell(entry, field) {
+        line = @lines.get(entry.at) else return
+        project = plan.project(line.id) else return
+        if Skill.from_name(field) is some(stage) {
+          <input
+            class="days"
+            inputmode="decimal"
+            aria-label="{stage.label} days left in {project.name}"
+            value={edit @lines[entry.at].days[Int(stage)]}
+          />
+        } else if field == "name" {
+          <span class="project"><Tag project={project}/><span>{project.name}</span></span>
+        } else if line.entered() is some(entered) {
+          <Preview plan={plan} project={project.revised(entered, plan.start)}/>
+        } else {
+          <span class="danger">"Enter 0 to 9999 days, in tenths"</span>
+        }
+      }
+    </data_table.Table>
+  </fieldset>
+}
+
+view Preview(plan: Plan, project: Project) {
+  burndown = burn_down(project, plan.rows, plan.halves(), plan.assumptions)
+
+  <div class="preview" role="status" aria-label="Finish of {project.name}">
+    <Headline ending={ending_of(project, burndown, plan.start)} target={project.target}/>
+  </div>
+}
