@@ -6,6 +6,7 @@
   --font-size: 14px;
   --desk: light-dark(#f3f4f8, #0e0f13);
   --faint-line: color-mix(in oklab, var(--border) 40%, transparent);
+  --today: light-dark(#d1242f, #ff7b72);
 
   /* Time that isn't any one project's is drawn in this color. */
   --paint: light-dark(#4a5578, #a3adcf);

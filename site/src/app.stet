@@ -17,6 +17,7 @@ import ./views/plan_file { OpenFile }
 import ./views/project_form { ProjectForm }
 import ./views/replacement { ReplaceQuestion }
 import ./views/squad { Squad }
+import ./views/today_marks { AgeNotice }
 import ./views/top_bar { TopBar }
 
 live prediction = predict(painter.preview)
@@ -29,6 +30,7 @@ view Page() {
         "The plan saved in this browser can’t be read, so this is the sample. Any change replaces it."
       </p>
     }
+    <AgeNotice/>
     <div class="board">
       <Brushes/>
       <div class="scroller">

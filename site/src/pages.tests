@@ -54,6 +54,13 @@ pub fn nearly_designed_plan() -> Plan {
   plan
 }
 
+// Bo does the first quarter of Alpha's ten days of building.
+pub fn barely_begun_plan() -> Plan {
+  var plan = plan_needing([(0, 10, 0)])
+  hire(edit plan, "Bo", [:build], "1")
+  plan
+}
+
 pub fn cell_at(row: Int, half: Int) -> Text { css("#cell-{row}-{half}") }
 
 // The textures that are drawn inside an element, each with the minutes that set its size.

@@ -1,6 +1,6 @@
 import json
 import test_tabs { BrowserTab, css, open_tab, role }
-import ../pages { cell_at, open_plan, saved_paint, saved_plan, worked_plan }
+import ../pages { barely_begun_plan, cell_at, open_plan, saved_paint, saved_plan, worked_plan }
 import ../rules/fixtures { date, days_of, hire, plan_needing }
 import ../rules/sample { sample_plan }
 
@@ -186,12 +186,6 @@ test "a finished stage can be reopened, and the later paint then waits on it" {
   expect tab.count(css(".ledger > header button")) == 0
   tab.click("Fill the gap in Alpha")
   expect saved_paint(tab)[0] == "1 . . . . . . ." and finishes(tab)[0] == "Wed Mar 24"
-}
-
-fn barely_begun_plan() -> Plan {
-  var plan = plan_needing([(0, 10, 0)])
-  hire(edit plan, "Bo", [:build], "1")
-  plan
 }
 
 test "a plan can be carried past its end, but not to its first week or with a bad figure" {

@@ -8,6 +8,7 @@ import ../rules/plan { PlanDate }
 import ../rules/work { Work }
 import ../words
 import ./movement { earlier_finish }
+import ./today_marks { TodayLine }
 
 pub view Chart(outlook: Outlook) {
   burndown = outlook.burndown
@@ -29,6 +30,7 @@ pub view Chart(outlook: Outlook) {
         <polyline points={edge}/>
       }
     </svg>
+    <TodayLine/>
     for span in burndown.spans() {
       is_holdup = span.stage == outlook.holdup?.skill
       <div class="stage" class.holdup={is_holdup} style.--from={span.first} style.--to={span.end}>

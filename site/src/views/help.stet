@@ -18,6 +18,7 @@ pub view Help() {
       </p>
       <Legend/>
       <Rules/>
+      <Carrying/>
       <h3>"Replacing the plan"</h3>
       <p>
         "Starting over or opening a file asks first, if the plan has any people or projects to lose. "
@@ -28,6 +29,20 @@ pub view Help() {
       <shortcuts.Sheet commands={commands.all}/>
     </div>
   </dialog.Sheet>
+}
+
+view Carrying() {
+  <h3>"Carrying the plan forward"</h3>
+  <p>
+    "A red line marks today, but the forecast counts weeks that have passed until you choose "
+    "Carry forward in the Plan menu. That starts the plan in a later week, and lets you correct the "
+    "days that are left. Paint, time off and targets keep their dates, and newcomers keep their "
+    "practice. If you correct nothing, no finish moves."
+  </p>
+  <p>
+    "A project with nothing left has launched, and giving it days reopens it. While a finish "
+    "differs from the one just before the latest carry, its lane says what it was."
+  </p>
 }
 
 view Rules() {

@@ -12,6 +12,7 @@ import ../rules/plan { Person, Row }
 import ./heading { Heading }
 import ./legend { Legend }
 import ./paint { Fill }
+import ./today_marks { TodayLine }
 import ../words
 
 live half_weeks =
@@ -131,6 +132,7 @@ view Track(at: Size, row: Row, cells: [List<Share>]) {
         for share in shares key share.project.id { <Band share={share} is_labeled={begins_run}/> }
       </div>
     }
+    <TodayLine/>
   </div>
 }
 
