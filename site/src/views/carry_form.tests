@@ -177,10 +177,10 @@ test "a finished stage can be reopened, and the later paint then waits on it" {
   expect verdict(tab, 1) == [
     "No finish date",
     "12 days short",
+    "Was Fri Mar 19",
     "Held up by design",
     "Days left: 2 design, 10 build",
     "With one more designer, it would finish on Wed Mar 24",
-    "Was Fri Mar 19",
   ]
   expect tab.count(css(".cell .texture-waiting")) == 6
   expect tab.count(css(".ledger > header button")) == 0

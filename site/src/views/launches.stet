@@ -62,7 +62,6 @@ view Title(project: Project) {
 view Verdict(outlook: Outlook) {
   <div class="verdict">
     <Headline ending={ending_for(outlook)} target={outlook.project.target}/>
-    if outlook.holdup is some(holdup) { <Blame outlook={outlook} holdup={holdup}/> }
     if slipped_from(outlook) is some(remembered) {
       <Slip remembered={remembered}/>
     } else if painter.is_stroking
@@ -71,6 +70,7 @@ view Verdict(outlook: Outlook) {
       // The line keeps its room. A page that got shorter could slide the grid under the pointer.
       <div class="unseen"><Slip remembered={remembered}/></div>
     }
+    if outlook.holdup is some(holdup) { <Blame outlook={outlook} holdup={holdup}/> }
   </div>
 }
 
