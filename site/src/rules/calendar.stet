@@ -1,8 +1,11 @@
 // The grid's half weeks as dates. A first half ends at midday on Wednesday, and a second on Friday.
 import time { Date }
+import ./definition { end_of_half }
 import ./plan { PlanDate }
 
 fn day_of(start: PlanDate, days: Int) -> Date {
+  claim result.day_number() == start.monday().day_number() + days
+
   start.monday().plus_days(days) else panic("a plan ends long before the year 9999")
 }
 
@@ -11,6 +14,8 @@ pub fn week_start(start: PlanDate, week: Size) -> Date { day_of(start, week * 7)
 pub fn first_day(start: PlanDate, half: Size) -> Date { day_of(start, half / 2 * 7 + half % 2 * 2) }
 
 pub fn last_day(start: PlanDate, half: Size) -> Date {
+  claim result.day_number() == end_of_half(start, half)
+
   day_of(start, half / 2 * 7 + half % 2 * 2 + 2)
 }
 
@@ -18,6 +23,8 @@ pub fn friday_before(start: PlanDate) -> Date { day_of(start, -3) }
 
 // How many weeks after the plan's first the date's week is.
 pub fn week_of(start: PlanDate, date: Date) -> Int {
+  claim 0 <= date.day_number() - (start.monday().day_number() + result * 7) < 7
+
   time.days_between(start.monday(), date).floor_div(7)
 }
 

@@ -1,7 +1,5 @@
 import ./ending { Ending }
-import ./estimate { estimate_of }
 import ./fixtures { Sketch, date, days_of, hire, paint_of, plan_needing }
-import ./forecast { predict }
 import ./sample { sample_plan }
 
 type Hop = Int where 7 <= it <= 41  // Days from a plan's first Monday.

@@ -2,7 +2,7 @@
 // the code that does. The claims in the other files say that the code gives just these answers.
 import ./assumptions { Assumptions }
 import ./cell { ProjectId }
-import ./plan { Plan, Project, Row }
+import ./plan { Plan, PlanDate, Project, Row }
 import ./step { has_ready_skill, is_ready }
 import ./work { Skill, Work, amount }
 
@@ -12,6 +12,18 @@ pub spec data Job { project: Project, rows: List<Row>, costs: Assumptions, helpe
 
 pub spec fn job_of(plan: Plan, project: Project) -> Job {
   Job { project, rows: plan.rows, costs: plan.assumptions }
+}
+
+// The number of the day on which the project launched or will finish, if it has one.
+pub spec fn finish_day(plan: Plan, project: Project) -> Int? {
+  if project.launched is some(date) { return date.day_number() }
+  half = try finish_of(job_of(plan, project), plan.weeks * 2)
+  end_of_half(plan.start, half)
+}
+
+// Half weeks end on Wednesdays and Fridays, counting from the Monday of the start's week.
+pub spec fn end_of_half(start: PlanDate, half: Int) -> Int {
+  start.monday().day_number() + half / 2 * 7 + if half % 2 == 0 { 2 } else { 4 }
 }
 
 // The first of the grid's half weeks that leaves nothing undone.

@@ -7,7 +7,7 @@ import ./cell { Cell, ProjectId }
 import ./definition { finish_of, job_of, left_at }
 import ./holdup { Holdup, find_holdup, holds_up }
 import ./plan { Plan, Project }
-import ./step { is_too_early }
+import ./step { is_fair, is_too_early }
 import ./work { Work, amount, minutes_a_cell }
 
 // `finish` is the first half week that leaves nothing undone. For a project that has launched,
@@ -155,6 +155,36 @@ pub proof fn share_follows(
     and account_follows(share.account, job_of(plan, project), row, half)
 
   prove explain_row(forecast.cells[row], plan, forecast.outlooks, row)
+}
+
+// Any of a share that's wasted is put down to the true cause.
+pub proof fn share_is_fair(
+  forecast: Forecast,
+  plan: Plan,
+  project: Project,
+  row: Int,
+  half: Int,
+  at: Int,
+) {
+  require is_forecast_of(forecast, plan) and plan.projects.has(project)
+  require 0 <= row < plan.rows.size and 0 <= half < plan.weeks * 2
+  require plan.rows[row].cells[half].projects.get(at) == project.id
+
+  spec minutes = plan.rows[row].cells[half].share(project.id)
+  spec skills = plan.rows[row].person.skills
+  spec left = left_at(job_of(plan, project), half)
+  claim forecast.cells[row][half].get(at) is some(share)
+    and is_fair(share.account, minutes, skills, left)
+
+  prove explain_row(forecast.cells[row], plan, forecast.outlooks, row)
+  prove every outlook in forecast.outlooks {
+    if outlook.project.id == project.id {
+      is_fair(outlook.burndown.steps[half].accounts[row], minutes, skills, left)
+    }
+  } by {
+    unfold is_sound(outlook, plan)
+    prove outlook.burndown.steps[half].before == left
+  }
 }
 
 // Someone who's painted too early has a share that waits, and its project has the defined finish.

@@ -3,7 +3,8 @@ part of holdup
 // `trial` has just the rows that are painted with the project, and then a row for the helper.
 spec fn stands_in_for(trial: Job, job: Job, helper: Row, halves: Int) -> Bool {
   id = job.project.id
-  trial == Job { ..job, rows: job.rows.filter(row => is_on(id, row)) + [helper], helper: none }
+  rows = job.rows.filter(row => is_on(id, row)) + [helper]
+  identical(trial, Job { ..job, rows, helper: none })
     and (job.helper is some(skill) and helper.person.skills == [skill])
     and helper.person.knows.has(id)
     and helper.cells.size == halves
@@ -133,7 +134,7 @@ proof fn earlier_work_keeps_step(job: Job, earlier: Job, stage: Skill, last: Int
 }
 
 spec fn is_lead_up(earlier: Job, job: Job, stage: Skill) -> Bool {
-  earlier == Job { ..job, project: earlier.project }
+  identical(earlier, Job { ..job, project: earlier.project })
     and job.helper is none
     and earlier.project.id == job.project.id
     and earlier.project.need == work_before(stage, job.project.need)

@@ -1,0 +1,203 @@
+part of carry
+
+// `now` is the same job, begun `gone` half weeks later from where `was` had got to.
+spec fn takes_up(was: Job, now: Job, gone: Int) -> Bool {
+  id = was.project.id
+  gone >= 0
+    and (now.project.id, now.costs) == (id, was.costs)
+    and was.helper is none
+    and now.helper is none
+    and now.project.need == left_at(was, gone)
+    and now.rows.size == was.rows.size
+    and every at, row in was.rows {
+      now.rows[at].person == row.person
+        and is_shifted(row.cells, now.rows[at].cells, gone)
+        and now.rows[at].practice_on(id) == practice_at(was, row, gone)
+    }
+}
+
+// The two have the same work left and the same practice, at this half week of the later one.
+spec fn is_level(was: Job, now: Job, gone: Int, half: Int) -> Bool {
+  left_at(now, half) == left_at(was, gone + half) and every at, row in was.rows {
+    now.rows.get(at) is some(moved)
+      and practice_at(now, moved, half) == practice_at(was, row, gone + half)
+  }
+}
+
+proof fn stays_level(was: Job, now: Job, gone: Int, half: Int) {
+  require takes_up(was, now, gone) and half >= 0
+  decreases half
+  claim is_level(was, now, gone, half)
+
+  if half > 0 {
+    stays_level(was, now, gone, half - 1)
+    same_effort_is_offered(was, now, gone, half - 1, was.rows.size)
+    prove every at in 0..was.rows.size {
+      practice_at(now, now.rows[at], half) == practice_at(was, was.rows[at], gone + half)
+    } by {
+      row_works_alike(was, now, gone, half - 1, at)
+    }
+  }
+}
+
+proof fn row_works_alike(was: Job, now: Job, gone: Int, half: Int, at: Int) {
+  require takes_up(was, now, gone) and half >= 0 and is_level(was, now, gone, half)
+  require 0 <= at < was.rows.size
+
+  spec id = was.project.id
+  claim painted(id, now.rows[at], half) == painted(id, was.rows[at], gone + half)
+  claim undivided(id, now.costs, now.rows[at], half)
+    == undivided(id, was.costs, was.rows[at], gone + half)
+  claim effort_at(now, now.rows[at], half) == effort_at(was, was.rows[at], gone + half)
+}
+
+proof fn same_effort_is_offered(was: Job, now: Job, gone: Int, half: Int, count: Int) {
+  require takes_up(was, now, gone) and half >= 0 and is_level(was, now, gone, half)
+  require 0 <= count <= was.rows.size
+  decreases count
+  claim team_effort(now, now.rows[..count], half)
+    == team_effort(was, was.rows[..count], gone + half)
+
+  if count > 0 {
+    at = count - 1
+    same_effort_is_offered(was, now, gone, half, at)
+    row_works_alike(was, now, gone, half, at)
+    prove team_effort(was, was.rows[..count], gone + half)
+      == team_effort(was, was.rows[..at], gone + half) + effort_at(was, was.rows[at], gone + half)
+    prove team_effort(now, now.rows[..count], half)
+      == team_effort(now, now.rows[..at], half) + effort_at(now, now.rows[at], half)
+  }
+}
+
+// Past the end of the grid, nothing gets done.
+proof fn work_stops_at_the_end(job: Job, halves: Int, half: Int) {
+  require job.helper is none and 0 <= halves <= half
+  require every row in job.rows { row.cells.size == halves }
+  decreases half
+  claim left_at(job, half) == left_at(job, halves)
+
+  if half > halves {
+    work_stops_at_the_end(job, halves, half - 1)
+    prove every row in job.rows { effort_at(job, row, half - 1) == 0 }
+    prove team_effort(job, job.rows, half - 1) == 0
+  }
+}
+
+proof fn finish_moves_up(was: Job, now: Job, gone: Int, halves: Int) {
+  require takes_up(was, now, gone) and gone <= halves and halves > 0
+  require every row in was.rows { row.cells.size == halves }
+  claim left_at(now, halves) == left_at(was, halves)
+  claim if amount(now.project.need) > 0 {
+    match finish_of(was, halves) {
+      none => finish_of(now, halves) is none
+      some(last) => gone <= last and finish_of(now, halves) == last - gone
+    }
+  }
+
+  stays_level(was, now, gone, halves)
+  work_stops_at_the_end(was, halves, gone + halves)
+  if finish_of(was, halves) is some(last) {
+    if last < gone {
+      work_never_grows(was, last + 1, gone)
+    } else {
+      stays_level(was, now, gone, last + 1 - gone)
+    }
+  }
+
+  if finish_of(now, halves) is some(last) {
+    stays_level(was, now, gone, last + 1)
+    if gone + last >= halves { work_stops_at_the_end(was, halves, gone + last + 1) }
+  }
+}
+
+proof fn project_takes_up(before: Plan, after: Plan, gone: Int, at: Int) {
+  require is_carried(before, after, gone) and gone >= 0 and 0 <= at < before.projects.size
+  claim takes_up(
+    job_of(before, before.projects[at]),
+    job_of(after, after.projects[at]),
+    min(gone, before.weeks * 2),
+  )
+}
+
+proof fn half_keeps_its_date(was: PlanDate, now: PlanDate, weeks: Int, half: Int) {
+  require now.monday().day_number() == was.monday().day_number() + weeks * 7
+  require weeks > 0 and half >= 0
+  claim end_of_half(now, half) == end_of_half(was, weeks * 2 + half)
+}
+
+proof fn carrying_moves_no_ending(before: Plan, after: Plan, weeks: Int) {
+  require is_carried(before, after, weeks * 2) and weeks > 0
+  require after.start.monday().day_number() == before.start.monday().day_number() + weeks * 7
+  claim every at, was in before.projects { ends_as_before(before, was, after, after.projects[at]) }
+
+  halves = before.weeks * 2
+  prove every at in 0..before.projects.size {
+    ends_as_before(before, before.projects[at], after, after.projects[at])
+  } by {
+    (was, now) = (job_of(before, before.projects[at]), job_of(after, after.projects[at]))
+    project_takes_up(before, after, weeks * 2, at)
+    finish_moves_up(was, now, min(weeks * 2, halves), halves)
+    prove is_brought_forward(before, was.project, now.project, min(weeks * 2, halves))
+    if finish_of(now, halves) is some(last) {
+      half_keeps_its_date(before.start, after.start, weeks, last)
+    }
+
+    prove finish_day(after, now.project) == finish_day(before, was.project) by {
+      if was.project.launched is not none { work_never_grows(was, 0, min(weeks * 2, halves)) }
+    }
+  }
+}
+
+proof fn share_keeps_minutes(
+  before: Plan,
+  after: Plan,
+  gone: Int,
+  was: Forecast,
+  now: Forecast,
+  row: Int,
+  half: Int,
+  at: Int,
+) {
+  require is_carried(before, after, gone) and gone >= 0
+  require is_forecast_of(was, before) and is_forecast_of(now, after)
+  require 0 <= row < before.rows.size and 0 <= half < before.weeks * 2 - gone
+  require 0 <= at < before.rows[row].cells[gone + half].projects.size
+  claim was.cells[row][gone + half].get(at) is some(earlier)
+    and now.cells[row][half].get(at) is some(later)
+    and later.account == earlier.account
+
+  id = before.rows[row].cells[gone + half].projects[at]
+  if before.projects.find_where(it => it.id == id) is some(place) {
+    (first, second) = (job_of(before, before.projects[place]), job_of(after, after.projects[place]))
+    project_takes_up(before, after, gone, place)
+    stays_level(first, second, gone, half)
+    row_works_alike(first, second, gone, half, row)
+    same_effort_is_offered(first, second, gone, half, row)
+    share_follows(was, before, before.projects[place], row, gone + half, at)
+    share_follows(now, after, after.projects[place], row, half, at)
+    share_is_fair(was, before, before.projects[place], row, gone + half, at)
+    share_is_fair(now, after, after.projects[place], row, half, at)
+  }
+}
+
+proof fn carrying_keeps_minutes(
+  before: Plan,
+  after: Plan,
+  gone: Int,
+  was: Forecast,
+  now: Forecast,
+) {
+  require is_carried(before, after, gone) and gone >= 0
+  require is_forecast_of(was, before) and is_forecast_of(now, after)
+  claim keeps_minutes(was, now, gone)
+
+  prove every row in 0..before.rows.size {
+    every half in 0..before.weeks * 2 - gone { has_same_minutes(was, now, gone, row, half) }
+  } by {
+    prove every at in 0..before.rows[row].cells[gone + half].projects.size {
+      now.cells[row][half][at].account == was.cells[row][gone + half][at].account
+    } by {
+      share_keeps_minutes(before, after, gone, was, now, row, half, at)
+    }
+  }
+}
