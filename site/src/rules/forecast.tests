@@ -1,4 +1,6 @@
 import ./assumptions { Assumptions }
+import ./carry { carried_to, correct }
+import ./estimate { Estimate }
 import ./fixtures { Sketch, date, hire, plan_needing }
 import ./plan { Weeks }
 import ./sample { sample_plan }
@@ -111,7 +113,7 @@ fn compare_with_model(plan: Plan) {
   expect forecast.outlooks.map(it => it.project) == plan.projects
   for outlook in forecast.outlooks {
     run = model(plan, outlook.project)
-    expect outlook.finish == run.finish
+    expect outlook.finish_in_grid() == run.finish
     expect Skill.all.map(stage => outlook.burndown.shortfall.at(stage)) == run.left
     expect outlook.holdup == model_holdup(plan, outlook.project)
     for half, accounts in run.spent {
@@ -134,6 +136,13 @@ test "so do those of plans that end while their stages are under way" (sketch: S
   compare_with_model(plan)
 }
 
+test "so do those of carried plans, with their practice and launches" (sketch: Sketch) {
+  var plan = carried_to(sketch.plan(), date("2027-03-08"))
+  correct(edit plan, 1, Estimate { design: 0.5, build: 3, test: 0.1 })
+  plan.set_veterans(1, [])
+  compare_with_model(plan)
+}
+
 // Generated projects are so small that their stages seldom last long.
 test "so does the sample plan, at the ends of every assumption's range" {
   var plan = sample_plan(date("2027-03-01"))
@@ -144,6 +153,7 @@ test "so does the sample plan, at the ends of every assumption's range" {
   })
 
   compare_with_model(plan)
+  compare_with_model(carried_to(plan, date("2027-04-12")))
 }
 
 test "the totals by project and by person agree, and cover all the paint" (sketch: Sketch) {
