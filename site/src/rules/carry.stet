@@ -4,8 +4,8 @@ import ./burndown { Burndown, burn_down, follows }
 import ./calendar
 import ./cell { ProjectId }
 import ./definition {
-  Job, effort_at, end_of_half, finish_day, finish_of, job_of, left_at, painted, practice_at,
-  team_effort, undivided, work_never_grows,
+  Job, effort_at, finish_day, finish_of, job_of, left_at, painted, practice_at, team_effort,
+  undivided, work_never_grows,
 }
 import ./ending { ending_of }
 import ./estimate { Estimate, estimate_of }
@@ -112,14 +112,12 @@ fn carried_project(plan: Plan, project: Project, past: Burndown) -> Project {
 
   whole = burn_down(project, plan.rows, plan.halves(), plan.assumptions)
   remembered = Remembered { finish: ending_of(project, whole, plan.start).date() }
-  proof work_never_grows(job, 0, past.steps.size)
-  if past.finish() is some(half) {
-    proof work_never_grows(job, half + 1, past.steps.size)
-  }
 
   match past.finish() {
-    some(half) =>
+    some(half) => {
+      proof work_never_grows(job, half + 1, past.steps.size)
       Project { ..project, remembered }.needing(past.shortfall, calendar.last_day(plan.start, half))
+    }
     none => Project { ..project, remembered, need: past.shortfall }
   }
 }

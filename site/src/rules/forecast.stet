@@ -183,7 +183,6 @@ pub proof fn share_is_fair(
     }
   } by {
     unfold is_sound(outlook, plan)
-    prove outlook.burndown.steps[half].before == left
   }
 }
 

@@ -100,7 +100,6 @@ fn find_stoppage(plan: Plan, project: Project, burndown: Burndown, stop: Skill) 
 
   // Nobody could help with a stage that never opens, so the blame lies with the work before it.
   proof work_never_grows(job, 0, plan.weeks * 2)
-  prove not is_ready(burndown.steps[0].before, stop)
   earlier = project.before(stop) else panic("a project's first stage opens at once")
   proof earlier_work_finishes(job, job_of(plan, earlier), stop, plan.weeks * 2)
   lead_up = burn_down(earlier, plan.rows, plan.halves(), plan.assumptions)

@@ -32,11 +32,6 @@ proof fn stays_level(was: Job, now: Job, gone: Int, half: Int) {
   if half > 0 {
     stays_level(was, now, gone, half - 1)
     same_effort_is_offered(was, now, gone, half - 1, was.rows.size)
-    prove every at in 0..was.rows.size {
-      practice_at(now, now.rows[at], half) == practice_at(was, was.rows[at], gone + half)
-    } by {
-      row_works_alike(was, now, gone, half - 1, at)
-    }
   }
 }
 
@@ -62,10 +57,6 @@ proof fn same_effort_is_offered(was: Job, now: Job, gone: Int, half: Int, count:
     at = count - 1
     same_effort_is_offered(was, now, gone, half, at)
     row_works_alike(was, now, gone, half, at)
-    prove team_effort(was, was.rows[..count], gone + half)
-      == team_effort(was, was.rows[..at], gone + half) + effort_at(was, was.rows[at], gone + half)
-    prove team_effort(now, now.rows[..count], half)
-      == team_effort(now, now.rows[..at], half) + effort_at(now, now.rows[at], half)
   }
 }
 
@@ -76,11 +67,7 @@ proof fn work_stops_at_the_end(job: Job, halves: Int, half: Int) {
   decreases half
   claim left_at(job, half) == left_at(job, halves)
 
-  if half > halves {
-    work_stops_at_the_end(job, halves, half - 1)
-    prove every row in job.rows { effort_at(job, row, half - 1) == 0 }
-    prove team_effort(job, job.rows, half - 1) == 0
-  }
+  if half > halves { work_stops_at_the_end(job, halves, half - 1) }
 }
 
 proof fn finish_moves_up(was: Job, now: Job, gone: Int, halves: Int) {
@@ -110,21 +97,6 @@ proof fn finish_moves_up(was: Job, now: Job, gone: Int, halves: Int) {
   }
 }
 
-proof fn project_takes_up(before: Plan, after: Plan, gone: Int, at: Int) {
-  require is_carried(before, after, gone) and gone >= 0 and 0 <= at < before.projects.size
-  claim takes_up(
-    job_of(before, before.projects[at]),
-    job_of(after, after.projects[at]),
-    min(gone, before.weeks * 2),
-  )
-}
-
-proof fn half_keeps_its_date(was: PlanDate, now: PlanDate, weeks: Int, half: Int) {
-  require now.monday().day_number() == was.monday().day_number() + weeks * 7
-  require weeks > 0 and half >= 0
-  claim end_of_half(now, half) == end_of_half(was, weeks * 2 + half)
-}
-
 proof fn carrying_moves_no_ending(before: Plan, after: Plan, weeks: Int) {
   require is_carried(before, after, weeks * 2) and weeks > 0
   require after.start.monday().day_number() == before.start.monday().day_number() + weeks * 7
@@ -135,12 +107,8 @@ proof fn carrying_moves_no_ending(before: Plan, after: Plan, weeks: Int) {
     ends_as_before(before, before.projects[at], after, after.projects[at])
   } by {
     (was, now) = (job_of(before, before.projects[at]), job_of(after, after.projects[at]))
-    project_takes_up(before, after, weeks * 2, at)
     finish_moves_up(was, now, min(weeks * 2, halves), halves)
     prove is_brought_forward(before, was.project, now.project, min(weeks * 2, halves))
-    if finish_of(now, halves) is some(last) {
-      half_keeps_its_date(before.start, after.start, weeks, last)
-    }
 
     prove finish_day(after, now.project) == finish_day(before, was.project) by {
       if was.project.launched is not none { work_never_grows(was, 0, min(weeks * 2, halves)) }
@@ -169,9 +137,7 @@ proof fn share_keeps_minutes(
   id = before.rows[row].cells[gone + half].projects[at]
   if before.projects.find_where(it => it.id == id) is some(place) {
     (first, second) = (job_of(before, before.projects[place]), job_of(after, after.projects[place]))
-    project_takes_up(before, after, gone, place)
     stays_level(first, second, gone, half)
-    row_works_alike(first, second, gone, half, row)
     same_effort_is_offered(first, second, gone, half, row)
     share_follows(was, before, before.projects[place], row, gone + half, at)
     share_follows(now, after, after.projects[place], row, half, at)

@@ -81,10 +81,6 @@ proof fn same_work_is_done(was: Job, now: Job, half: Int, count: Int) {
     full_pace_loses_nothing(was, before, half)
     prove effort_at(now, after, half) == effort_at(was, before, half)
       or team_effort(was, was.rows[..at], half) >= room
-    prove team_effort(was, was.rows[..count], half)
-      == team_effort(was, was.rows[..at], half) + effort_at(was, before, half)
-    prove team_effort(now, now.rows[..count], half)
-      == team_effort(now, now.rows[..at], half) + effort_at(now, after, half)
   }
 }
 
