@@ -135,9 +135,9 @@ The page tries one more experienced, always free person in each skill.
 ## What's proved
 
 These hold for every plan. All but the last are claims in site/src/rules, starting from `predict` in
-forecast.stet. Many are stated against definition.stet, which defines the forecast from the plan
-alone, and shares no code with it. Nothing proves that the definition is what the brief meant, so
-it's the file to read first.
+forecast.stet and `carried_to` in carry.stet. Many are stated against definition.stet, which defines
+the forecast from the plan alone, and shares no code with it. Nothing proves that the definition is
+what the brief meant, so it's the file to read first.
 
 **The forecast**
 
@@ -153,7 +153,8 @@ it's the file to read first.
 - A project has a finish just when its productive time covers all the days that it needs. The finish
   is the first half week that leaves nothing undone, and the shortfall is the need less that time.
 - The skill that holds up each project is the one that the rules above give, ties included, and the
-  time that one more person would save is exact. It's never a skill whose stage doesn't open.
+  time that one more person would save is exact. It's never a skill whose stage doesn't open. A project
+  has no holdup just when it has launched, and has launched just when it needs no work.
 - If one more person with any skill would cut a shortfall, one with the blamed skill would cut it at
   least as much. Just then, the forecast gives the exact finish or shortfall that they'd bring.
 - Working out the forecast always ends, and never panics. No other code is proved free of panics.
@@ -171,11 +172,25 @@ it's the file to read first.
 - A stroke applies its brush to every cell in its block, and changes nothing else.
 - Changing the calendar keeps every cell that still fits, and adds only free ones. Adding, editing
   or removing a person or a project, or changing the assumptions, keeps all the other paint, time
-  off, people and projects.
+  off, practice, people and projects.
 - The count behind the calendar's warning is above 0 just when some paint or time off would be lost.
-- All paint belongs to a project that exists, and every row is as long as the calendar.
+- All paint and practice belong to a project that exists, and every row is as long as the calendar.
 - `propose`, in site/src/views/replacement.stet, replaces a plan without asking only if it has no
   people and no projects. This one rests on Stet's experimental model of a page.
+
+**Carrying forward**
+
+- A carry starts the plan on the chosen week's Monday. Each cell that stays keeps its date, the new
+  ones are free, and the people, the assumptions and the targets are unchanged.
+- Each project then needs just what the forecast left, and remembers its finish. One with nothing
+  left has launched on that finish. Everyone has just the practice that the forecast gave them.
+- Before any correction, every project has the same finish date or none, and the same shortfall in
+  each stage. In every cell that stays, each minute is accounted for as it was. That holds of any
+  plan, so it holds however often one is carried.
+- Each figure that a form starts from is the fewest tenths that cover its stage. One that's saved as
+  shown keeps its exact minutes, and any other becomes what was entered.
+- Correcting a project changes no other project, nor its finish or shortfall, and nobody's paint or
+  practice. If all three figures are as shown, it doesn't change that project either.
 
 The proofs stop at these functions' arguments and results. Some claims share short accessors with
 the code, such as `Work.at` and `Account.total`, and suppose that an account's sums don't overflow.
@@ -187,31 +202,42 @@ the code, such as `Work.at` and `Account.total`, and suppose that an account's s
   the reason that Fill the gap gives for stopping short.
 - That starting over and opening a file go through `propose`, and all that the question then does:
   its counts, its focus, its three buttons, and closing when another tab changes the plan.
+- All that the form for carrying forward does: its first week, what it refuses, when it resets, the
+  finishes that it shows and the exact count of cells that leave.
+- That a project that's corrected to nothing launches on the Friday before the new start.
+- When a lane shows its remembered finish, today's line and the notice, and that the clock changes
+  no plan.
+- That older plans open, and that a carried one outlasts a reload and a download.
 - That where no extra person would cut a shortfall, one with the blamed skill wouldn't add to it.
 - Whom Fill the gap prefers, and that it paints no more once the project finishes.
 - That the order of the people changes no date.
-- Turning half weeks into dates, the totals by person and by project, and rounding for display.
+- The dates over the grid, the totals by person and by project, and rounding for display.
 - All that's drawn or handled, including undo and saving. Page tests compare the figures, textures
   and charts with a plan that was worked out by hand, in site/src/pages.tests. They also try
   interrupted drags, half-filled forms, damaged files and a second tab.
 
 As a check on the definition, a separate, plain model in forecast.tests has to give the same
-finishes, shortfalls, holdups and minutes in every cell, on generated plans and on the sample.
+finishes, shortfalls, holdups and minutes in every cell, on generated plans and on the sample,
+before and after a carry.
 
 A plan that's read from the browser or a file is checked at run time, and refused if a number is out
-of range, a row is the wrong length, an id is repeated or some paint has no project.
+of range, a row is the wrong length, an id is repeated, some paint or practice has no project, or a
+project has both work left and a launch date, or neither. Older plans have a project's work in tenths
+of a day, and are converted to minutes as they're read. An older page can't read a plan that this one
+has saved, if it has any projects.
 
 ## The code
 
 site/src/rules has the rules, with no vars or views, and their longer lemmas are in its proofs
 folder. The state is in document.stet (the saved plan and its history), painter.stet (the brush and
-the stroke) and dialogs.stet. site/src/views draws it.
+the stroke), dialogs.stet and today.stet. site/src/views draws it.
 
 It uses Stet's look, icons, avatars, dialogs, menus, toasts, tooltips, shortcuts, uploads, undo and,
-for the ledger, data_table. These parts were left out:
+for the ledger and the work that's left, data_table. These parts were left out:
 
 - **data_table's grid** edits a record's fields as text, and these cells are painted and have to line
   up with the charts. The staffing grid uses just its rules for the cursor and for blocks.
 - **sortable** draws only lists, and the order of the rows changes no date.
 - **panes** would scroll the grid and the charts apart, and they share one time axis.
+- **relative_time** counts from a moment, and the notice counts whole weeks from Monday to Monday.
 - **combobox** would hide choices that fit in a few checkboxes.
