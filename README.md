@@ -12,6 +12,14 @@ It's written in Stet, whose pages are experimental, and has been tried only in C
     stet test           # runs its tests, many of them in Chromium
     stet release        # writes the site to site/dist
 
+## An open question
+
+**Should Carry forward clear an old launch that's still painted in the weeks that stay?** For now it
+doesn't, since that would break rule 7 below. Clearing would erase that paint, and any project that
+shared a cell with it would get more time and might finish sooner. The form names such a launch and
+says why it stays. It's listed once its paint has left the grid or been erased, and its own form can
+remove it at any time.
+
 ## Using it
 
 - Pick a project and **drag** over the grid. The dates follow as you go, and Escape calls it off.
@@ -24,7 +32,8 @@ It's written in Stet, whose pages are experimental, and has been tried only in C
   page is reloaded or another tab changes the plan. The slides of one visit to Assumptions are one
   step.
 - **Carry forward**, in the Plan menu, drops the weeks that have gone, and takes the work that's
-  really left. Once the plan's first week has passed, a notice offers it too.
+  really left. It also clears old launches, except those that you untick. Once the plan's first week
+  has passed, a notice offers it too.
 - An open form closes, unsaved, if another tab changes the person, project or calendar that it shows.
   Carry forward closes at any change to the plan.
 - Press **?** for the keys. On a touch screen, scroll sideways by the charts, or pick Inspect.
@@ -37,7 +46,7 @@ The brief gives three.
 2. Every painted cell is accounted for as productive, overhead or wasted.
 3. A project without enough effort painted shows its shortfall, and gets no finish date.
 
-The owner has added five. All eight hold of the work that's left after a carry.
+The owner has added seven. All ten hold of the work that's left after a carry.
 
 4. No skill is blamed for a shortfall if one more person with another skill would leave less undone.
 5. Free wasted cells moves no finish, and never erases paint that waits on a project with no finish
@@ -46,6 +55,9 @@ The owner has added five. All eight hold of the work that's left after a carry.
 7. Carrying forward with no corrections, however often, changes no finish date, no shortfall, and no
    minute of any cell that stays.
 8. Correcting one project changes no other project's finish or shortfall.
+9. A project is cleared only if it's an old launch that the form listed, and was ticked at saving.
+10. In a plan that was never carried, Fill the gap paints just what it did before it counted
+    carried practice.
 
 The rest are as follows.
 
@@ -55,7 +67,8 @@ The rest are as follows.
 - The clock never changes a saved plan or its forecast. Until the plan is carried forward, half weeks
   that have passed count like any others, and Fill the gap may paint them.
 - A line marks the end of today, by the device's date, if it's in one of the grid's weeks. Like a
-  target, a weekend lies at the end of Friday. The notice counts weeks from Monday to Monday.
+  target, a weekend lies at the end of Friday. It passes behind the cells' labels. The notice counts
+  weeks from Monday to Monday.
 - A stage opens in the half week *after* the one before it ends. A stage of 0 days is skipped.
 - Up to three projects share a cell equally. Each after the first takes 20% off every share, even
   if its own share is wasted.
@@ -96,6 +109,9 @@ The page tries one more experienced, always free person in each skill.
 
 - Fill the gap adds people only to the stage where the work stops. It doesn't hurry an earlier stage
   that already finishes, even if that would make room, or is the one that's blamed.
+- It prefers someone who knows the project, and after that whoever has the most time on it: their
+  carried practice, plus 2.5 days for each of their cells that has the project, split or whole. Ties
+  go to the upper row.
 - Free wasted cells keeps any cell, split or whole, that has time waiting on earlier work for a
   project with no finish date. Such a cell stays hatched, and the ledger counts it as wasted. The
   button counts only what it will erase, and is hidden if that's nothing. Its message says how many
@@ -131,6 +147,17 @@ The page tries one more experienced, always free person in each skill.
 - Each project remembers its finish, or its launch, from just before the latest carry and its
   corrections. While its finish differs from that, its lane says "Was Wed Apr 7" or "Had no finish
   date". A project that's added later has no such line.
+
+**Clearing old launches**
+
+- An old launch is a project that had launched when the form opened, at least 14 days before the
+  Monday that the plan is carried to. One that launches in this carry isn't one.
+- The form lists them in the order of their lanes, with their launch dates, all ticked. Another week
+  works out the list again, all ticked, and another day of the same week doesn't. With nothing to
+  list, there's no heading.
+- One that's still painted in the weeks that stay isn't listed or cleared, by rule 7.
+- Saving removes the ticked ones as their own forms would, in the carry's one step to undo. Cancel
+  clears nothing, and the form's Download has every project.
 
 ## What's proved
 
