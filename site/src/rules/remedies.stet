@@ -8,7 +8,7 @@ import ./definition {
 import ./forecast { Forecast, Share, early_share_waits, is_forecast_of, predict, share_follows }
 import ./plan { Plan, Project, Row, differ_only_in_cells, is_repainted }
 import ./step { has_ready_skill, is_ready, is_too_early, ready_work }
-import ./work { Skill, Work }
+import ./work { Skill, Work, minutes_a_cell }
 
 part proofs/remedies
 
@@ -132,9 +132,11 @@ spec fn is_available(row: Row, stage: Skill, half: Int) -> Bool {
   row.person.skills.has(stage) and row.cells.get(half) is some(cell) and cell.is_free()
 }
 
-// Someone who knows the project comes first, and then whoever is already painted with it most.
+// Someone who knows the project comes first, and then whoever has the most time on it. A split cell
+// counts as a whole one.
 fn familiarity(row: Row, project: ProjectId) -> (Bool, Int) {
-  (row.person.knows.has(project), row.cells.count(cell => cell.projects.has(project)))
+  cells = row.cells.count(cell => cell.projects.has(project))
+  (row.person.knows.has(project), row.practice_on(project) + cells * minutes_a_cell)
 }
 
 // Erases the cells in which every minute is wasted. One that's partly useful is left whole, and so

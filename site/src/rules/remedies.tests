@@ -1,4 +1,4 @@
-import ./fixtures { Sketch, hire, paint_of, plan_needing }
+import ./fixtures { Sketch, hire, paint_of, plan_needing, with_practice }
 import ./assumptions
 
 test "filling goes stage by stage, round other work, and prefers people who know the project" {
@@ -9,6 +9,61 @@ test "filling goes stage by stage, round other work, and prefers people who know
   fill_shortfall(edit plan, 1)
   expect [0, 1, 2].map(row => paint_of(plan, row))
     == ["1 off 1 . . . . .", ". . . . . . . .", ". . . 1 2 1 . ."]
+}
+
+// Nia has two cells, which count as 2,400 minutes even though one is split.
+test "filling weighs carried practice against cells, to the minute, and a tie goes to the top" {
+  (practice, cells, is_ann_chosen) = each(
+    (2399, "", false),
+    (2400, "", true),
+    (1199, ". . . . . . . 1", false),
+    (1200, ". . . . . . . 1", true),
+  )
+  var plan = plan_needing([(0, 99, 0), (0, 99, 0)])
+  hire(edit plan, "Ann", [:build], cells, knows: each([], [1]))
+  hire(edit plan, "Nia", [:build], ". . . . . . 12 1", knows: copy plan.rows[0].person.knows)
+  plan = with_practice(plan, [(1, practice), (2, 9999)]) else panic("it's a valid plan")
+  expect best_free_row(plan, 1, :build, 0) == if is_ann_chosen { 0 } else { 1 }
+}
+
+test "no amount of practice comes before knowing the project" {
+  var plan = plan_needing([(0, 2.5, 0)])
+  hire(edit plan, "Nia", [:build], "", knows: [])
+  hire(edit plan, "Bo", [:build], "")
+  plan = with_practice(plan, [(1, 1_000_000_000_000)]) else panic("it's a valid plan")
+  fill_shortfall(edit plan, 1)
+  expect [0, 1].map(row => paint_of(plan, row)) == [". . . . . . . .", "1 . . . . . . ."]
+}
+
+// Fill the gap, written plainly, as it was before it counted carried practice.
+fn filled_without_practice(take plan: Plan, project: Project) -> Plan {
+  loop {
+    burndown = burn_down(project, plan.rows, plan.halves(), plan.assumptions)
+    stage = burndown.shortfall.open_stage() else return plan
+    var openings = List<(Size, Size)>()
+    for half, step in burndown.steps {
+      for at, row in plan.rows {
+        is_able = step.before.open_stage() == stage and row.person.skills.has(stage)
+        if is_able and row.cells[half].is_free() { openings.push((at, half)) }
+      }
+    }
+
+    (row, half) = openings.min_by(((at, when)) => {
+      cells = plan.rows[at].cells.count(cell => cell.projects.has(project.id))
+      (when, not plan.rows[at].person.knows.has(project.id), -cells, at)
+    }) else return plan
+
+    plan.dab(row, half, :fill(project.id))
+  }
+}
+
+test "in a plan that was never carried, filling paints what it always did" (sketch: Sketch) {
+  before = sketch.plan()
+  for project in before.projects {
+    var after = copy before
+    fill_shortfall(edit after, project.id)
+    expect after == filled_without_practice(before, project)
+  }
 }
 
 test "filling uses only free cells, and harms no project" (sketch: Sketch) {

@@ -165,6 +165,23 @@ test "a newcomer's exact minutes and practice are carried, and later assumptions
   expect finishes(tab) == ["Fri Mar 19", "Was Wed Mar 17"]
 }
 
+test "Fill the gap takes the builder with carried practice, unless the other knows the project" {
+  var plan = plan_needing([(0, 8.7, 0)])
+  hire(edit plan, "Uma", [:build], "", knows: [])
+  hire(edit plan, "Lou", [:build], "1 1 1 1", knows: [])
+  tab = open_plan(plan)
+  carry(tab, "2027-03-15")
+  expect finishes(tab) == ["No finish date", "2.5 days short"]
+  tab.click("Fill the gap in Alpha")
+  expect saved_paint(tab) == [". . . . . . . .", "1 . . . . . . ."]
+  expect finishes(tab)[0] == "Wed Mar 17"
+  for target in ["Undo", "Edit Alpha", role(:checkbox, "Uma"), "Save", "Fill the gap in Alpha"] {
+    tab.click(target)
+  }
+
+  expect saved_paint(tab) == ["1 . . . . . . .", ". . . . . . . ."]
+}
+
 test "a finished stage can be reopened, and the later paint then waits on it" {
   var plan = plan_needing([(5, 10, 0)])
   hire(edit plan, "Dee", [:design], "1 1")

@@ -64,6 +64,12 @@ view Rules() {
     "to speed after {costs.learning_weeks.with_noun("week", "weeks")} of full-time work on it. "
     "Waiting teaches them nothing."
   </p>
+  <h3>"Filling the gap"</h3>
+  <p>
+    "This paints free people onto a project that falls short. It prefers someone who knows the "
+    "project, and then whoever has the most time on it: their carried practice, plus 2.5 days for "
+    "each of their cells that has the project."
+  </p>
   <h3>"Freeing wasted cells"</h3>
   <p>
     "This erases the cells that do no good at all, and moves no finish. It keeps any that wait on "
