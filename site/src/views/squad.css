@@ -16,8 +16,10 @@
 /* A whole number of tiles to a cell lets the hatching run on from one cell to the next. */
 .level { --tile: 20%; position: absolute; inset: 0; flex-direction: column-reverse }
 
+/* A label lies over today's line, which would strike through it on a Monday. */
 .band b {
   position: absolute;
+  z-index: 1;
   bottom: 0;
   left: 0;
   padding: 1px 4px 0 3px;
