@@ -6,13 +6,14 @@ import ../rules/burndown { burn_down }
 import ../rules/calendar
 import ../rules/carry { carried_to, correct }
 import ../rules/cell { ProjectId }
+import ../rules/clearing { clear_launches, launches_still_painted, launches_to_clear }
 import ../rules/ending { ending_of }
 import ../rules/estimate { Estimate, estimate_of }
 import ../rules/plan { Days, Plan, PlanDate, Project }
 import ../rules/work { Skill }
 import ../today
 import ../words
-import ./forms { FormDialog }
+import ./forms { FormDialog, Tick }
 import ./headline { Headline }
 import ./paint { Tag }
 import ./plan_file
@@ -26,6 +27,7 @@ pub view CarryForm() {
   live carried = @week.map(monday => carried_to(document.plan, monday))
 
   var lines = lines_for(@carried)
+  var ticked = ticks_for(@carried)
   var week_of_lines = @week
 
   live problem: Text? = if @week is none {
@@ -41,10 +43,12 @@ pub view CarryForm() {
     if @week is none or @week == @week_of_lines { return }
     @week_of_lines = @week
     @lines = lines_for(@carried)
+    @ticked = ticks_for(@carried)
   }
 
   fn save() {
     var plan = copy @carried else return
+    clear_launches(edit plan, document.plan, @ticked)
     for line in @lines { correct(edit plan, line.id, line.entered() else return) }
     document.commit(plan)
   }
@@ -62,6 +66,7 @@ pub view CarryForm() {
     </label>
     if @carried is some(plan) {
       <WorkLeft plan={plan} lines={edit @lines}/>
+      <OldLaunches carried={plan} ticked={edit @ticked}/>
       leaving = document.plan.used_cells_before(calendar.week_of(document.plan.start, plan.start))
       <p class="leaving" role="status">
         "{leaving.with_noun("cell", "cells")} of paint or time off will leave the grid. "
@@ -89,6 +94,11 @@ fn lines_for(carried: Plan?) -> List<Line> {
     shown = estimate_of(project.need)
     Line { id: project.id, days: Skill.all.map(stage => some(shown.at(stage))) }
   })
+}
+
+fn ticks_for(carried: Plan?) -> List<ProjectId> {
+  plan = carried else return []
+  launches_to_clear(document.plan, plan).map(it => it.id)
 }
 
 fn Line.entered(self) -> Estimate? {
@@ -131,6 +141,30 @@ view WorkLeft(plan: Plan, edit lines: List<Line>) {
       }
     </data_table.Table>
   </fieldset>
+}
+
+view OldLaunches(carried: Plan, edit ticked: List<ProjectId>) {
+  live listed = launches_to_clear(document.plan, carried)
+
+  if not @listed.is_empty() {
+    <fieldset class="old-launches">
+      <legend>"Clear old launches"</legend>
+      for project in @listed {
+        launch = project.launched else continue
+        <Tick item={project.id} ticked={edit @ticked}>
+          <span class="old-launch">
+            "{project.name} " <span class="muted">"Launched {words.weekday_date(launch)}"</span>
+          </span>
+        </Tick>
+      }
+      <small>"Saving removes these from the plan. Untick one to keep it this time."</small>
+    </fieldset>
+  }
+  for project in launches_still_painted(document.plan, carried) {
+    <p class="still-painted">
+      "{project.name} won’t be cleared, as it’s still painted in the weeks that stay."
+    </p>
+  }
 }
 
 view Preview(plan: Plan, project: Project) {

@@ -3,6 +3,7 @@ import widgets/shortcuts
 import ../commands
 import ../dialogs
 import ../document
+import ../rules/clearing { days_until_old }
 import ./legend { Legend }
 
 pub view Help() {
@@ -42,6 +43,13 @@ view Carrying() {
   <p>
     "A project with nothing left has launched, and giving it days reopens it. While a finish "
     "differs from the one just before the latest carry, its lane says what it was."
+  </p>
+  <h3>"Clearing old launches"</h3>
+  <p>
+    "Carry forward lists the projects that already say “Launched”, with a date at least "
+    "{days_until_old} days before the new start. Saving removes those that you leave ticked, and "
+    "Undo brings them back. One that’s still painted in the weeks that stay is kept, since clearing "
+    "its paint could move another finish. Erase that paint, or remove the project in its own form."
   </p>
 }
 
