@@ -120,8 +120,34 @@ fn best_free_row(plan: Plan, project: ProjectId, stage: Skill, half: Size) -> Si
     some(at) => at < plan.rows.size and is_available(plan.rows[at], stage, half)
   }
 
+  claim if result is some(at) {
+    every other, row in plan.rows {
+      if is_available(row, stage, half) {
+        rank(plan.rows[at], at, project) >= rank(row, other, project)
+      }
+    }
+  }
+
+  // Only a carry gives anyone practice, and until then the choice goes by cells, as it always did.
+  claim if result is some(at) and (every row in plan.rows { row.practice.is_empty() }) {
+    every other, row in plan.rows {
+      if is_available(row, stage, half) {
+        rank_by_cells(plan.rows[at], at, project) >= rank_by_cells(row, other, project)
+      }
+    }
+  }
+
   var free = List<Size>()
   for at, row in plan.rows {
+    invariant every earlier in 0..at {
+      free.has(earlier) == is_available(plan.rows[earlier], stage, half)
+    }
+
+    invariant every earlier in free { earlier < at }
+    invariant every b in 0..free.size {
+      every a in 0..b { free[a] < free[b] }
+    }
+
     if row.cells[half].is_free() and row.person.skills.has(stage) { free.push(at) }
   }
 
@@ -130,6 +156,16 @@ fn best_free_row(plan: Plan, project: ProjectId, stage: Skill, half: Size) -> Si
 
 spec fn is_available(row: Row, stage: Skill, half: Int) -> Bool {
   row.person.skills.has(stage) and row.cells.get(half) is some(cell) and cell.is_free()
+}
+
+// Knowing the project decides, then time on it, and then the upper row.
+spec fn rank(row: Row, at: Int, id: ProjectId) -> (Bool, Int, Int) {
+  minutes = (row.practice.get(id) else 0) + 1200 * row.cells.count(cell => cell.projects.has(id))
+  (row.person.knows.has(id), minutes, -at)
+}
+
+spec fn rank_by_cells(row: Row, at: Int, id: ProjectId) -> (Bool, Int, Int) {
+  (row.person.knows.has(id), row.cells.count(cell => cell.projects.has(id)), -at)
 }
 
 // Someone who knows the project comes first, and then whoever has the most time on it. A split cell
