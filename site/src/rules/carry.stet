@@ -84,20 +84,20 @@ spec fn keeps_practice(before: Plan, after: Plan, project: Project, past: Int) -
 }
 
 // The project has the same finish date, or none, and the same shortfall in each stage.
-spec fn ends_as_before(before: Plan, was: Project, after: Plan, now: Project) -> Bool {
+pub spec fn ends_as_before(before: Plan, was: Project, after: Plan, now: Project) -> Bool {
   finish_day(after, now) == finish_day(before, was)
     and left_at(job_of(after, now), after.weeks * 2)
       == left_at(job_of(before, was), before.weeks * 2)
 }
 
 // In each cell that stays, every share's minutes go where they went before.
-spec fn keeps_minutes(was: Forecast, now: Forecast, gone: Int) -> Bool {
+pub spec fn keeps_minutes(was: Forecast, now: Forecast, gone: Int) -> Bool {
   every row, cells in was.cells {
     every half in 0..cells.size - gone { has_same_minutes(was, now, gone, row, half) }
   }
 }
 
-spec fn has_same_minutes(was: Forecast, now: Forecast, gone: Int, row: Int, half: Int) -> Bool {
+pub spec fn has_same_minutes(was: Forecast, now: Forecast, gone: Int, row: Int, half: Int) -> Bool {
   before = was.cells.get(row)?.get(gone + half) else return false
   after = now.cells.get(row)?.get(half) else return false
   after.size == before.size

@@ -69,6 +69,7 @@ fn Cell.split_with(self, project: ProjectId) -> Cell {
 
 pub fn Cell.without(self, project: ProjectId) -> Cell {
   claim result.is_off == @is_off
+  claim @projects.has(project) or result == self
   claim every id: ProjectId {
     result.projects.has(id) == (@projects.has(id) and id != project)
   }

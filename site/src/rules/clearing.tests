@@ -1,6 +1,5 @@
 import ./carry { carried_to }
 import ./fixtures { Sketch, date, days_of, hire, paint_of, plan_needing }
-import ./forecast { predict }
 
 fn launch(edit plan: Plan, id: ProjectId, day: Str) {
   project = plan.project(id) else panic("the plan has that project")

@@ -228,7 +228,7 @@ pub fn Plan.remove_project(edit self, id: ProjectId) {
 }
 
 // Everyone keeps their time off, and all that has to do with the other projects.
-spec fn lose_only(project: ProjectId, before: [Row], after: [Row]) -> Bool {
+pub spec fn lose_only(project: ProjectId, before: [Row], after: [Row]) -> Bool {
   after.size == before.size and every at, was in before { loses_only(project, was, after[at]) }
 }
 
@@ -238,6 +238,7 @@ spec fn loses_only(project: ProjectId, was: Row, now: Row) -> Bool {
     and not now.practice.has(project)
     and (every id: ProjectId { id == project or now.practice_on(id) == was.practice_on(id) })
     and now.cells.size == was.cells.size
+    and (every half, cell in was.cells { cell.projects.has(project) or now.cells[half] == cell })
     and every half, cell in was.cells {
       now.cells[half].is_off == cell.is_off and every id: ProjectId {
         now.cells[half].projects.has(id) == (cell.projects.has(id) and id != project)

@@ -1,7 +1,7 @@
 part of carry
 
 // `now` is the same job, begun `gone` half weeks later from where `was` had got to.
-spec fn takes_up(was: Job, now: Job, gone: Int) -> Bool {
+pub spec fn takes_up(was: Job, now: Job, gone: Int) -> Bool {
   id = was.project.id
   gone >= 0
     and (now.project.id, now.costs) == (id, was.costs)
@@ -10,7 +10,8 @@ spec fn takes_up(was: Job, now: Job, gone: Int) -> Bool {
     and now.project.need == left_at(was, gone)
     and now.rows.size == was.rows.size
     and every at, row in was.rows {
-      now.rows[at].person == row.person
+      now.rows[at].person.skills == row.person.skills
+        and now.rows[at].person.knows.has(id) == row.person.knows.has(id)
         and is_shifted(row.cells, now.rows[at].cells, gone)
         and now.rows[at].practice_on(id) == practice_at(was, row, gone)
     }
@@ -70,7 +71,7 @@ proof fn work_stops_at_the_end(job: Job, halves: Int, half: Int) {
   if half > halves { work_stops_at_the_end(job, halves, half - 1) }
 }
 
-proof fn finish_moves_up(was: Job, now: Job, gone: Int, halves: Int) {
+pub proof fn finish_moves_up(was: Job, now: Job, gone: Int, halves: Int) {
   require takes_up(was, now, gone) and gone <= halves and halves > 0
   require every row in was.rows { row.cells.size == halves }
   claim left_at(now, halves) == left_at(was, halves)
@@ -116,9 +117,12 @@ proof fn carrying_moves_no_ending(before: Plan, after: Plan, weeks: Int) {
   }
 }
 
-proof fn share_keeps_minutes(
+// The share belongs to `project` in the plan before, which is `successor` in the plan after.
+pub proof fn share_keeps_minutes(
   before: Plan,
   after: Plan,
+  project: Project,
+  successor: Project,
   gone: Int,
   was: Forecast,
   now: Forecast,
@@ -126,24 +130,25 @@ proof fn share_keeps_minutes(
   half: Int,
   at: Int,
 ) {
-  require is_carried(before, after, gone) and gone >= 0
+  spec first = job_of(before, project)
+  spec second = job_of(after, successor)
+
+  require before.projects.has(project) and after.projects.has(successor)
+  require takes_up(first, second, gone) and after.weeks == before.weeks
   require is_forecast_of(was, before) and is_forecast_of(now, after)
   require 0 <= row < before.rows.size and 0 <= half < before.weeks * 2 - gone
-  require 0 <= at < before.rows[row].cells[gone + half].projects.size
+  require before.rows[row].cells[gone + half].projects.get(at) == project.id
+
   claim was.cells[row][gone + half].get(at) is some(earlier)
     and now.cells[row][half].get(at) is some(later)
     and later.account == earlier.account
 
-  id = before.rows[row].cells[gone + half].projects[at]
-  if before.projects.find_where(it => it.id == id) is some(place) {
-    (first, second) = (job_of(before, before.projects[place]), job_of(after, after.projects[place]))
-    stays_level(first, second, gone, half)
-    same_effort_is_offered(first, second, gone, half, row)
-    share_follows(was, before, before.projects[place], row, gone + half, at)
-    share_follows(now, after, after.projects[place], row, half, at)
-    share_is_fair(was, before, before.projects[place], row, gone + half, at)
-    share_is_fair(now, after, after.projects[place], row, half, at)
-  }
+  stays_level(first, second, gone, half)
+  same_effort_is_offered(first, second, gone, half, row)
+  share_follows(was, before, project, row, gone + half, at)
+  share_follows(now, after, successor, row, half, at)
+  share_is_fair(was, before, project, row, gone + half, at)
+  share_is_fair(now, after, successor, row, half, at)
 }
 
 proof fn carrying_keeps_minutes(
@@ -163,7 +168,11 @@ proof fn carrying_keeps_minutes(
     prove every at in 0..before.rows[row].cells[gone + half].projects.size {
       now.cells[row][half][at].account == was.cells[row][gone + half][at].account
     } by {
-      share_keeps_minutes(before, after, gone, was, now, row, half, at)
+      id = before.rows[row].cells[gone + half].projects[at]
+      if before.projects.find_where(it => it.id == id) is some(place) {
+        (project, successor) = (before.projects[place], after.projects[place])
+        share_keeps_minutes(before, after, project, successor, gone, was, now, row, half, at)
+      }
     }
   }
 }
