@@ -13,11 +13,6 @@ proof fn filter_one_out(projects: [Project], at: Int, id: ProjectId) {
   require 0 <= at < projects.size
   require every other, project in projects { (project.id == id) == (other == at) }
   claim projects.filter(it => it.id != id) == projects.without(at)
-
-  filter_all(projects[..at], it => it.id != id)
-  filter_all(projects[at + 1..], it => it.id != id)
-  filter_join(projects[..at], projects[at..], it => it.id != id)
-  filter_join([projects[at]], projects[at + 1..], it => it.id != id)
 }
 
 // `after` is `before` with one more project removed, which has no paint.
@@ -59,8 +54,6 @@ proof fn job_is_kept(before: Plan, after: Plan, ids: [ProjectId], project: Proje
   require is_cleared(before, after, ids) and after.projects.has(project)
   claim before.projects.has(project)
   claim takes_up(job_of(before, project), job_of(after, project), 0)
-
-  prove before.projects.has(project) and not ids.has(project.id)
 }
 
 // What's left is each project's same job, taken up no half weeks later.
