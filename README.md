@@ -161,10 +161,10 @@ The page tries one more experienced, always free person in each skill.
 
 ## What's proved
 
-These hold for every plan. All but the last are claims in site/src/rules, starting from `predict` in
-forecast.stet and `carried_to` in carry.stet. Many are stated against definition.stet, which defines
-the forecast from the plan alone, and shares no code with it. Nothing proves that the definition is
-what the brief meant, so it's the file to read first.
+These hold for every plan. All but one are claims in site/src/rules, starting from `predict` in
+forecast.stet, `carried_to` in carry.stet and `clear_launches` in clearing.stet. Many are stated
+against definition.stet, which defines the forecast from the plan alone, and shares no code with it.
+Nothing proves that the definition is what the brief meant, so it's the file to read first.
 
 **The forecast**
 
@@ -196,6 +196,9 @@ what the brief meant, so it's the file to read first.
   can do the stage that's then open. It moves no other project's work or finish.
 - Fill the gap always ends, and by then the project finishes, or else nobody with the skill where it
   stops is free while that stage is open.
+- Of the people who are free for a stage in a half week, `best_free_row` picks the one that the
+  rules above give, ties included. If nobody has carried practice, it goes by knowing the project,
+  then by cells, and then by row, as it did before.
 - A stroke applies its brush to every cell in its block, and changes nothing else.
 - Changing the calendar keeps every cell that still fits, and adds only free ones. Adding, editing
   or removing a person or a project, or changing the assumptions, keeps all the other paint, time
@@ -218,6 +221,12 @@ what the brief meant, so it's the file to read first.
   shown keeps its exact minutes, and any other becomes what was entered.
 - Correcting a project changes no other project, nor its finish or shortfall, and nobody's paint or
   practice. If all three figures are as shown, it doesn't change that project either.
+- The launches to clear are just those, in the order of their lanes, that had launched before the
+  carry, at least 14 days before the new start, and have no paint in the new grid.
+- Clearing removes just those of them that are ticked, so never a project that hadn't launched. Nobody
+  then knows them or has practice on them, and the other projects keep their order.
+- Clearing changes no cell, no minute in one, no other project's finish or shortfall, and nobody's
+  knowledge of another project or practice on it.
 
 The proofs stop at these functions' arguments and results. Some claims share short accessors with
 the code, such as `Work.at` and `Account.total`, and suppose that an account's sums don't overflow.
@@ -230,18 +239,21 @@ the code, such as `Work.at` and `Account.total`, and suppose that an account's s
 - That starting over and opening a file go through `propose`, and all that the question then does:
   its counts, its focus, its three buttons, and closing when another tab changes the plan.
 - All that the form for carrying forward does: its first week, what it refuses, when it resets, the
-  finishes that it shows and the exact count of cells that leave.
+  finishes that it shows and the exact count of cells that leave. That includes showing the launches
+  to clear and those that are still painted, and passing on the ticks as they stand.
 - That a project that's corrected to nothing launches on the Friday before the new start.
 - When a lane shows its remembered finish, today's line and the notice, and that the clock changes
   no plan.
 - That older plans open, and that a carried one outlasts a reload and a download.
 - That where no extra person would cut a shortfall, one with the blamed skill wouldn't add to it.
-- Whom Fill the gap prefers, and that it paints no more once the project finishes.
+- That Fill the gap paints the person who was picked, and no more once the project finishes. On
+  generated plans that were never carried, it has to match a plain model of what it used to paint.
 - That the order of the people changes no date.
 - The dates over the grid, the totals by person and by project, and rounding for display.
 - All that's drawn or handled, including undo and saving. Page tests compare the figures, textures
   and charts with a plan that was worked out by hand, in site/src/pages.tests. They also try
-  interrupted drags, half-filled forms, damaged files and a second tab.
+  interrupted drags, half-filled forms, damaged files and a second tab. That today's line passes
+  behind the labels was checked only in pictures.
 
 As a check on the definition, a separate, plain model in forecast.tests has to give the same
 finishes, shortfalls, holdups and minutes in every cell, on generated plans and on the sample,
