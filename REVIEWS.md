@@ -1,0 +1,82 @@
+# Reviews
+
+## 8 January 2027, at db10c7e
+
+Three bugs, all in how the page takes input or keeps history. No proved rule failed.
+
+I drove the built page in Chromium with real keys and clicks. "The sample" is a fresh one that starts
+on Monday 1 March 2027.
+
+### Bugs, worst first
+
+**1. Typing another day of the same week in Carry forward throws away the corrections, and ticks
+launches that were unticked.**
+
+- *Input A.* On the sample, open Carry forward and choose 12 April. Correct Card Freeze's testing
+  from 4.0 to 20, so that the form says "No finish date, 16 days short". Go to the day in the date
+  field, press 1 and then 4, for 14 April, and save.
+- *Input B.* Carry the sample to 12 April. Open the form again, choose 10 May, and untick Savings
+  Pots. Go to the day, press 1 and then 2, for 12 May, and save.
+- *Right answer.* In A, Card Freeze is 16 days short. In B, Savings Pots stays. README.md says of
+  both the figures and the ticks that another day of the same week doesn't reset them.
+- *What it did.* In A, the figure went back to 4.0, and Card Freeze was saved as finishing on
+  Fri Apr 23. In B, Savings Pots was ticked again, and was cleared. No message says so, and on a phone
+  or with many projects the ticks are out of sight of the date. Stepping the day with the up arrow
+  kept the correction.
+
+**2. A double click on a dialog's Save or Cancel paints the cell that's behind the button.**
+
+- *Input.* On the sample, in a window whose page is 1366 by 650, choose Plan, then Start an empty
+  plan, and double-click Cancel, with 120 ms between the clicks.
+- *Right answer.* The plan is as it was. README.md says that Cancel changes nothing.
+- *What it did.* Callum Reid's cell for Apr 21 – Apr 23 lost Card Freeze and Instant Payments, and was
+  saved as Savings Pots. Card Freeze went from Fri Apr 23 to "No finish date, 1 day short", with no
+  message. It takes a button that lies over the grid, which is usual in a larger squad. With 14
+  people at 1400 by 1000, a person's Save and Cancel and the calendar's Save each overwrote a cell.
+
+**3. Undo stops after 200 changes, so a replaced plan is lost while the page promises it back.**
+
+- *Input.* On the sample, choose Start an empty plan, and Replace. Add a person, and make 200 strokes,
+  such as marking a cell as time off and erasing it 100 times. Then undo as far as it goes, with no
+  reload and no other tab.
+- *Right answer.* The sample comes back. The help says "Undo brings the old plan back, until you
+  reload or another tab changes the new one", and README.md says that of every change. Neither they
+  nor the question gives a limit.
+- *What it did.* Undo was disabled after 200 steps, on the new plan with its one person.
+
+### For the owner to decide
+
+README.md names each of these but the last, so they aren't counted as bugs. I saw them all.
+
+1. **Should Fill the gap paint weeks that have gone?** On 17 May, with the sample not yet carried, it
+   painted six past cells and said "Joint Accounts now finishes on Fri May 14", three days earlier.
+2. **Should an old launch that's still painted be cleared?** The ticket has no such exception, and
+   it's README.md's open question. One stray cell of Savings Pots keeps it off the list, even though
+   it shares that cell with nothing and clearing it could move no date.
+3. **Should a saved plan that can't be read be replaced with no question?** With one that's cut
+   short, or from a newer page, the sample shows under a warning, and one click on a cell replaces it.
+   Undo gives the sample. The old text stays in the browser's storage as "plan.unread", but the page
+   offers no way to download it. Rule 6 says that a plan is never replaced without the user's say.
+4. **Should leave move with the start?** Starting the sample a week later moved Jonas's week off from
+   29 March to 5 April. The form does warn of it.
+5. **Should more paint be able to lose a launch its date?** A project needs 6, 2.5, 5, and a newcomer
+   designs and then tests it. Two cells of an extra designer turned "Fri Mar 26" into "1.2 days short".
+6. **Should Fill the gap hurry an earlier stage?** Five weeks, and a project needs 20, 10, 0, with one
+   designer painted for four. It left the project 5 days short, though a second designer was free
+   throughout.
+7. **Should the click that closes Assumptions also paint?** On a cell, it overwrites that cell. The
+   click that closes the Plan menu doesn't.
+
+### What else I tried, and found right
+
+- A separate model, written in JavaScript, against the page on 90 random plans in three time zones,
+  over a new year and a leap day. That took in 183 carries, 27 cleared launches, 60 fills and 34
+  frees. Every finish, shortfall, margin, blamed skill, ledger figure and filled cell matched.
+- Two tabs, going back to the page after another tab's change, full storage, and shortcuts pressed
+  while a form is open.
+- Files that were empty, cut short, doubled or from a newer page, and starts in 2000 and 2999.
+- Half-typed and impossible target dates, and numbers in English, German and French.
+- Names with markup, emoji, Arabic or 400 letters, and two projects with one name.
+- A drag down 39 rows, on a phone too, and clearing launches while the ledger is on its second page.
+- 40 people, 40 projects and 52 weeks. Opening Carry forward took under 2 s, and saving it under 1 s.
+  Filling 4,060 cells took 2.5 s.
