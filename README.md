@@ -161,17 +161,16 @@ The page tries one more experienced, always free person in each skill.
 
 ## What's proved
 
-These hold for every plan. All but one are claims in site/src/rules, starting from `predict` in
-forecast.stet, `carried_to` in carry.stet and `clear_launches` in clearing.stet. Many are stated
-against definition.stet, which defines the forecast from the plan alone, and shares no code with it.
-Nothing proves that the definition is what the brief meant, so it's the file to read first.
+These hold for every plan. They cover how the forecast and each change are worked out. They don't
+cover how the page reads your clicks and typing, or shows, saves and undoes the result, all of which
+is only tested. REVIEWS.md lists the bugs that have been found there.
 
 **The forecast**
 
 - A person's time is productive only if they have the skill for a stage that has work left, with
   none left in any earlier stage. Work goes down by just that time, and only in that stage.
-- Such a person loses exactly the two discounts that the assumptions give. All the rest is
-  productive, from the top row down, until the stage needs no more.
+- Such a person loses exactly the switching and learning time that the assumptions give. All the rest
+  is productive, from the top row down, until the stage needs no more.
 - Anyone else's time is all wasted: as waiting if they could do a later stage that has work left, as
   not needed if the project is finished, and otherwise as the wrong skill.
 - Only a newcomer has learning time, and only a split cell has switching time.
@@ -180,10 +179,11 @@ Nothing proves that the definition is what the brief meant, so it's the file to 
 - A project has a finish just when its productive time covers all the days that it needs. The finish
   is the first half week that leaves nothing undone, and the shortfall is the need less that time.
 - The skill that holds up each project is the one that the rules above give, ties included, and the
-  time that one more person would save is exact. It's never a skill whose stage doesn't open. A project
-  has no holdup just when it has launched, and has launched just when it needs no work.
+  time that one more person would save is exact. A skill whose stage never opens is never blamed.
+- Every project has a holdup unless it has launched, which means that it needs no more work.
 - If one more person with any skill would cut a shortfall, one with the blamed skill would cut it at
-  least as much. Just then, the forecast gives the exact finish or shortfall that they'd bring.
+  least as much. The forecast then gives the exact finish or shortfall with that person, and
+  otherwise gives none.
 - Working out the forecast always ends, and never panics. No other code is proved free of panics.
 
 **Changes to the plan**
@@ -191,52 +191,64 @@ Nothing proves that the definition is what the brief meant, so it's the file to 
 - Free wasted cells erases just the painted cells that have no productive time, no overhead and no
   time waiting on a project with no finish date. Every project keeps its finish, and the same work
   left in every half week.
-- It never changes a cell where someone is painted too early for a project with no finish date.
+- Free wasted cells never changes a cell where someone is painted too early for a project with no
+  finish date.
 - Fill the gap changes only free cells, paints only the chosen project, and only where the person
   can do the stage that's then open. It moves no other project's work or finish.
-- Fill the gap always ends, and by then the project finishes, or else nobody with the skill where it
-  stops is free while that stage is open.
-- Of the people who are free for a stage in a half week, `best_free_row` picks the one that the
-  rules above give, ties included. If nobody has carried practice, it goes by knowing the project,
-  then by cells, and then by row, as it did before.
-- A stroke applies its brush to every cell in its block, and changes nothing else.
-- Changing the calendar keeps every cell that still fits, and adds only free ones. Adding, editing
-  or removing a person or a project, or changing the assumptions, keeps all the other paint, time
-  off, practice, people and projects.
-- The count behind the calendar's warning is above 0 just when some paint or time off would be lost.
+- Fill the gap always ends. If the project is still short, nobody who could do the stage where it
+  stops is free while that stage is open. People may still be free for an earlier stage.
+- Among the people who are free in the same half week, Fill the gap picks by who knows the project,
+  then by time on it, and then by the upper row. With no carried practice, time on it is just their
+  number of cells. That it paints the one it picked, and no more than it needs, is only tested.
+- A stroke applies its brush to every cell in its block, and changes nothing else. Only the eraser
+  removes time off, and splitting never pushes a project out of a cell.
+- Changing the calendar keeps every cell that still fits, and adds only free ones. A cell keeps its
+  place in the grid, so its date moves with the start.
+- Adding, editing or removing a person or a project, or changing the assumptions, keeps all the other
+  paint, time off, practice, people and projects.
+- The count of cells that a shorter calendar would drop is 0 just when no paint or time off would go.
 - All paint and practice belong to a project that exists, and every row is as long as the calendar.
-- `propose`, in site/src/views/replacement.stet, replaces a plan without asking only if it has no
-  people and no projects. This one rests on Stet's experimental model of a page.
+- The check before starting over or opening a file replaces a plan without asking only if it has no
+  people and no projects. It doesn't protect a saved plan that can't be read: the page then shows
+  the sample with a warning, and any change replaces what was saved.
 
 **Carrying forward**
 
 - A carry starts the plan on the chosen week's Monday. Each cell that stays keeps its date, the new
   ones are free, and the people, the assumptions and the targets are unchanged.
-- Each project then needs just what the forecast left, and remembers its finish. One with nothing
-  left has launched on that finish. Everyone has just the practice that the forecast gave them.
+- Each project then needs just what the forecast left, and remembers its finish. One that the forecast
+  had finished has launched on that date. Everyone has just the practice that the forecast gave them.
 - Before any correction, every project has the same finish date or none, and the same shortfall in
   each stage. In every cell that stays, each minute is accounted for as it was. That holds of any
   plan, so it holds however often one is carried.
-- Each figure that a form starts from is the fewest tenths that cover its stage. One that's saved as
-  shown keeps its exact minutes, and any other becomes what was entered.
+- A form's days of work are the exact minutes, rounded up to a tenth of a day. A figure that's saved
+  as shown keeps its exact minutes, and any other becomes what was entered.
 - Correcting a project changes no other project, nor its finish or shortfall, and nobody's paint or
   practice. If all three figures are as shown, it doesn't change that project either.
-- The launches to clear are just those, in the order of their lanes, that had launched before the
-  carry, at least 14 days before the new start, and have no paint in the new grid.
-- Clearing removes just those of them that are ticked, so never a project that hadn't launched. Nobody
+- A project can be cleared just if it had launched before the carry, at least 14 days before the new
+  start, and has no paint in the new grid. These are listed in the order of their lanes.
+- Clearing removes just the listed projects that are ticked, so never one that hadn't launched. Nobody
   then knows them or has practice on them, and the other projects keep their order.
-- Clearing changes no cell, no minute in one, no other project's finish or shortfall, and nobody's
-  knowledge of another project or practice on it.
+- Clearing changes no cell or how its time is spent, no other project's finish or shortfall, and
+  nobody's knowledge of another project or practice on it.
 
-The proofs stop at these functions' arguments and results. Some claims share short accessors with
-the code, such as `Work.at` and `Account.total`, and suppose that an account's sums don't overflow.
+**Where the claims are**
+
+They're in site/src/rules, starting from `predict` in forecast.stet, `carried_to` in carry.stet and
+`clear_launches` in clearing.stet. The one about replacing a plan is on `propose`, in
+site/src/views/replacement.stet, and rests on Stet's experimental model of a page.
+
+Many compare the code with definition.stet, which defines the forecast from the plan alone and calls
+none of that code. Nothing proves that the definition is what the brief meant, so it's the file to
+read first. Some claims share short accessors with the code, such as `Work.at` and `Account.total`,
+and suppose that sums of minutes don't overflow.
 
 ## What's only tested
 
 - That each button and form calls the right function with the right values, and that its message
   describes the result. That includes the exact counts of cells painted, freed, kept or dropped, and
   the reason that Fill the gap gives for stopping short.
-- That starting over and opening a file go through `propose`, and all that the question then does:
+- That starting over and opening a file go through the check above, and all that the question does:
   its counts, its focus, its three buttons, and closing when another tab changes the plan.
 - All that the form for carrying forward does: its first week, what it refuses, when it resets, the
   finishes that it shows and the exact count of cells that leave. That includes showing the launches
@@ -246,10 +258,11 @@ the code, such as `Work.at` and `Account.total`, and suppose that an account's s
   no plan.
 - That older plans open, and that a carried one outlasts a reload and a download.
 - That where no extra person would cut a shortfall, one with the blamed skill wouldn't add to it.
-- That Fill the gap paints the person who was picked, and no more once the project finishes. On
-  generated plans that were never carried, it has to match a plain model of what it used to paint.
+- Rule 10. On generated plans that were never carried, Fill the gap has to match a plain model of
+  what it used to paint.
 - That the order of the people changes no date.
-- The dates over the grid, the totals by person and by project, and rounding for display.
+- The dates over the grid, how early or late a launch is, the totals by person and by project, and
+  rounding for display.
 - All that's drawn or handled, including undo and saving. Page tests compare the figures, textures
   and charts with a plan that was worked out by hand, in site/src/pages.tests. They also try
   interrupted drags, half-filled forms, damaged files and a second tab. That today's line passes
