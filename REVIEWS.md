@@ -80,3 +80,68 @@ README.md names each of these but the last, so they aren't counted as bugs. I sa
 - A drag down 39 rows, on a phone too, and clearing launches while the ledger is on its second page.
 - 40 people, 40 projects and 52 weeks. Opening Carry forward took under 2 s, and saving it under 1 s.
   Filling 4,060 cells took 2.5 s.
+
+## 8 January 2027, a second look, at 3bea7ab
+
+Two more bugs, one on touch screens and one in print. The code hasn't changed since the review above,
+so its three bugs and seven questions stand. I didn't repeat its check of the forecast against a model.
+
+I drove the released page in Chromium, on the same sample. Touches went through Chromium's emulation
+of a phone, and I had no real one.
+
+### Bugs, worst first
+
+**1. The touch that stops a scrolling page paints the cell that it lands on.**
+
+- *Input.* Open the sample on a touch screen of 390 by 750, and leave the brush as it is. Flick the
+  first chart to the left, which is how README.md says to scroll sideways. While the weeks are still
+  gliding, stop them with a finger on Callum Reid's row. I touched 50 ms after the flick, for 80 ms.
+- *Right answer.* The weeks stop, and the plan is as it was. The user has only scrolled, and can't aim
+  at a moving cell. Chromium doesn't count such a touch as a click: on a person's name, it opens no form.
+- *What it did.* Callum's cell for Apr 7 – Apr 9 or Apr 12 – Apr 14 lost Card Freeze and Instant
+  Payments, and was saved as Savings Pots, in four tries of four. Card Freeze went from Fri Apr 23 to
+  "No finish date, 1 day short", with no message. Stopping a flick down the page paints too. With
+  Inspect picked, nothing is painted.
+
+**2. A printed plan has wrong dates over its weeks.**
+
+- *Input.* Lengthen the sample to 17 weeks, and print it to a PDF on A4, in landscape.
+- *Right answer.* The weeks of May are headed May 3, May 10, May 17, May 24 and May 31, as on the screen.
+- *What it did.* They read "May 3", "May 1", "May 1", "May 2" and "May 3", over both the grid and the
+  charts. Nothing shows that a digit is missing, so a reader would place that work up to four weeks
+  early. On upright A4, even the 12-week sample loses part or all of the last digit of May 10 and
+  May 17. The finish dates beside the charts are right.
+
+### For the owner to decide
+
+I saw each of these. They're numbered on from the seven above.
+
+8. **Should the hatching show in high-contrast mode?** With forced colors, a productive cell, a waiting
+   one and an unneeded one are all the same empty outline, and the legend has no swatches. The brief
+   promises hatching, but says nothing of this mode.
+9. **Should the brushes stay on screen when they fill it?** On a phone held sideways, at 844 by 340,
+   they cover over half the height with 12 projects, and all of it with 24, so that the grid and the
+   lanes scroll by unseen. At 1366 by 650 with 40 projects, the up arrow takes the cursor behind them.
+10. **Should Fill the gap take back a cell that turns out not to be needed?** README.md lists "no more
+    than it needs" as only tested. A project needs 0, 2.5, 0. A newcomer is free, and a builder who
+    knows it is off for just the first half week. It paints a cell of each, and finishes on Fri Mar 5.
+    Erasing the newcomer's cell leaves that date as it is.
+11. **Should Shift always split?** README.md says "Hold Shift to split cells", and the help adds "as you
+    begin". Shift with Space, or Shift pressed after a drag has begun, replaces the cell's project.
+
+### What else I tried, and found right
+
+- Drags along a row or a column that's partly out of view, at the bottom and the right, and about 60
+  random drags with the page scrolled to its end. None painted a row or a half week that it shouldn't.
+- Undo, a change of brush and the help in the middle of a drag, and the arrows under a resting mouse.
+- Pinching over the grid, and tapping outside the Plan menu or the help to close it. None painted.
+- Days typed as 12.25, "20 days", -3, 10000, "2,5" and "1,000", and then a click elsewhere in the form.
+  Only the last was saved, as 1000. Enter, Tab and the arrows in Carry forward's table.
+- Undo while a slider has the focus, and shortcuts while the Plan menu is open.
+- A mended file chosen again after a refusal, one with a byte order mark, one in the older format, and
+  a dropped folder.
+- Two tabs that each add a project, a project removed while another tab's form has it ticked, and a
+  tab that was frozen during another's change.
+- Storage turned off, which the page reports, and a page left open from Sunday into Monday.
+- Ten browser locales, among them Arabic, Persian and Thai, which all gave the same dates.
+- A drag with 40 people, 40 projects and 52 weeks, which took about a quarter of a second a cell.
