@@ -403,3 +403,54 @@ test "an old launch that shares a cell with a live project is kept until that pa
   expect to_clear(tab) == [("Alpha Launched Wed Mar 3", true)]
   expect tab.count(css(".still-painted")) == 0
 }
+
+// Types over the date's day, a key at a time, so the field passes through another date on its way.
+fn type_day(tab: BrowserTab, digits: Str) {
+  tab.focus("Download")
+  tab.press_in(css("input[type=date]"), "right")
+  for digit in digits.chars { tab.press("{digit}") }
+}
+
+test "a correction outlasts typing another day of its week" {
+  set_time_limit(120s)
+  tab = open_tab("/")
+  begin_carry(tab, "2027-04-12")
+  expect figures(tab, "Card Freeze") == "0.0 0.0 4.0"
+  tab.type("Test days left in Card Freeze", "20")
+  type_day(tab, "14")
+  expect tab.value(css("input[type=date]")) == "2027-04-14"
+  expect figures(tab, "Card Freeze") == "0.0 0.0 20.0"
+  expect previews(tab)[2..4] == ["No finish date", "16 days short"]
+  tab.click("Save")
+  expect verdict(tab, 2)[..2] == ["No finish date", "16 days short"]
+}
+
+test "a correction waits in its own week, isn't saved with another, and goes with the form" {
+  set_time_limit(120s)
+  tab = open_tab("/")
+  begin_carry(tab, "2027-04-12")
+  tab.type("Test days left in Card Freeze", "20")
+  choose(tab, "2027-04-19")
+  expect figures(tab, "Card Freeze") == "0.0 0.0 2.0" and previews(tab)[2] == "Fri Apr 23"
+  choose(tab, "2027-04-13")
+  expect figures(tab, "Card Freeze") == "0.0 0.0 20.0"
+  choose(tab, "2027-04-19")
+  tab.click("Save")
+  expect verdict(tab, 2)[0] == "Fri Apr 23"
+  tab.click("Undo")
+  begin_carry(tab, "2027-04-12")
+  expect figures(tab, "Card Freeze") == "0.0 0.0 4.0"
+}
+
+test "an unticked launch outlasts typing another day of its week" {
+  set_time_limit(120s)
+  tab = open_tab("/")
+  carry(tab, "2027-04-12")
+  begin_carry(tab, "2027-05-10")
+  tab.click(pots)
+  type_day(tab, "12")
+  expect tab.value(css("input[type=date]")) == "2027-05-12"
+  expect to_clear(tab) == [(pots, false)]
+  tab.click("Save")
+  expect lanes(tab) == ["Savings Pots", "Card Freeze", "Instant Payments", "Joint Accounts"]
+}
