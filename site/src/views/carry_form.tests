@@ -1,4 +1,5 @@
 import json
+import random
 import test_tabs { BrowserTab, css, open_tab, role }
 import ../pages { barely_begun_plan, cell_at, open_plan, saved_paint, saved_plan, worked_plan }
 import ../rules/fixtures { date, days_of, hire, plan_needing }
@@ -453,4 +454,72 @@ test "an unticked launch outlasts typing another day of its week" {
   expect to_clear(tab) == [(pots, false)]
   tab.click("Save")
   expect lanes(tab) == ["Savings Pots", "Card Freeze", "Instant Payments", "Joint Accounts"]
+}
+
+// Alpha launched on Wed Mar 3, and Bo builds 5 of Beta's days a week. The plan starts on March 8.
+fn plan_under_way() -> Plan {
+  var plan = plan_needing([(0, 2.5, 0), (0, 20, 5)])
+  hire(edit plan, "Bo", [:build], "1 . 2 2 2 2 2 2")
+  carried_to(plan, date("2027-03-08"))
+}
+
+const alpha = "Alpha Launched Wed Mar 3"
+
+// What the form should hold for one week of that plan. A blank figure is none.
+data Sheet { building: Int?, clears_alpha: Bool }
+
+fn Sheet.figure(self) -> Text { @building.map(days => "{days}.0") else "" }
+
+// The weeks of March 15, 22 and 29. In the first, Alpha is too recent to be listed.
+const untouched: List<Sheet> = [
+  Sheet { building: 15, clears_alpha: false },
+  Sheet { building: 10, clears_alpha: true },
+  Sheet { building: 5, clears_alpha: true },
+]
+
+// A run in Chromium takes seconds, so a few seeds stand in for a test's usual 200 inputs.
+test "each week shows what was last entered for it, by any route, and only the last is saved" {
+  set_time_limit(120s)
+  var dice = random.new(each(0..8))
+  tab = open_plan(plan_under_way())
+  open_form(tab)
+  var sheets = untouched, week = 0
+  for _ in 0..16 {
+    match dice.below(10) {
+      0 | 1 => choose(tab, "")
+      2 | 3 => choose(tab, "2027-03-09")
+      4 => {
+        tab.press("escape")
+        open_form(tab)
+        sheets = untouched
+      }
+      else => {}
+    }
+
+    day = dice.below(17)
+    choose(tab, "2027-03-{15 + day}")
+    week = day / 7
+    edit sheet = sheets[week]
+    expect figures(tab, "Beta") == "0.0 {sheet.figure()} 5.0"
+    expect to_clear(tab) == if week == 0 { [] } else { [(alpha, sheet.clears_alpha)] }
+    if dice.below(2) == 0 {
+      sheet.building = if dice.below(4) == 0 { none } else { 1 + dice.below(99) }
+      tab.type("Build days left in Beta", sheet.figure())
+    }
+
+    if week > 0 and dice.below(2) == 0 {
+      sheet.clears_alpha = not sheet.clears_alpha
+      tab.click(alpha)
+    }
+  }
+
+  tab.click("Save")
+  saved = saved_plan(tab)
+  if sheets[week].building is some(days) {
+    expect saved.start == date("2027-03-{15 + week * 7}")
+    expect saved.project(2)?.need == days_of(0, Days.units(days * 10), 5)
+    expect (saved.project(1) is none) == sheets[week].clears_alpha
+  } else {
+    expect saved == plan_under_way()
+  }
 }
