@@ -132,8 +132,11 @@ The page tries one more experienced, always free person in each skill.
   form opens on this week, or on the plan's second if that's later.
 - For each project that hasn't launched, the form has the days that the forecast leaves in each stage
   as that week begins, and the finish or shortfall that they'd give. Each can be corrected, from 0 to
-  9999 days in tenths. A blank is refused, so that a slip can't launch a project. Another week resets
-  the figures, and another day of the same week doesn't.
+  9999 days in tenths. A blank is refused, so that a slip can't launch a project.
+- While the form is open, figures and ticks belong to the week that they were entered for, and come
+  back with it by any route. A figure that was invalid comes back blank. A week that's untouched has
+  the forecast's figures, all ticked. Saving uses only the week that's shown, and closing the form
+  forgets them all.
 - Saving is one step to undo. The plan starts on that week's Monday and keeps its length, with free
   weeks at the end. Paint, time off and targets keep their dates. Holdups, the ledger, Fill the gap
   and Free wasted cells see only the new grid and the work that's left.
@@ -152,9 +155,8 @@ The page tries one more experienced, always free person in each skill.
 
 - An old launch is a project that had launched when the form opened, at least 14 days before the
   Monday that the plan is carried to. One that launches in this carry isn't one.
-- The form lists them in the order of their lanes, with their launch dates, all ticked. Another week
-  works out the list again, all ticked, and another day of the same week doesn't. With nothing to
-  list, there's no heading.
+- The form lists them in the order of their lanes, with their launch dates. Each week has its own
+  list, which starts all ticked. With nothing to list, there's no heading.
 - One that's still painted in the weeks that stay isn't listed or cleared, by rule 7.
 - Saving removes the ticked ones as their own forms would, in the carry's one step to undo. Cancel
   clears nothing, and the form's Download has every project.
@@ -250,9 +252,10 @@ and suppose that sums of minutes don't overflow.
   the reason that Fill the gap gives for stopping short.
 - That starting over and opening a file go through the check above, and all that the question does:
   its counts, its focus, its three buttons, and closing when another tab changes the plan.
-- All that the form for carrying forward does: its first week, what it refuses, when it resets, the
-  finishes that it shows and the exact count of cells that leave. That includes showing the launches
-  to clear and those that are still painted, and passing on the ticks as they stand.
+- All that the form for carrying forward does: its first week, what it refuses, the finishes that it
+  shows and the exact count of cells that leave. That includes showing the launches to clear and
+  those that are still painted. That each week keeps its own figures and ticks, and that just those
+  are saved, is compared with a model on generated routes among the weeks.
 - That a project that's corrected to nothing launches on the Friday before the new start.
 - When a lane shows its remembered finish, today's line and the notice, and that the clock changes
   no plan.

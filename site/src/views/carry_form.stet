@@ -21,35 +21,34 @@ import ./plan_file
 // What's in a project's fields, in the order of the stages. A blank or invalid figure is none.
 data Line { id: ProjectId, days: List<Days?> }
 
+// The figures and the ticks for one week.
+data Draft { key week: PlanDate, lines: List<Line>, ticked: List<ProjectId> }
+
 pub view CarryForm() {
   var date = first_choice(document.plan.start)
   live week = week_for(@date)
   live carried = @week.map(monday => carried_to(document.plan, monday))
 
-  var lines = lines_for(@carried)
-  var ticked = ticks_for(@carried)
-  var week_of_lines = @week
+  // A date passes through other weeks as it's typed, so every week that's been shown keeps its own.
+  var drafts: List<Draft> = @carried.map(plan => [draft_for(plan)].list()) else []
+  live shown = @drafts.find_where(draft => draft.week == @week)
 
-  live problem: Text? = if @week is none {
-    "Choose a date after the plan’s first week."
-  } else if @lines.any(line => line.entered() is none) {
-    "Enter 0 to 9999 days for each stage."
-  } else {
-    none
+  live problem: Text? = match @shown {
+    none => "Choose a date after the plan’s first week."
+    some(at) if @drafts[at].lines.any(line => line.entered() is none) =>
+      "Enter 0 to 9999 days for each stage."
+    else => none
   }
 
-  // A date that's half typed has no week, and doesn't count as a change of week.
   fn follow_week() {
-    if @week is none or @week == @week_of_lines { return }
-    @week_of_lines = @week
-    @lines = lines_for(@carried)
-    @ticked = ticks_for(@carried)
+    if @shown is none and @carried is some(plan) { @drafts.push(draft_for(plan)) }
   }
 
   fn save() {
     var plan = copy @carried else return
-    clear_launches(edit plan, document.plan, @ticked)
-    for line in @lines { correct(edit plan, line.id, line.entered() else return) }
+    draft = @drafts[@shown else return]
+    clear_launches(edit plan, document.plan, draft.ticked)
+    for line in draft.lines { correct(edit plan, line.id, line.entered() else return) }
     document.commit(plan)
   }
 
@@ -64,9 +63,10 @@ pub view CarryForm() {
         "Any week after the plan’s first. Paint, time off and targets keep their dates."
       </small>
     </label>
-    if @carried is some(plan) {
-      <WorkLeft plan={plan} lines={edit @lines}/>
-      <OldLaunches carried={plan} ticked={edit @ticked}/>
+    if @carried is some(plan) and @shown is some(at) {
+      // Without the key, text that's invalid would stay in its field, over another week's blank.
+      <WorkLeft key={plan.start} plan={plan} lines={edit @drafts[at].lines}/>
+      <OldLaunches carried={plan} ticked={edit @drafts[at].ticked}/>
       leaving = document.plan.used_cells_before(calendar.week_of(document.plan.start, plan.start))
       <p class="leaving" role="status">
         "{leaving.with_noun("cell", "cells")} of paint or time off will leave the grid. "
@@ -88,17 +88,16 @@ fn week_for(date: PlanDate?) -> PlanDate? {
   if calendar.week_of(document.plan.start, day) > 0 { day.monday() } else { none }
 }
 
-fn lines_for(carried: Plan?) -> List<Line> {
-  plan = carried else return []
-  plan.projects.filter(it => document.plan.project(it.id)?.launched is none).map(project => {
+// The forecast's figures, with every old launch ticked.
+fn draft_for(carried: Plan) -> Draft {
+  under_way = carried.projects.filter(it => document.plan.project(it.id)?.launched is none)
+  lines = under_way.map(project => {
     shown = estimate_of(project.need)
     Line { id: project.id, days: Skill.all.map(stage => some(shown.at(stage))) }
   })
-}
 
-fn ticks_for(carried: Plan?) -> List<ProjectId> {
-  plan = carried else return []
-  launches_to_clear(document.plan, plan).map(it => it.id)
+  ticked = launches_to_clear(document.plan, carried).map(it => it.id)
+  Draft { week: carried.start, lines, ticked }
 }
 
 fn Line.entered(self) -> Estimate? {

@@ -246,7 +246,7 @@ test "a project says that it had no finish date, until the next carry" {
   expect tab.is_visible("No project is under way.")
 }
 
-test "another week resets the figures, and another day of the same week doesn't" {
+test "an untouched week has the forecast's figures, and another day of a week has that week's" {
   tab = open_plan(worked_plan())
   open_form(tab)
   tab.type("Test days left in Beta", "9999")
@@ -303,7 +303,7 @@ test "a launch is cleared once it's two weeks old, in the carry's one step to un
   expect page_of(tab) == before and saved_plan(tab) == sample_on("2027-04-12")
 }
 
-test "an unticked launch is kept this time, and only another week ticks it again" {
+test "an unticked launch is kept this time, and is ticked in a week that's untouched" {
   set_time_limit(120s)
   tab = open_plan(sample_on("2027-04-12"))
   begin_carry(tab, "2027-04-26")
@@ -403,6 +403,18 @@ test "an old launch that shares a cell with a live project is kept until that pa
   begin_carry(tab, "2027-03-29")
   expect to_clear(tab) == [("Alpha Launched Wed Mar 3", true)]
   expect tab.count(css(".still-painted")) == 0
+}
+
+test "a figure that's refused comes back blank, and never shows in another week" {
+  tab = open_plan(worked_plan())
+  begin_carry(tab, "2027-03-08")
+  tab.type("Test days left in Beta", "lots")
+  choose(tab, "2027-03-15")
+  tab.type("Test days left in Beta", "-1")
+  choose(tab, "2027-03-08")
+  expect tab.value("Test days left in Beta") == ""
+  tab.click("Save")
+  expect tab.texts(css("form [role=alert]")) == ["Enter 0 to 9999 days for each stage."]
 }
 
 // Types over the date's day, a key at a time, so the field passes through another date on its way.
