@@ -1,4 +1,7 @@
 import test_tabs { BrowserTab, css, open_tab, wait }
+import ./pages { cell_at, open_plan, saved_paint, saved_plan, worked_plan }
+import ./rules/fixtures { hire }
+import ./rules/plan { Plan }
 
 with test_tabs
 
@@ -39,4 +42,128 @@ test "the click that closes Assumptions leaves its cell, which a click a second 
   wait(1s)
   tab.click(callums_cell)
   expect tab.name_of(callums_cell) == painted_over
+}
+
+// There are enough people for the grid to lie behind whatever opens.
+fn tall_plan() -> Plan {
+  var plan = worked_plan()
+  for at in 0..11 { hire(edit plan, "Person {at}", [:build], "") }
+  plan
+}
+
+type Hand = mouse | finger
+
+data Point { x: F64, y: F64 }
+
+fn middle_of(tab: BrowserTab, target: Str) -> Point {
+  box = tab.bounding_box(target)
+  Point { x: box.x + box.width / 2.0, y: box.y + box.height / 2.0 }
+}
+
+// Clicks or taps whatever is at that point of the window.
+fn press_at(tab: BrowserTab, hand: Hand, point: Point) {
+  top = if tab.count(css("dialog")) > 0 { css("dialog") } else { css("html") }
+  box = tab.bounding_box(top)
+  if hand == :mouse {
+    tab.point_at(top, point.x - box.x, point.y - box.y)
+    click_here(tab)
+  } else {
+    tab.finger_down(top, point.x - box.x, point.y - box.y)
+    tab.finger_up()
+  }
+}
+
+// All that a click on the page could change.
+fn state_of(tab: BrowserTab) -> (Plan, List<Text>, Bool) {
+  shown = tab.texts(css("dialog, .floating-panel:not(:has([role=tooltip])), [aria-pressed=true]"))
+  (saved_plan(tab), shown, tab.is_focused(css("#grid")))
+}
+
+test "however something is closed, no cell is painted and a double click's second half does nothing" {
+  set_time_limit(120s)
+  outside = cell_at(12, 0)
+  ways: List<(List<Text>, Text)> = [
+    (["Edit Bo"], "Save"),
+    (["Add person"], "Cancel"),
+    (["Add project"], "Cancel"),
+    (["Plan", "Start and length…"], "Save"),
+    (["Plan", "Carry forward…"], "Cancel"),
+    (["Plan", "Start an empty plan"], "Cancel"),
+    (["Plan", "Open a file…"], "Cancel"),
+    (["Plan", "Open a file…"], outside),
+    (["Plan"], "Download"),
+    (["Plan"], "Open a file…"),
+    (["Plan"], outside),
+    (["How it works"], "Close"),
+    (["How it works"], outside),
+    (["Assumptions"], "Assumptions"),
+    (["Assumptions"], outside),
+    ([cell_at(0, 7)], "Dismiss"),
+  ]
+  hand = each(Hand.mouse, Hand.finger)
+  (openers, closer) = ways[each(0..ways.size)]
+  tab = open_plan(tall_plan())
+  tab.resize(760, 800)
+  behind = middle_of(tab, outside)
+  for opener in openers { tab.click(opener) }
+  wait(1s)
+  point = if closer == outside { behind } else { middle_of(tab, closer) }
+  press_at(tab, hand, point)
+  wait(450ms)
+  expect saved_plan(tab) == tall_plan()
+  closed = state_of(tab)
+  press_at(tab, hand, Point { x: point.x + 3.0, y: point.y - 3.0 })
+  expect state_of(tab) == closed
+
+  wait(1s)
+  tab.press("escape")
+  press_at(tab, hand, behind)
+  expect saved_paint(tab)[12] == "1 . . . . . . ."
+}
+
+test "the click that closes a panel changes no cell by a button either, but a key or a later click does" {
+  set_time_limit(120s)
+  button = each("Fill the gap in Beta", "Free 2 wasted cells")
+  tab = open_plan(worked_plan())
+  tab.click("Assumptions")
+  tab.click(button)
+  expect not tab.is_visible("Use the usual values") and saved_plan(tab) == worked_plan()
+  if each(true, false) {
+    tab.press_in(button, "enter")
+  } else {
+    wait(1s)
+    tab.click(button)
+  }
+
+  expect saved_plan(tab) != worked_plan()
+}
+
+test "a key that's held after it has closed the help doesn't paint" {
+  tab = open_plan(worked_plan())
+  for key in ["down", "?"] { tab.press_in(css("#grid"), key) }
+  tab.focus("Close")
+  tab.key_down("enter")
+  expect tab.is_focused(css("#grid"))
+  tab.key_repeat("enter")
+  tab.key_up("enter")
+  expect saved_plan(tab) == worked_plan()
+  tab.press("enter")
+  expect saved_paint(tab)[1] == "1 1 12 12 1 . . ."
+}
+
+test "a click that closes Assumptions still picks a brush, and a quick drag elsewhere paints" {
+  tab = open_plan(worked_plan())
+  for button in ["Assumptions", "Paint Beta"] { tab.click(button) }
+  tab.drag(cell_at(2, 0), cell_at(2, 1))
+  expect saved_paint(tab)[2] == "2 2 . . 1 1 1 ."
+}
+
+test "quick clicks all count if they close nothing" {
+  tab = open_plan(worked_plan())
+  tab.click("Assumptions")
+  tab.press("escape")
+  for half in 0..2 { tab.click(cell_at(2, half)) }
+  expect saved_paint(tab)[2] == "1 1 . . 1 1 1 ."
+  tab.double_click("Undo")
+  expect saved_plan(tab) == worked_plan()
 }
