@@ -126,6 +126,15 @@ The page tries one more experienced, always free person in each skill.
   like Escape it changes nothing. If another tab changes the plan, the question closes and nothing
   is replaced.
 
+**Presses that don't paint**
+
+- A press that begins while a dialog, the Plan menu or Assumptions is open paints nothing, and
+  doesn't work Fill the gap or Free wasted cells. Assumptions lets it through to any other button.
+- Once a click or a tap has closed one of those, or a toast, a press **within half a second and 30
+  pixels** of it is taken for the second half of a double click, and does nothing. So a slower double
+  click counts as two clicks, and a deliberate one that's so quick and so near has to be repeated.
+- Space and Enter paint when they go down, and not again while they're held.
+
 **Carrying forward**
 
 - The date stands for its week, which has to be after the plan's first, and may be past its end. The
@@ -266,6 +275,8 @@ and suppose that sums of minutes don't overflow.
 - That the order of the people changes no date.
 - The dates over the grid, how early or late a launch is, the totals by person and by project, and
   rounding for display.
+- That closing something paints nothing. Each dialog, menu and panel is closed over the grid, with a
+  mouse and with a finger, by both halves of a double click.
 - All that's drawn or handled, including undo and saving. Page tests compare the figures, textures
   and charts with a plan that was worked out by hand, in site/src/pages.tests. They also try
   interrupted drags, half-filled forms, damaged files and a second tab. That today's line passes
@@ -285,7 +296,8 @@ has saved, if it has any projects.
 
 site/src/rules has the rules, with no vars or views, and their longer lemmas are in its proofs
 folder. The state is in document.stet (the saved plan and its history), painter.stet (the brush and
-the stroke), dialogs.stet and today.stet. site/src/views draws it.
+the stroke), presses.stet (which presses may paint), dialogs.stet and today.stet. site/src/views
+draws it.
 
 It uses Stet's look, icons, avatars, dialogs, menus, toasts, tooltips, shortcuts, uploads, undo and,
 for the ledger and the work that's left, data_table. These parts were left out:

@@ -2,6 +2,7 @@
 import extra/data_table/cells { Block, Move }
 import widgets/toasts
 import ./document
+import ./presses
 import ./rules/cell { Dab, ProjectId, max_projects_a_cell }
 import ./rules/plan { Plan }
 import ./rules/stroke { paint }
@@ -78,6 +79,7 @@ pub fn press(event: PointerEvent, row: Size) {
   if event.button != 0 or is_second_finger { return }
   spot = spot_under(event, row)
   @last_spot = spot
+  if not presses.may_paint { return }
   @open_stroke = Stroke { anchor: spot, head: spot, pointer: event.id, forces_split: event.shift }
 }
 

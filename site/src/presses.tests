@@ -116,14 +116,14 @@ test "however something is closed, no cell is painted and a double click's secon
   expect state_of(tab) == closed
 
   wait(1s)
-  tab.press("escape")
+  if tab.count(css("dialog")) > 0 { tab.press("escape") }
   press_at(tab, hand, behind)
   expect saved_paint(tab)[12] == "1 . . . . . . ."
 }
 
 test "the click that closes a panel changes no cell by a button either, but a key or a later click does" {
   set_time_limit(120s)
-  button = each("Fill the gap in Beta", "Free 2 wasted cells")
+  button = each("Fill the gap in Beta", "Free 3 wasted cells")
   tab = open_plan(worked_plan())
   tab.click("Assumptions")
   tab.click(button)

@@ -1,6 +1,7 @@
 import icons { Icon }
 import widgets/toasts
 import ../document
+import ../presses
 import ../rules/burndown { Burndown, burn_down }
 import ../rules/calendar
 import ../rules/forecast { Forecast }
@@ -16,6 +17,7 @@ pub view FillButton(project: Project) {
 }
 
 fn fill(project: Project) {
+  if not presses.may_paint { return }
   before = document.plan.painted_cells()
   document.change(plan => remedies.fill_shortfall(edit plan, project.id))
   added = document.plan.painted_cells() - before
@@ -57,6 +59,7 @@ pub view FreeButton(forecast: Forecast) {
 }
 
 fn free(count: Int, kept: Int) {
+  if not presses.may_paint { return }
   document.change(plan => remedies.free_wasted_cells(edit plan))
   freed = "Freed {count.with_noun("cell", "cells")}. No finish date moved."
   if kept == 0 {

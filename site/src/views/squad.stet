@@ -59,7 +59,8 @@ pub view Squad(forecast: Forecast) {
 
 fn press_key(event: KeyEvent) {
   match event.key {
-    " " | "Enter" => painter.paint_at_cursor()
+    // A key that closed a dialog may still be down when the focus comes back here.
+    " " | "Enter" => if not event.repeat { painter.paint_at_cursor() }
     "Escape" => painter.cancel_stroke()
     else => {
       move = move_for(event.key, event.ctrl or event.meta, false) else return
