@@ -1,4 +1,4 @@
-import test_tabs { BrowserTab, css, open_tab, wait }
+import test_tabs { BrowserTab, css, open_blank_tab, open_tab, wait }
 import ./pages { cell_at, open_plan, saved_paint, saved_plan, worked_plan }
 import ./rules/fixtures { hire }
 import ./rules/plan { Plan }
@@ -166,4 +166,31 @@ test "quick clicks all count if they close nothing" {
   expect saved_paint(tab)[2] == "1 1 . . 1 1 1 ."
   tab.double_click("Undo")
   expect saved_plan(tab) == worked_plan()
+}
+
+// A test's page doesn't glide on after a flick, so turns of the wheel stand in for that.
+fn glide(tab: BrowserTab, over: Str, x: F64, y: F64) {
+  for _ in 0..3 {
+    wait(16ms)
+    tab.scroll_by(over, x, y)
+  }
+}
+
+test "a touch that stops the weeks paints nothing, and a tap a second later does" {
+  tab = open_blank_tab()
+  tab.add_touch_screen()
+  tab.resize(390, 750)
+  tab.visit("/")
+  chart = css("#lane-1 .chart")
+  tab.finger_down(chart, 200.0, 30.0)
+  tab.finger_move(chart, 40.0, 30.0)
+  tab.finger_up()
+  glide(tab, css(".total"), 50.0, 0.0)
+  tab.finger_down(callums_cell, 15.0, 20.0)
+  wait(80ms)
+  tab.finger_up()
+  expect tab.name_of(callums_cell) == as_in_sample and tab.is_disabled("Undo")
+  wait(1s)
+  tab.tap(callums_cell)
+  expect tab.name_of(callums_cell) == painted_over
 }
