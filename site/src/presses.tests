@@ -194,3 +194,50 @@ test "a touch that stops the weeks paints nothing, and a tap a second later does
   tab.tap(callums_cell)
   expect tab.name_of(callums_cell) == painted_over
 }
+
+// A long, tall plan, which has been scrolled so that it can go on in any direction.
+fn open_midway() -> BrowserTab {
+  var plan = tall_plan()
+  plan.set_calendar(copy plan.start, 26)
+  tab = open_plan(plan)
+  tab.resize(390, 750)
+  tab.scroll_by(cell_at(5, 2), 300.0, 0.0)
+  tab.scroll_by(cell_at(5, 14), 0.0, 100.0)
+  wait(1s)
+  tab
+}
+
+fn touch(tab: BrowserTab, last_half: Int) {
+  tab.finger_down(cell_at(6, 13), 15.0, 20.0)
+  wait(300ms)
+  if last_half != 13 { tab.finger_move(cell_at(6, last_half), 15.0, 20.0) }
+  tab.finger_up()
+}
+
+test "a tap or a drag paints just if the page was still when it began, whichever way that scrolled" {
+  set_time_limit(120s)
+  (x, y) = each((5.0, 0.0), (-5.0, 0.0), (0.0, 10.0), (0.0, -10.0))
+  last_half = each(13, 15)
+  tab = open_midway()
+  before = saved_plan(tab)
+  for stillness in [0ms, 150ms] {
+    glide(tab, cell_at(5, 14), x, y)
+    wait(stillness)
+    touch(tab, last_half)
+    expect saved_plan(tab) == before
+  }
+
+  glide(tab, cell_at(5, 14), x, y)
+  wait(250ms)
+  touch(tab, last_half)
+  var painted = before
+  for half in 13..=last_half { painted.dab(6, half, :fill(1)) }
+  expect saved_plan(tab) == painted
+}
+
+test "a mouse paints straight after a scroll" {
+  tab = open_midway()
+  glide(tab, cell_at(5, 14), 10.0, 0.0)
+  tab.click(cell_at(6, 13))
+  expect saved_plan(tab).rows[6].cells[13].is_painted()
+}
