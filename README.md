@@ -133,6 +133,9 @@ The page tries one more experienced, always free person in each skill.
 - Once a click or a tap has closed one of those, or a toast, a press **within half a second and 30
   pixels** of it is taken for the second half of a double click, and does nothing. So a slower double
   click counts as two clicks, and a deliberate one that's so quick and so near has to be repeated.
+- A finger or a pen that lands **within a fifth of a second** of any scrolling paints nothing, however
+  long it stays down. That includes a deliberate tap that's so quick, and scrolling that the page did
+  itself. A mouse doesn't have to wait.
 - Space and Enter paint when they go down, and not again while they're held.
 
 **Carrying forward**
@@ -277,6 +280,8 @@ and suppose that sums of minutes don't overflow.
   rounding for display.
 - That closing something paints nothing. Each dialog, menu and panel is closed over the grid, with a
   mouse and with a finger, by both halves of a double click.
+- That stopping a scroll paints nothing, in each direction. A test's page doesn't glide, so turns of
+  the wheel stand in for that. Flicks were tried by hand in Chromium's emulation, and not on a phone.
 - All that's drawn or handled, including undo and saving. Page tests compare the figures, textures
   and charts with a plan that was worked out by hand, in site/src/pages.tests. They also try
   interrupted drags, half-filled forms, damaged files and a second tab. That today's line passes

@@ -1,12 +1,15 @@
-// Telling a press that's meant for the page from one that only closes something.
+// Telling a press that's meant for the page from one that only closes something or stops a scroll.
 import browser
 
-// A page can't read the system's own limits for a double click. These suit a finger too.
+// A pointerdown doesn't say whether it's part of a double click. These limits suit a finger too.
 const double_click_time = 500ms
 const double_click_pixels = 30.0
 
+// A glide's last moves are far apart, so the page isn't still until it has rested for this long.
+const settling_time = 200ms
+
 // A second half is that of a double click whose first half closed something.
-type Purpose = deliberate | closing | second_half
+type Purpose = deliberate | closing | second_half | stopping
 
 // What the latest press is for, and what it could close.
 var purpose = Purpose.deliberate
@@ -24,6 +27,10 @@ task follow_presses {
   window.on_mousedown(event => drop_if_second_half(event), capture: true)
   window.on_click(event => drop_if_second_half(event), capture: true)
   window.on_keydown(_ => @purpose = :deliberate, capture: true)
+  window.on_scroll(_ => settle(), capture: true)
+
+  // A page that's been pinched larger scrolls within this.
+  if window.visual_viewport is some(zoomed) { zoomed.on_scroll(_ => settle()) }
   await sleep(forever)
 }
 
@@ -35,8 +42,14 @@ fn begin_press(event: browser.PointerEvent) {
   }
 
   popup = document.query_selector("dialog, [role=dialog], [role=menu]")
-  @purpose = if popup is none { :deliberate } else { :closing }
   @closable = event.target_element?.closest(".toast") else popup
+  @purpose = if popup is not none {
+    :closing
+  } else if settle.running and event.pointer_type != "mouse" {
+    :stopping
+  } else {
+    :deliberate
+  }
 }
 
 fn end_press(event: browser.PointerEvent) {
@@ -47,10 +60,7 @@ action expect_second_half(event: browser.PointerEvent) {
   restart if running
 
   @first_half = event
-
-  // Saving a large plan keeps the page busy, and a press can't be heard until that's over.
-  _ = await Window.next_frame()
-  await sleep(double_click_time)
+  await listen_for(double_click_time)
   @first_half = none
 }
 
@@ -64,4 +74,16 @@ fn drop_if_second_half(event: MouseEvent) {
   if @purpose != :second_half { return }
   event.prevent_default()
   event.stop_propagation()
+}
+
+action settle() {
+  restart if running
+
+  await listen_for(settling_time)
+}
+
+// The time counts from the next frame, since a page that's busy with a large plan hears no presses.
+fn listen_for(time: Duration) {
+  _ = await Window.next_frame()
+  await sleep(time)
 }
