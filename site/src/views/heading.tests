@@ -1,6 +1,7 @@
+import json
 import test_tabs { BrowserTab, css }
 import ../pages { open_plan }
-import ../rules/fixtures { date }
+import ../rules/fixtures { date, hire, plan_needing }
 import ../rules/plan { Plan, Weeks }
 import ../rules/sample { sample_plan }
 
@@ -11,6 +12,7 @@ const upright = 718
 const landscape = 1047
 
 const over_grid = css(".heading:first-child .axis span")
+const over_charts = css(".heading:not(:first-child) .axis span")
 
 fn sample_of(weeks: Weeks) -> Plan {
   var plan = sample_plan(date("2027-03-01"))
@@ -33,5 +35,51 @@ test "the printed sample has at least four dates from Mar 1, and none is cut sho
     dates = tab.texts(over_grid)
     expect dates[0] == "Mar 1" and dates.size >= 4
     expect not tab.overflows_horizontally(css(".axis span"))
+  }
+}
+
+const months = ["Jan", "Feb", "Mar", "Apr", "May", "Jun", "Jul", "Aug", "Sep", "Oct", "Nov", "Dec"]
+
+fn monday_of(week: Int) -> Text {
+  monday = date("2027-03-01").plus_days(week * 7) else panic("that's within a year")
+  "{months[monday.month - 1]} {monday.day}"
+}
+
+// The week that each date begins over, by the grid's own cells.
+fn dated_weeks(tab: BrowserTab, heading: Str, weeks: Weeks) -> List<Int> {
+  track = tab.bounding_box(css(".track"))
+  week_width = track.width / F64(weeks)
+  boxes = tab.bounding_boxes(heading)
+  dated =
+    boxes.map(box => ((box.x - track.x) / week_width + 0.05).floor().to_int_clamped(-1, weeks))
+  expect tab.texts(heading) == dated.map(week => monday_of(week))
+  expect not tab.overflows_horizontally(heading)
+  for at, box in boxes {
+    limit = boxes.get(at + 1)?.x else (track.x + track.width)
+    expect box.x + box.width <= limit + 0.1
+  }
+
+  dated
+}
+
+test "at every length, printed dates are whole, over their own weeks and at even steps" {
+  set_time_limit(120s)
+
+  // The last two are upright A4 with margins of an inch, and landscape with none.
+  paper = each(upright, landscape, 602, 1123)
+  tab = open_plan(plan_needing([]))
+  print_on(tab, paper)
+  for weeks in 1..=52 {
+    var plan = plan_needing([(1, 1, 1)], weeks: weeks)
+    hire(edit plan, "Bo", [:build], "")
+    tab.store(:local, "plan", json.encode(plan))
+    dated = dated_weeks(tab, over_grid, weeks)
+    expect dated_weeks(tab, over_charts, weeks) == dated
+    step = dated.get(1) else 1
+    expect dated == List.filled_by(dated.size, at => at * step)
+
+    // No date is left out that would easily fit, and none needs 50 pixels.
+    week_width = tab.bounding_box(css(".track")).width / F64(weeks)
+    expect F64(step - 1) * week_width < 50.0 and F64(weeks - dated.size * step) * week_width < 50.0
   }
 }
