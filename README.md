@@ -88,6 +88,9 @@ The rest are as follows.
 - A shortfall is all the work that's left at the end of the grid, so it includes later stages that
   are painted but never open.
 - Time off isn't paint, and projects don't paint over it. Early and late are in calendar days.
+- On the screen every week has its date. In print, where they don't all fit, weeks are dated at even
+  steps from the first, alike over the grid and the charts. A last date that would run past the end
+  is left out, so none is ever cut short.
 
 **What holds up a launch**
 
@@ -282,6 +285,7 @@ and suppose that sums of minutes don't overflow.
   mouse and with a finger, by both halves of a double click.
 - That stopping a scroll paints nothing, in each direction. A test's page doesn't glide, so turns of
   the wheel stand in for that. Flicks were tried by hand in Chromium's emulation, and not on a phone.
+- That printed dates are whole and over their own weeks, for 1 to 52 weeks at A4's widths.
 - All that's drawn or handled, including undo and saving. Page tests compare the figures, textures
   and charts with a plan that was worked out by hand, in site/src/pages.tests. They also try
   interrupted drags, half-filled forms, damaged files and a second tab. That today's line passes

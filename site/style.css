@@ -85,4 +85,27 @@ dialog:has(.carry-week) { width: 50rem }
 
 @media print {
   .board { --lead: 9rem; --trail: 13rem; --least-cell: 0px }
+
+  /* The weeks shrink to fit the paper, whose width only CSS knows. A date runs on over as many of
+     them as it needs, and gets either all of its room or none. */
+  .axis { container-type: inline-size }
+
+  .axis span {
+    --date-width: 46px;
+    --week-width: calc(200cqw / var(--halves));
+    --step: round(up, var(--date-width), var(--week-width));
+
+    /* Each of these is either more than a date needs, or else nothing or less. */
+    --room-on-step: calc((var(--week-width) - mod((var(--week) + 0.5) * var(--week-width), var(--step))) * 1000);
+    --room-to-end: round(down, 100cqw - var(--week) * var(--week-width), var(--date-width));
+    --room: clamp(0px, min(var(--room-on-step), var(--room-to-end)), var(--date-width));
+
+    container-type: inline-size;
+    width: var(--room);
+    padding-left: min(2px, var(--room));
+  }
+
+  @container (width < 1px) {
+    .axis time { display: none }
+  }
 }

@@ -14,7 +14,8 @@ pub view Heading(title: Str, add_label: Str, trail: Str, on.add) {
     </div>
     <div class="axis" aria-hidden="true">
       for week in 0..document.plan.weeks {
-        <span>{words.short_date(calendar.week_start(document.plan.start, week))}</span>
+        monday = calendar.week_start(document.plan.start, week)
+        <span style.--week={week}><time>{words.short_date(monday)}</time></span>
       }
     </div>
     <div class="trail">{trail}</div>

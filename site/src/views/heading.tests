@@ -25,14 +25,18 @@ fn print_on(tab: BrowserTab, paper: Int) {
   tab.set_printing(true)
 }
 
+fn dates_in(tab: BrowserTab, heading: Str) -> List<Text> {
+  tab.texts(heading).filter(text => not text.is_empty())
+}
+
 test "the printed sample has at least four dates from Mar 1, and none is cut short" {
   set_time_limit(120s)
   weeks = each(17, 12, 52)
   tab = open_plan(sample_of(weeks))
-  expect tab.texts(over_grid).size == weeks and not tab.overflows_horizontally(over_grid)
+  expect dates_in(tab, over_grid).size == weeks and not tab.overflows_horizontally(over_grid)
   for paper in [landscape, upright] {
     print_on(tab, paper)
-    dates = tab.texts(over_grid)
+    dates = dates_in(tab, over_grid)
     expect dates[0] == "Mar 1" and dates.size >= 4
     expect not tab.overflows_horizontally(css(".axis span"))
   }
@@ -49,10 +53,10 @@ fn monday_of(week: Int) -> Text {
 fn dated_weeks(tab: BrowserTab, heading: Str, weeks: Weeks) -> List<Int> {
   track = tab.bounding_box(css(".track"))
   week_width = track.width / F64(weeks)
-  boxes = tab.bounding_boxes(heading)
+  boxes = tab.bounding_boxes(heading).filter(box => box.width > 0.0)
   dated =
     boxes.map(box => ((box.x - track.x) / week_width + 0.05).floor().to_int_clamped(-1, weeks))
-  expect tab.texts(heading) == dated.map(week => monday_of(week))
+  expect dates_in(tab, heading) == dated.map(week => monday_of(week))
   expect not tab.overflows_horizontally(heading)
   for at, box in boxes {
     limit = boxes.get(at + 1)?.x else (track.x + track.width)
