@@ -2,7 +2,7 @@ import json
 import test_tabs { BrowserTab, css }
 import ../pages { open_plan }
 import ../rules/fixtures { date, hire, plan_needing }
-import ../rules/plan { Plan, Weeks }
+import ../rules/plan { Plan, Project, Weeks }
 import ../rules/sample { sample_plan }
 
 with test_tabs
@@ -85,5 +85,25 @@ test "at every length, printed dates are whole, over their own weeks and at even
     // No date is left out that would easily fit, and none needs 50 pixels.
     week_width = tab.bounding_box(css(".track")).width / F64(weeks)
     expect F64(step - 1) * week_width < 50.0 and F64(weeks - dated.size * step) * week_width < 50.0
+  }
+}
+
+test "a printed target's date lies within its chart, wherever the target is" {
+  set_time_limit(120s)
+  weeks = each(52, 17, 2)
+  var plan = plan_needing([], weeks: weeks)
+  alpha = plan_needing([(1, 1, 1)]).projects[0]
+  for week in 0..weeks {
+    friday = plan.start.plus_days(week * 7 + 4)
+    plan.put_project(Project { ..copy alpha, id: week + 1, target: friday })
+  }
+
+  tab = open_plan(plan)
+  for paper in [upright, landscape] {
+    print_on(tab, paper)
+    chart = tab.bounding_box(css("#lane-1 .chart"))
+    labels = tab.bounding_boxes(css(".target span"))
+    expect labels.size == weeks
+    expect labels.all(it => chart.x <= it.x and it.x + it.width <= chart.x + chart.width)
   }
 }
