@@ -57,4 +57,12 @@ polyline { fill: none; stroke: var(--paint); stroke-width: 2; stroke-linecap: ro
 
 .target { inset-block: 5px 23px; margin-left: -1px; border-left: 1px dashed var(--muted-foreground) }
 .target span { position: absolute; right: 3px; padding-inline: 3px; border-radius: 3px; background: var(--card); color: var(--muted-foreground); font-size: 11px; white-space: nowrap }
-.target.near-start span { right: auto; left: 3px }
+
+@media screen {
+  .target.near-start span { right: auto; left: 3px }
+}
+
+/* On paper a week may be only a few pixels wide, so a label takes the side that has more room. */
+@media print {
+  .target.first-half span { right: auto; left: 3px }
+}

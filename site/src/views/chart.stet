@@ -54,7 +54,8 @@ view Target(date: PlanDate) {
   at = calendar.position(document.plan.start, date)
 
   if 0.0 < at <= F64(document.plan.halves()) {
-    <div class="target" class.near-start={at < 4.0} style.--from={at}>
+    is_early = at < F64(document.plan.weeks)
+    <div class="target" class.near-start={at < 4.0} class.first-half={is_early} style.--from={at}>
       <span>"Target {words.short_date(date)}"</span>
     </div>
   }
