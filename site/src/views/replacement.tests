@@ -1,8 +1,9 @@
 import json
-import test_tabs { BrowserTab, css, open_tab }
+import test_tabs { BrowserTab, css, open_tab, role }
 import ../pages { cell_at, open_plan, saved_plan, worked_plan }
-import ../rules/fixtures { hire, plan_needing }
+import ../rules/fixtures { date, hire, plan_needing }
 import ../rules/plan { Plan }
+import ../rules/sample { sample_plan }
 
 with test_tabs
 
@@ -156,4 +157,29 @@ test "a blank plan that another tab fills while a file is being chosen is asked 
   tab.store(:local, "plan", json.encode(worked_plan()))
   tab.drop_files(css(".drop-zone"), ["plan.json"])
   expect asks_about(tab, "3 people and 2 projects") and saved_plan(tab) == worked_plan()
+}
+
+const promise = "200 changes"
+
+test "the question and the help give Undo's limit, and the sample comes back from just that far" {
+  set_time_limit(240s)
+  tab = open_tab("/")
+  try_replacing(tab, :empty)
+  expect tab.has_text(css("#at-stake"), promise)
+  for button in ["Replace", "How it works"] { tab.click(button) }
+  expect tab.has_text(css(".help"), promise)
+  tab.press("escape")
+  tab.click("Add person")
+  tab.type("Name", "Ada")
+  tab.click(role(:checkbox, "Design"))
+  tab.press_in("Name", "enter")
+  tab.focus(css("#grid"))
+  for _ in 0..99 {
+    for key in ["t", "space", "e", "space"] { tab.press(key) }
+  }
+
+  for _ in 0..199 { tab.press("ctrl+z") }
+  expect saved_size(tab) == (0, 0)
+  tab.click("Undo")
+  expect saved_plan(tab) == sample_plan(date("2027-03-01")) and tab.is_disabled("Undo")
 }
