@@ -183,3 +183,34 @@ test "the question and the help give Undo's limit, and the sample comes back fro
   tab.click("Undo")
   expect saved_plan(tab) == sample_plan(date("2027-03-01")) and tab.is_disabled("Undo")
 }
+
+// For each paragraph on show that speaks of Undo, the number of changes that it gives.
+fn promised_steps(tab: BrowserTab) -> List<Int?> {
+  tab.texts(css("dialog p", showing: "Undo")).map(text => {
+    (lead, _) = text.cut_text(" changes")
+    (try lead.cut_last(' ').1).to_int()
+  })
+}
+
+test "wherever the help or the question promises Undo, it says just how far that goes" {
+  set_time_limit(240s)
+  tab = open_plan(worked_plan())
+  try_replacing(tab, :empty)
+  in_question = promised_steps(tab)
+  for key in ["escape", "?"] { tab.press(key) }
+  in_help = promised_steps(tab)
+  tab.press("escape")
+  tab.focus(css("#grid"))
+  for _ in 0..105 {
+    for key in ["t", "space", "e", "space"] { tab.press(key) }
+  }
+
+  var steps = 0
+  while not tab.is_disabled("Undo") {
+    tab.press("ctrl+z")
+    steps += 1
+  }
+
+  expect in_question == [steps]
+  expect not in_help.is_empty() and in_help.all(it => it == steps)
+}
