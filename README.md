@@ -28,9 +28,10 @@ remove it at any time.
 - **Fill the gap** paints free people onto a project that falls short. **Free wasted cells**, under
   the board, erases the cells that do no good at all, unless they wait on a short project.
 - **Assumptions** sets what switching and learning cost. **Plan** sets the calendar, downloads or
-  opens a file, and starts over. It asks before it replaces a plan. Changes can be undone until the
-  page is reloaded or another tab changes the plan. The slides of one visit to Assumptions are one
-  step.
+  opens a file, and starts over. It asks before it replaces a plan.
+- **Undo** keeps the last 200 changes, until the page is reloaded or another tab changes the plan.
+  Replacing the plan is one of them, so the old plan is gone at the 200th change after that. The
+  slides of one visit to Assumptions are one step.
 - **Carry forward**, in the Plan menu, drops the weeks that have gone, and takes the work that's
   really left. It also clears old launches, except those that you untick. Once the plan's first week
   has passed, a notice offers it too.
@@ -124,10 +125,10 @@ The page tries one more experienced, always free person in each skill.
 - Starting an empty plan, starting from the sample and opening a file ask first, unless the present
   plan has neither people nor projects, or is the same as the new one. A damaged file is refused
   with no question.
-- The question counts the present plan's people and projects. Replace is one step to undo, and
-  Download saves the present plan and leaves the question open. Cancel has the focus at first, and
-  like Escape it changes nothing. If another tab changes the plan, the question closes and nothing
-  is replaced.
+- The question counts the present plan's people and projects, and gives Undo's limit. Replace is one
+  step to undo, and Download saves the present plan and leaves the question open. Cancel has the
+  focus at first, and like Escape it changes nothing. If another tab changes the plan, the question
+  closes and nothing is replaced.
 
 **Presses that don't paint**
 
@@ -285,6 +286,7 @@ and suppose that sums of minutes don't overflow.
   mouse and with a finger, by both halves of a double click.
 - That stopping a scroll paints nothing, in each direction. A test's page doesn't glide, so turns of
   the wheel stand in for that. Flicks were tried by hand in Chromium's emulation, and not on a phone.
+- That Undo goes back just as far as the help and the question say.
 - That printed dates are whole and over their own weeks, for 1 to 52 weeks at A4's widths.
 - All that's drawn or handled, including undo and saving. Page tests compare the figures, textures
   and charts with a plan that was worked out by hand, in site/src/pages.tests. They also try

@@ -6,8 +6,10 @@ import ./rules/plan { Plan, PlanDate }
 import ./rules/sample { sample_plan }
 import ./today
 
+pub const max_undo_steps = 200
+
 var first_plan = sample_plan(coming_monday())
-var history = undo.History<Plan>.new(max_steps: 200)
+var history = undo.History<Plan>.new(max_steps: max_undo_steps)
 pub var previous: Plan? = none  // The plan before the latest change, undo or redo.
 var is_adjusting = false        // Whether the latest change began or continued a run of slides.
 

@@ -23,7 +23,8 @@ pub view Help() {
       <h3>"Replacing the plan"</h3>
       <p>
         "Starting over or opening a file asks first, if the plan has any people or projects to lose. "
-        "Undo brings the old plan back, until you reload or another tab changes the new one."
+        "Undo brings the old plan back, but it keeps only the last {document.max_undo_steps} changes, "
+        "counting that one. It forgets them all if you reload, or another tab changes the plan."
       </p>
       <h3>"Keys"</h3>
       <p>"In the grid, the arrows move, Shift and the arrows mark a block, and Space paints."</p>
@@ -48,8 +49,9 @@ view Carrying() {
   <p>
     "Carry forward lists the projects that already say “Launched”, with a date at least "
     "{days_until_old} days before the new start. Saving removes those that you leave ticked, and "
-    "Undo brings them back. One that’s still painted in the weeks that stay is kept, since clearing "
-    "its paint could move another finish. Erase that paint, or remove the project in its own form."
+    "Undo brings them back, within its limit of {document.max_undo_steps} changes. One that’s still "
+    "painted in the weeks that stay is kept, since clearing its paint could move another finish. "
+    "Erase that paint, or remove the project in its own form."
   </p>
 }
 

@@ -40,7 +40,8 @@ pub view ReplaceQuestion(replacement: Replacement) {
     <form>
       <h2>"Replace this plan?"</h2>
       <p id="at-stake">
-        "It has {people} and {projects}. Undo brings it back, but not after a reload, so download "
+        "It has {people} and {projects}. Undo brings it back, but keeps only the last "
+        "{document.max_undo_steps} changes, counting this one, and none after a reload. So download "
         "it if you may want it again."
       </p>
       <footer>
