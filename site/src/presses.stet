@@ -29,7 +29,9 @@ task follow_presses {
   window.on_keydown(_ => @purpose = :deliberate, capture: true)
   window.on_scroll(_ => settle(), capture: true)
 
-  // A page that's been pinched larger scrolls within this.
+  // A page that's been pinched larger scrolls within this. It matters only once there's a finger,
+  // and any test that reaches it needs Chromium.
+  await Window.wait_for(["touchstart"])
   if window.visual_viewport is some(zoomed) { zoomed.on_scroll(_ => settle()) }
   await sleep(forever)
 }
