@@ -12,14 +12,6 @@ It's written in Stet, whose pages are experimental, and has been tried only in C
     stet test           # runs its tests, many of them in Chromium
     stet release        # writes the site to site/dist
 
-## An open question
-
-**Should Carry forward clear an old launch that's still painted in the weeks that stay?** For now it
-doesn't, since that would break rule 7 below. Clearing would erase that paint, and any project that
-shared a cell with it would get more time and might finish sooner. The form names such a launch and
-says why it stays. It's listed once its paint has left the grid or been erased, and its own form can
-remove it at any time.
-
 ## Using it
 
 - Pick a project and **drag** over the grid. The dates follow as you go, and Escape calls it off.
@@ -52,7 +44,7 @@ The owner has added seven. All ten hold of the work that's left after a carry.
 4. No skill is blamed for a shortfall if one more person with another skill would leave less undone.
 5. Free wasted cells moves no finish, and never erases paint that waits on a project with no finish
    date.
-6. A plan with anything in it is never replaced without the user's saying so.
+6. A plan that the page can read, with anything in it, is never replaced without the user's saying so.
 7. Carrying forward with no corrections, however often, changes no finish date, no shortfall, and no
    minute of any cell that stays.
 8. Correcting one project changes no other project's finish or shortfall.
@@ -91,7 +83,7 @@ The rest are as follows.
 - Time off isn't paint, and projects don't paint over it. Early and late are in calendar days.
 - On the screen every week has its date. In print, where they don't all fit, weeks are dated at even
   steps from the first, alike over the grid and the charts. A last date that would run past the end
-  is left out, so none is ever cut short.
+  is left out, so none is ever cut short. A printed target's date is on the side that has more room.
 
 **What holds up a launch**
 
@@ -173,7 +165,9 @@ The page tries one more experienced, always free person in each skill.
   Monday that the plan is carried to. One that launches in this carry isn't one.
 - The form lists them in the order of their lanes, with their launch dates. Each week has its own
   list, which starts all ticked. With nothing to list, there's no heading.
-- One that's still painted in the weeks that stay isn't listed or cleared, by rule 7.
+- One that's still painted in the weeks that stay isn't listed or cleared, by rule 7: a project
+  that shared a cell with it might then finish sooner. The form names it and says why it stays. It's
+  listed once its paint has left the grid or been erased, and its own form can remove it at any time.
 - Saving removes the ticked ones as their own forms would, in the carry's one step to undo. Cancel
   clears nothing, and the form's Download has every project.
 

@@ -1,5 +1,8 @@
 # Reviews
 
+The five bugs below have since been fixed. The owner has answered the questions too, and the page
+stays as it was on each. README.md has the rules as they are today.
+
 ## 8 January 2027, at db10c7e
 
 Three bugs, all in how the page takes input or keeps history. No proved rule failed.
