@@ -279,7 +279,7 @@ and suppose that sums of minutes don't overflow.
 - That closing something paints nothing. Each dialog, menu and panel is closed over the grid, with a
   mouse and with a finger, by both halves of a double click.
 - That stopping a scroll paints nothing, in each direction. A test's page doesn't glide, so turns of
-  the wheel stand in for that. Flicks were tried by hand in Chromium's emulation, and not on a phone.
+  the wheel stand in for that. Real flicks were tried in Chromium's emulation, but not on a phone.
 - That Undo goes back just as far as the help and the question say.
 - That printed dates are whole and over their own weeks, for 1 to 52 weeks at A4's widths.
 - All that's drawn or handled, including undo and saving. Page tests compare the figures, textures
