@@ -33,14 +33,9 @@ It's written in Stet, whose pages are experimental, and has been tried only in C
 
 ## The rules
 
-The brief gives three.
-
 1. Effort counts only when the person has the skill and the earlier stage is finished.
 2. Every painted cell is accounted for as productive, overhead or wasted.
 3. A project without enough effort painted shows its shortfall, and gets no finish date.
-
-The owner has added seven. All ten hold of the work that's left after a carry.
-
 4. No skill is blamed for a shortfall if one more person with another skill would leave less undone.
 5. Free wasted cells moves no finish, and never erases paint that waits on a project with no finish
    date.
@@ -49,10 +44,7 @@ The owner has added seven. All ten hold of the work that's left after a carry.
    minute of any cell that stays.
 8. Correcting one project changes no other project's finish or shortfall.
 9. A project is cleared only if it's an old launch that the form listed, and was ticked at saving.
-10. In a plan that was never carried, Fill the gap paints just what it did before it counted
-    carried practice.
-
-The rest are as follows.
+These hold of the work that's left after a carry too. The rest are as follows.
 
 **Time and work**
 
@@ -171,11 +163,18 @@ The page tries one more experienced, always free person in each skill.
 - Saving removes the ticked ones as their own forms would, in the carry's one step to undo. Cancel
   clears nothing, and the form's Download has every project.
 
+## Known limits
+
+- High-contrast mode shows no hatching, so productive and wasted cells look alike there.
+- The brushes stay in view as the page scrolls, so with many projects they can cover a short screen.
+- Shift splits cells only if it's held as a drag begins. Pressed later, or with Space, it doesn't.
+- Fill the gap never takes a cell back, so it may paint one that turns out not to be needed.
+
 ## What's proved
 
 These hold for every plan. They cover how the forecast and each change are worked out. They don't
 cover how the page reads your clicks and typing, or shows, saves and undoes the result, all of which
-is only tested. REVIEWS.md lists the bugs that have been found there.
+is only tested.
 
 **The forecast**
 
@@ -271,8 +270,8 @@ and suppose that sums of minutes don't overflow.
   no plan.
 - That older plans open, and that a carried one outlasts a reload and a download.
 - That where no extra person would cut a shortfall, one with the blamed skill wouldn't add to it.
-- Rule 10. On generated plans that were never carried, Fill the gap has to match a plain model of
-  what it used to paint.
+- Which cells Fill the gap paints. On generated plans with no carried practice, it has to match a
+  plain model.
 - That the order of the people changes no date.
 - The dates over the grid, how early or late a launch is, the totals by person and by project, and
   rounding for display.
