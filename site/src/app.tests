@@ -1,5 +1,5 @@
 import test_tabs { css, open_blank_tab, open_tab }
-import ./pages { older_plan }
+import ./pages { older_plan, open_file }
 
 with test_tabs
 
@@ -32,9 +32,7 @@ test "an older plan opens from the browser or a file, and is the same once it's 
   if not is_file { tab.store(:local, "plan", older_plan) }
   tab.visit("/")
   if is_file {
-    tab.add_file("old.json", "application/json", older_plan.bytes)
-    for button in ["Plan", "Open a file…"] { tab.click(button) }
-    tab.drop_files(css(".drop-zone"), ["old.json"])
+    open_file(tab, older_plan)
     tab.click("Replace")
   }
 

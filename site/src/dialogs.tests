@@ -1,6 +1,6 @@
 import json
 import test_tabs { css }
-import ./pages { open_plan, saved_plan, worked_plan }
+import ./pages { Opener, open_by, open_plan, saved_plan, worked_plan }
 import ./rules/fixtures { days_of }
 import ./rules/plan { Plan }
 
@@ -23,20 +23,20 @@ fn changed(take plan: Plan, change: Change) -> Plan {
 
 test "another tab's change closes a form just when saving it would reverse that change" {
   set_time_limit(120s)
-  forms: List<(List<Text>, List<Change>)> = [
-    (["Add person"], []),
-    (["Add project"], []),
-    (["Edit Bo"], [:rename_bo, :remove_bo]),
-    (["Edit Tess"], [:teach_tess_alpha]),
-    (["Edit Alpha"], [:teach_tess_alpha, :resize_alpha, :remove_bo]),
-    (["Plan", "Start and length…"], [:lengthen]),
-    (["Plan", "Carry forward…"], Change.all),
+  forms: List<(Opener, List<Change>)> = [
+    (:click("Add person"), []),
+    (:click("Add project"), []),
+    (:click("Edit Bo"), [:rename_bo, :remove_bo]),
+    (:click("Edit Tess"), [:teach_tess_alpha]),
+    (:click("Edit Alpha"), [:teach_tess_alpha, :resize_alpha, :remove_bo]),
+    (:menu_item("Start and length…"), [:lengthen]),
+    (:menu_item("Carry forward…"), Change.all),
   ]
-  (buttons, clashes) = forms[each(0..forms.size)]
+  (opener, clashes) = forms[each(0..forms.size)]
   tab = open_plan(worked_plan())
   for change in Change.all {
     tab.store(:local, "plan", json.encode(worked_plan()))
-    for button in buttons { tab.click(button) }
+    open_by(tab, opener)
     theirs = changed(worked_plan(), change)
     tab.store(:local, "plan", json.encode(theirs))
     expect (change, tab.count(css("form")) == 0) == (change, clashes.has(change))

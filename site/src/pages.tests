@@ -1,15 +1,9 @@
-// What the page tests share.
+// What the page tests share: plans to open, steps to take, and ways to read the page.
 import json
 import test_tabs { BrowserTab, css, open_blank_tab }
+import ./rules/cell { ProjectId }
 import ./rules/fixtures { hire, paint_of, plan_needing }
 import ./rules/plan { Days, Plan }
-
-pub fn open_plan(plan: Plan) -> BrowserTab {
-  tab = open_blank_tab()
-  tab.store(:local, "plan", json.encode(plan))
-  tab.visit("/")
-  tab
-}
 
 // Worked out by hand, in days:
 //
@@ -61,7 +55,45 @@ pub fn barely_begun_plan() -> Plan {
   plan
 }
 
+pub fn open_plan(plan: Plan) -> BrowserTab {
+  tab = open_blank_tab()
+  tab.store(:local, "plan", json.encode(plan))
+  tab.visit("/")
+  tab
+}
+
+pub fn pick_from_menu(tab: BrowserTab, item: Str) {
+  tab.click("Plan")
+  tab.click(item)
+}
+
+// What opens a dialog or a panel, for a test that tries several.
+pub type Opener = click(Text) | menu_item(Text)
+
+pub fn open_by(tab: BrowserTab, opener: Opener) {
+  match opener {
+    :click(target) => tab.click(target)
+    :menu_item(item) => pick_from_menu(tab, item)
+  }
+}
+
+// The dialog for opening a file has to be open.
+pub fn drop_file(tab: BrowserTab, text: Str) {
+  tab.add_file("plan.json", "application/json", text.bytes)
+  tab.drop_files(css(".drop-zone"), ["plan.json"])
+}
+
+pub fn open_file(tab: BrowserTab, text: Str) {
+  pick_from_menu(tab, "Open a file…")
+  drop_file(tab, text)
+}
+
 pub fn cell_at(row: Int, half: Int) -> Text { css("#cell-{row}-{half}") }
+
+// What a project's lane says, from the top: its finish or shortfall, any slip, and its holdup.
+pub fn verdict(tab: BrowserTab, id: ProjectId) -> List<Text> {
+  tab.texts(css("#lane-{id} :is(.headline > *, .slip, .holdup > span:has(b), .why, .prospect)"))
+}
 
 // The textures that are drawn inside an element, each with the minutes that set its size.
 pub fn textures(tab: BrowserTab, selector: Str) -> List<Text> {

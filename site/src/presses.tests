@@ -1,5 +1,8 @@
 import test_tabs { BrowserTab, css, open_blank_tab, open_tab, wait }
-import ./pages { cell_at, open_plan, saved_paint, saved_plan, worked_plan }
+import ./pages {
+  Opener, cell_at, open_by, open_plan, pick_from_menu, saved_paint, saved_plan, verdict,
+  worked_plan,
+}
 import ./rules/fixtures { hire }
 import ./rules/plan { Plan }
 
@@ -8,8 +11,6 @@ with test_tabs
 const callums_cell = css("#cell-6-15")
 const as_in_sample = "Apr 21 – Apr 23: Card Freeze and Instant Payments"
 const painted_over = "Apr 21 – Apr 23: Savings Pots"
-
-fn card_freeze(tab: BrowserTab) -> List<Text> { tab.texts(css("#lane-2 .headline > *")) }
 
 // Clicks whatever is under the pointer by now.
 fn click_here(tab: BrowserTab) {
@@ -20,17 +21,17 @@ fn click_here(tab: BrowserTab) {
 test "a double click on Cancel leaves the cell behind it, which a click a second later paints" {
   tab = open_tab("/")
   tab.resize(1366, 650)
-  for button in ["Plan", "Start an empty plan"] { tab.click(button) }
+  pick_from_menu(tab, "Start an empty plan")
   wait(1s)
   tab.hover("Cancel")
   click_here(tab)
   wait(120ms)
   click_here(tab)
-  expect tab.is_disabled("Undo") and card_freeze(tab)[0] == "Fri Apr 23"
+  expect tab.is_disabled("Undo") and verdict(tab, 2)[0] == "Fri Apr 23"
   wait(1s)
   tab.click(callums_cell)
   expect tab.name_of(callums_cell) == painted_over
-  expect card_freeze(tab) == ["No finish date", "1 day short"]
+  expect verdict(tab, 2)[..3] == ["No finish date", "1 day short", "Held up by testing"]
 }
 
 test "the click that closes Assumptions leaves its cell, which a click a second later paints" {
@@ -82,30 +83,30 @@ fn state_of(tab: BrowserTab) -> (Plan, List<Text>, Bool) {
 test "however something is closed, no cell is painted and a double click's second half does nothing" {
   set_time_limit(120s)
   outside = cell_at(12, 0)
-  ways: List<(List<Text>, Text)> = [
-    (["Edit Bo"], "Save"),
-    (["Add person"], "Cancel"),
-    (["Add project"], "Cancel"),
-    (["Plan", "Start and length…"], "Save"),
-    (["Plan", "Carry forward…"], "Cancel"),
-    (["Plan", "Start an empty plan"], "Cancel"),
-    (["Plan", "Open a file…"], "Cancel"),
-    (["Plan", "Open a file…"], outside),
-    (["Plan"], "Download"),
-    (["Plan"], "Open a file…"),
-    (["Plan"], outside),
-    (["How it works"], "Close"),
-    (["How it works"], outside),
-    (["Assumptions"], "Assumptions"),
-    (["Assumptions"], outside),
-    ([cell_at(0, 7)], "Dismiss"),
+  ways: List<(Opener, Text)> = [
+    (:click("Edit Bo"), "Save"),
+    (:click("Add person"), "Cancel"),
+    (:click("Add project"), "Cancel"),
+    (:menu_item("Start and length…"), "Save"),
+    (:menu_item("Carry forward…"), "Cancel"),
+    (:menu_item("Start an empty plan"), "Cancel"),
+    (:menu_item("Open a file…"), "Cancel"),
+    (:menu_item("Open a file…"), outside),
+    (:click("Plan"), "Download"),
+    (:click("Plan"), "Open a file…"),
+    (:click("Plan"), outside),
+    (:click("How it works"), "Close"),
+    (:click("How it works"), outside),
+    (:click("Assumptions"), "Assumptions"),
+    (:click("Assumptions"), outside),
+    (:click(cell_at(0, 7)), "Dismiss"),
   ]
   hand = each(Hand.mouse, Hand.finger)
-  (openers, closer) = ways[each(0..ways.size)]
+  (opener, closer) = ways[each(0..ways.size)]
   tab = open_plan(tall_plan())
   tab.resize(760, 800)
   behind = middle_of(tab, outside)
-  for opener in openers { tab.click(opener) }
+  open_by(tab, opener)
   wait(1s)
   point = if closer == outside { behind } else { middle_of(tab, closer) }
   press_at(tab, hand, point)

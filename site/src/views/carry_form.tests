@@ -1,21 +1,19 @@
 import json
 import random
 import test_tabs { BrowserTab, css, open_tab, role }
-import ../pages { barely_begun_plan, cell_at, open_plan, saved_paint, saved_plan, worked_plan }
+import ../pages {
+  barely_begun_plan, cell_at, open_file, open_plan, pick_from_menu, saved_paint, saved_plan,
+  verdict, worked_plan,
+}
 import ../rules/fixtures { date, days_of, hire, plan_needing }
 import ../rules/sample { sample_plan }
 
 with test_tabs
 
-fn open_form(tab: BrowserTab) {
-  tab.click("Plan")
-  tab.click("Carry forward…")
-}
-
 fn choose(tab: BrowserTab, day: Str) { tab.type(css("input[type=date]"), day) }
 
 fn begin_carry(tab: BrowserTab, day: Str) {
-  open_form(tab)
+  pick_from_menu(tab, "Carry forward…")
   choose(tab, day)
 }
 
@@ -29,10 +27,6 @@ fn figures(tab: BrowserTab, name: Str) -> Text {
 }
 
 fn previews(tab: BrowserTab) -> List<Text> { tab.texts(css(".preview .headline > *")) }
-
-fn verdict(tab: BrowserTab, id: ProjectId) -> List<Text> {
-  tab.texts(css("#lane-{id} :is(.headline > *, .holdup > span:has(b), .why, .prospect, .slip)"))
-}
 
 fn finishes(tab: BrowserTab) -> List<Text> {
   tab.texts(css(".lane :is(.headline strong, .badge.danger, .slip)"))
@@ -80,7 +74,7 @@ test "a project launches in the weeks that leave, whether they leave at once or 
 
   weekly = open_tab("/", browser: "laptop")
   for _ in 0..6 {
-    open_form(weekly)
+    pick_from_menu(weekly, "Carry forward…")
     weekly.click("Save")
   }
 
@@ -96,12 +90,10 @@ test "a carried plan outlasts a reload and a download, with its launches, slips 
   page = page_of(tab)
   tab.reload()
   expect page_of(tab) == page and tab.is_visible("Was Fri Apr 23")
-  for button in ["Plan", "Download"] { tab.click(button) }
+  pick_from_menu(tab, "Download")
 
   other = open_tab("/", browser: "laptop")
-  other.add_file("plan.json", "application/json", tab.downloads()[0].body)
-  for button in ["Plan", "Open a file…"] { other.click(button) }
-  other.drop_files(css(".drop-zone"), ["plan.json"])
+  open_file(other, tab.downloads()[0].text())
   other.click("Replace")
   expect page_of(other) == page and saved_plan(other) == saved_plan(tab)
 }
@@ -127,7 +119,7 @@ test "a project that's corrected to nothing has launched, until its form gives i
   expect verdict(tab, 2) == launch and verdict(tab, 3)[0] == "Wed May 12"
   expect tab.texts(css(".ledger tbody tr:nth-child(2) > :not(:first-child)"))
     == ["10", "0", "0", "0", "0", "0", "10"]
-  open_form(tab)
+  pick_from_menu(tab, "Carry forward…")
   expect tab.texts(css("form .project > :last-child"))
     == ["Savings Pots", "Instant Payments", "Joint Accounts"]
   tab.click("Cancel")
@@ -208,7 +200,7 @@ test "a finished stage can be reopened, and the later paint then waits on it" {
 
 test "a plan can be carried past its end, but not to its first week or with a bad figure" {
   tab = open_plan(barely_begun_plan())
-  open_form(tab)
+  pick_from_menu(tab, "Carry forward…")
   for day in ["2027-03-07", "2027-02-22", ""] {
     choose(tab, day)
     tab.click("Save")
@@ -242,13 +234,13 @@ test "a project says that it had no finish date, until the next carry" {
   expect finishes(tab) == ["Wed Mar 10", "Had no finish date"]
   carry(tab, "2027-03-15")
   expect verdict(tab, 1) == ["Launched Wed Mar 10"]
-  open_form(tab)
+  pick_from_menu(tab, "Carry forward…")
   expect tab.is_visible("No project is under way.")
 }
 
 test "an untouched week has the forecast's figures, and another day of a week has that week's" {
   tab = open_plan(worked_plan())
-  open_form(tab)
+  pick_from_menu(tab, "Carry forward…")
   tab.type("Test days left in Beta", "9999")
   choose(tab, "2027-03-14")
   expect figures(tab, "Beta") == "0.0 10.0 9999.0"
@@ -261,7 +253,7 @@ test "an untouched week has the forecast's figures, and another day of a week ha
 
 test "Download saves the plan as it stands, and Cancel or Escape changes nothing" {
   tab = open_plan(worked_plan())
-  open_form(tab)
+  pick_from_menu(tab, "Carry forward…")
   tab.type("Test days left in Beta", "1")
   tab.click(role(:button, "Download"))
   expect json.try_decode<Plan>(tab.downloads()[0].text()) == worked_plan()
@@ -494,7 +486,7 @@ test "each week shows what was last entered for it, by any route, and only the l
   set_time_limit(120s)
   var dice = random.new(each(0..8))
   tab = open_plan(plan_under_way())
-  open_form(tab)
+  pick_from_menu(tab, "Carry forward…")
   var sheets = untouched, week = 0
   for _ in 0..16 {
     match dice.below(10) {
@@ -502,7 +494,7 @@ test "each week shows what was last entered for it, by any route, and only the l
       2 | 3 => choose(tab, "2027-03-09")
       4 => {
         tab.press("escape")
-        open_form(tab)
+        pick_from_menu(tab, "Carry forward…")
         sheets = untouched
       }
       else => {}

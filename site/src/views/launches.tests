@@ -1,9 +1,9 @@
 import test_tabs { css }
-import ../pages { cell_at, nearly_designed_plan, open_plan, slow_design_plan, worked_plan }
+import ../pages { cell_at, nearly_designed_plan, open_plan, slow_design_plan, verdict, worked_plan }
 import ../rules/assumptions { Assumptions }
 import ../rules/carry { carried_to }
 import ../rules/fixtures { date, hire, plan_needing }
-import ../rules/plan { Days, Plan }
+import ../rules/plan { Days }
 import ../rules/sample { sample_plan }
 
 with test_tabs
@@ -107,24 +107,22 @@ test "wherever work that's left is shown, it's the least number of tenths that w
   }
 }
 
-// What's said of the first project, from its shortfall down.
-fn verdict_on(plan: Plan) -> List<Text> {
-  open_plan(plan).texts(css("#lane-1 :is(.badge, .holdup > span:has(b), .why, .prospect)"))
-}
-
 test "a slow design is blamed when it keeps a builder waiting" {
-  plan = slow_design_plan(15)
-  expect verdict_on(plan) == [
+  tab = open_plan(slow_design_plan(15))
+  expect verdict(tab, 1) == [
+    "No finish date",
     "10 days short",
     "Held up by design",
     "Days left: 10 build",
     "With one more designer, it would finish on Fri Apr 2",
   ]
-  expect open_plan(plan).texts(css(".stage.holdup")) == ["Design"]
+  expect tab.texts(css(".stage.holdup")) == ["Design"]
 }
 
 test "it isn't when no builder could start any sooner" {
-  expect verdict_on(slow_design_plan(15, building: ". . . . . . . . 1 1")) == [
+  tab = open_plan(slow_design_plan(15, building: ". . . . . . . . 1 1"))
+  expect verdict(tab, 1) == [
+    "No finish date",
     "10 days short",
     "Held up by building",
     "Days left: 10 build",
@@ -133,7 +131,9 @@ test "it isn't when no builder could start any sooner" {
 }
 
 test "if either skill would finish the project, the sooner finish wins" {
-  expect verdict_on(slow_design_plan(10)) == [
+  tab = open_plan(slow_design_plan(10))
+  expect verdict(tab, 1) == [
+    "No finish date",
     "5 days short",
     "Held up by design",
     "Days left: 5 build",
@@ -145,7 +145,8 @@ test "if both would finish it on the same day, the later stage is blamed" {
   var plan = plan_needing([(5, 5, 0)], weeks: 2)
   hire(edit plan, "Dee", [:design], "1 1")
   hire(edit plan, "Bo", [:build], "1 1 1")
-  expect verdict_on(plan) == [
+  expect verdict(open_plan(plan), 1) == [
+    "No finish date",
     "2.5 days short",
     "Held up by building",
     "Days left: 2.5 build",
@@ -157,17 +158,21 @@ test "one more person is mentioned only if they'd leave less undone" {
   var plan = plan_needing([(0, 10, 5)], weeks: 2)
   hire(edit plan, "Bo", [:build], "1 1 1 1")
   said: List<Text> = [
+    "No finish date",
     "5 days short",
     "Held up by building",
     "The plan ends before testing can start",
   ]
-  expect verdict_on(plan) == said
+  expect verdict(open_plan(plan), 1) == said
   hire(edit plan, "Tess", [:test], ". . 1 1")
-  expect verdict_on(plan) == said + ["With one more builder, it would finish on Fri Mar 12"]
+  expect verdict(open_plan(plan), 1)
+    == said + ["With one more builder, it would finish on Fri Mar 12"]
 }
 
 test "a tenth of a day of missing design leaves all the later work short" {
-  expect verdict_on(nearly_designed_plan()) == [
+  tab = open_plan(nearly_designed_plan())
+  expect verdict(tab, 1) == [
+    "No finish date",
     "35.1 days short",
     "Held up by design",
     "Days left: 0.1 design, 30 build, 5 test",
@@ -180,7 +185,7 @@ test "the shortfall with one more person is rounded up too" {
   var plan = plan_needing([(0, 8.9, 0)], weeks: 1)
   plan.set_assumptions(Assumptions { starting_pace: 55 })
   hire(edit plan, "Nia", [:build], "1", knows: [])
-  expect verdict_on(plan).last() == "With one more builder, it would be 2.6 days short"
+  expect verdict(open_plan(plan), 1).last() == "With one more builder, it would be 2.6 days short"
 }
 
 test "on the sample, only the short project says what one more person would leave" {

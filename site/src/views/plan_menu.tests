@@ -1,16 +1,13 @@
-import test_tabs { BrowserTab, css, open_tab }
-import ../pages { open_plan, saved_paint, saved_plan, worked_plan }
+import test_tabs { css, open_tab }
+import ../pages {
+  drop_file, open_file, open_plan, pick_from_menu, saved_paint, saved_plan, worked_plan,
+}
 
 with test_tabs
 
-fn pick(tab: BrowserTab, item: Str) {
-  tab.click("Plan")
-  tab.click(item)
-}
-
 test "a later start moves the finish by whole weeks" {
   tab = open_plan(worked_plan())
-  pick(tab, "Start and length…")
+  pick_from_menu(tab, "Start and length…")
   tab.type(css("input[type=date]"), "2027-03-11")
   tab.click("Save")
   expect tab.texts(css("#lane-1 .headline strong")) == ["Wed Mar 31"]
@@ -18,7 +15,7 @@ test "a later start moves the finish by whole weeks" {
 
 test "shortening the plan warns of all that it drops" {
   tab = open_plan(worked_plan())
-  pick(tab, "Start and length…")
+  pick_from_menu(tab, "Start and length…")
   tab.type("Weeks", "")
   tab.click("Save")
   expect tab.is_visible("Enter a date, and from 1 to 52 weeks.")
@@ -30,23 +27,20 @@ test "shortening the plan warns of all that it drops" {
 
 test "a downloaded plan opens in another browser, and a damaged one is refused" {
   tab = open_plan(worked_plan())
-  pick(tab, "Download")
-  bytes = tab.downloads()[0].body
+  pick_from_menu(tab, "Download")
+  downloaded = tab.downloads()[0].text()
 
   other = open_tab("/", browser: "laptop")
-  other.add_file("good.json", "application/json", bytes)
-  other.add_file("bad.json", "application/json", bytes.replace(`"weeks":4`, `"weeks":9`))
-  pick(other, "Open a file…")
-  other.drop_files(css(".drop-zone"), ["bad.json"])
+  open_file(other, downloaded.replace(`"weeks":4`, `"weeks":9`))
   expect other.is_visible("That file isn’t a plan from this page, so nothing has changed.")
-  other.drop_files(css(".drop-zone"), ["good.json"])
+  drop_file(other, downloaded)
   other.click("Replace")
   expect saved_plan(other) == worked_plan() and other.count(css("dialog")) == 0
 }
 
 test "an empty plan says what to do, and Undo brings the old one back" {
   tab = open_plan(worked_plan())
-  pick(tab, "Start an empty plan")
+  pick_from_menu(tab, "Start an empty plan")
   tab.click("Replace")
   expect tab.count(css(".nothing-yet")) == 2
   tab.click("Undo")
@@ -55,7 +49,7 @@ test "an empty plan says what to do, and Undo brings the old one back" {
 
 test "a longer plan keeps its paint and time off, and the new weeks are free" {
   tab = open_plan(worked_plan())
-  pick(tab, "Start and length…")
+  pick_from_menu(tab, "Start and length…")
   tab.type("Weeks", "5")
   tab.click("Save")
   expect saved_paint(tab)
@@ -66,7 +60,7 @@ test "shortening the plan warns even if all that it drops is time off" {
   var plan = worked_plan()
   plan.dab(2, 6, :erase)
   tab = open_plan(plan)
-  pick(tab, "Start and length…")
+  pick_from_menu(tab, "Start and length…")
   tab.type("Weeks", "3")
   expect tab.texts(css("form .warning")) == ["That drops 1 cell of paint or time off."]
 }

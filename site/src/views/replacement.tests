@@ -1,6 +1,8 @@
 import json
 import test_tabs { BrowserTab, css, open_tab, role }
-import ../pages { cell_at, open_plan, saved_plan, worked_plan }
+import ../pages {
+  cell_at, drop_file, open_file, open_plan, pick_from_menu, saved_plan, worked_plan,
+}
 import ../rules/fixtures { date, hire, plan_needing }
 import ../rules/plan { Plan }
 import ../rules/sample { sample_plan }
@@ -13,18 +15,11 @@ const question = "dialog:has(#at-stake)"
 
 fn filed_plan() -> Plan { plan_needing([(1, 2, 3)]) }
 
-fn drop_file(tab: BrowserTab, text: Str) {
-  tab.add_file("plan.json", "application/json", text.bytes)
-  tab.click("Open a file…")
-  tab.drop_files(css(".drop-zone"), ["plan.json"])
-}
-
 fn try_replacing(tab: BrowserTab, way: Way) {
-  tab.click("Plan")
   match way {
-    :empty => tab.click("Start an empty plan")
-    :sample => tab.click("Start from the sample")
-    :file => drop_file(tab, json.encode(filed_plan()))
+    :empty => pick_from_menu(tab, "Start an empty plan")
+    :sample => pick_from_menu(tab, "Start from the sample")
+    :file => open_file(tab, json.encode(filed_plan()))
   }
 }
 
@@ -131,8 +126,7 @@ test "the same plan brings no question, and no step to undo" {
 
 test "a damaged file is refused with no question" {
   tab = open_plan(worked_plan())
-  tab.click("Plan")
-  drop_file(tab, `{"weeks":99}`)
+  open_file(tab, `{"weeks":99}`)
   expect tab.is_visible("That file isn’t a plan from this page, so nothing has changed.")
   expect tab.count(css(question)) == 0 and saved_plan(tab) == worked_plan()
 }
@@ -151,11 +145,9 @@ test "if another tab paints one cell, the question closes and nothing is replace
 
 test "a blank plan that another tab fills while a file is being chosen is asked about" {
   tab = open_plan(plan_needing([]))
-  tab.add_file("plan.json", "application/json", json.encode(filed_plan()).bytes)
-  tab.click("Plan")
-  tab.click("Open a file…")
+  pick_from_menu(tab, "Open a file…")
   tab.store(:local, "plan", json.encode(worked_plan()))
-  tab.drop_files(css(".drop-zone"), ["plan.json"])
+  drop_file(tab, json.encode(filed_plan()))
   expect asks_about(tab, "3 people and 2 projects") and saved_plan(tab) == worked_plan()
 }
 

@@ -1,6 +1,6 @@
 import json
 import test_tabs { BrowserTab, css, open_blank_tab, wait }
-import ../pages { barely_begun_plan, cell_at, open_plan, saved_paint, saved_plan }
+import ../pages { barely_begun_plan, cell_at, open_plan, pick_from_menu, saved_paint, saved_plan }
 import ../rules/fixtures { date }
 
 with test_tabs
@@ -13,11 +13,6 @@ fn open_after(days: Int) -> BrowserTab {
 }
 
 fn notice(tab: BrowserTab) -> List<Text> { tab.texts(css(".age span")) }
-
-fn forms_week(tab: BrowserTab) -> Text {
-  for button in ["Plan", "Carry forward…"] { tab.click(button) }
-  tab.value(css("input[type=date]"))
-}
 
 test "the notice, the line and the form's first week go by today's week" {
   (days, age, is_marked, week) = each(
@@ -32,7 +27,8 @@ test "the notice, the line and the form's first week go by today's week" {
   expect notice(tab).join("") == if age.is_empty() { "" } else { "This plan began {age} ago" }
   marks = [".track .today", ".chart .today", ".today-key"].map(it => tab.count(css(it)))
   expect marks == List.filled(3, if is_marked { 1 } else { 0 })
-  expect forms_week(tab) == week
+  pick_from_menu(tab, "Carry forward…")
+  expect tab.value(css("input[type=date]")) == week
 }
 
 test "the notice opens the form, and a plan that's carried into the future has no notice or line" {
@@ -45,7 +41,8 @@ test "the notice opens the form, and a plan that's carried into the future has n
   tab.press("ctrl+z")
   expect notice(tab) == ["This plan began 2 weeks ago"]
   tab.click("Redo")
-  expect forms_week(tab) == "2027-04-19"
+  pick_from_menu(tab, "Carry forward…")
+  expect tab.value(css("input[type=date]")) == "2027-04-19"
 }
 
 test "an open page follows the device's date, and its plan and forecast don't" {
