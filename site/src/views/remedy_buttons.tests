@@ -1,10 +1,11 @@
-import test_tabs { css }
+import test_tabs { css, role }
 import ../pages {
   cell_at, nearly_designed_plan, open_plan, saved_paint, saved_plan, slow_design_plan, textures,
   worked_plan,
 }
 import ../rules/fixtures { Sketch, date, hire, plan_needing }
 import ../rules/sample { sample_plan }
+import ./carry_helpers { finishes, save_carry }
 
 with test_tabs
 
@@ -16,6 +17,23 @@ test "filling a gap gives the project a date, when there's room" {
   expect saved_paint(tab)[1..] == ["2 1 12 12 1 2 2 2 . . . .", ". . . . 1 1 1 . 2 2 2 ."]
   expect tab.is_visible("Painted 7 free cells. Beta now finishes on Wed Apr 7.")
   expect tab.texts(css("#lane-2 .headline")) == ["Wed Apr 7"]
+}
+
+test "Fill the gap takes the builder with carried practice, unless the other knows the project" {
+  var plan = plan_needing([(0, 8.7, 0)])
+  hire(edit plan, "Uma", [:build], "", knows: [])
+  hire(edit plan, "Lou", [:build], "1 1 1 1", knows: [])
+  tab = open_plan(plan)
+  save_carry(tab, "2027-03-15")
+  expect finishes(tab) == ["No finish date", "2.5 days short"]
+  tab.click("Fill the gap in Alpha")
+  expect saved_paint(tab) == [". . . . . . . .", "1 . . . . . . ."]
+  expect finishes(tab)[0] == "Wed Mar 17"
+  for target in ["Undo", "Edit Alpha", role(:checkbox, "Uma"), "Save", "Fill the gap in Alpha"] {
+    tab.click(target)
+  }
+
+  expect saved_paint(tab) == ["1 . . . . . . .", ". . . . . . . ."]
 }
 
 test "when there isn't room, it says why" {
