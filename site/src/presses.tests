@@ -122,7 +122,7 @@ test "however something is closed, no cell is painted and a double click's secon
   expect saved_paint(tab)[12] == "1 . . . . . . ."
 }
 
-test "the click that closes a panel changes no cell by a button either, but a key or a later click does" {
+test "the click that closes a panel doesn't fill a gap or free cells, but a key or later click does" {
   set_time_limit(120s)
   button = each("Fill the gap in Beta", "Free 3 wasted cells")
   tab = open_plan(worked_plan())

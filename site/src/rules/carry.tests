@@ -49,7 +49,7 @@ test "carries that are saved as shown move no date, shortfall or minute" (
 }
 
 // Generated projects are so small that few are still under way at a carry.
-test "nor do they in the sample, a week at a time or all at once" {
+test "carrying the sample moves no date, shortfall or minute, a week at a time or all at once" {
   first = sample_plan(date("2027-03-03"))
   var plan = copy first
   for week in 1..=13 {

@@ -129,14 +129,14 @@ test "finishes, shortfalls, holdups and each cell's minutes match a plain model"
   compare_with_model(sketch.plan())
 }
 
-test "so do those of plans that end while their stages are under way" (sketch: Sketch) {
+test "the forecast matches the plain model when the plan ends partway through" (sketch: Sketch) {
   var plan = sketch.plan()
   weeks: Weeks = each(1, 2)
   plan.set_calendar(copy plan.start, weeks)
   compare_with_model(plan)
 }
 
-test "so do those of carried plans, with their practice and launches" (sketch: Sketch) {
+test "the forecast matches the plain model with carried practice and launches" (sketch: Sketch) {
   var plan = carried_to(sketch.plan(), date("2027-03-08"))
   correct(edit plan, 1, Estimate { design: 0.5, build: 3, test: 0.1 })
   plan.set_veterans(1, [])
@@ -144,7 +144,7 @@ test "so do those of carried plans, with their practice and launches" (sketch: S
 }
 
 // Generated projects are so small that their stages seldom last long.
-test "so does the sample plan, at the ends of every assumption's range" {
+test "the sample's forecast matches the plain model, at the ends of every assumption's range" {
   var plan = sample_plan(date("2027-03-01"))
   plan.set_assumptions(Assumptions {
     switching_cost: each(0, 20, 40),

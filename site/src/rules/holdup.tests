@@ -86,14 +86,14 @@ test "a long build holds up the launch when the tester is already waiting" {
   expect holdup_of(plan) == Holdup { skill: :build, reason: :understaffed(2) }
 }
 
-test "the same build doesn't when the tester couldn't start any sooner" {
+test "a long build isn't blamed when the tester couldn't start any sooner" {
   var plan = plan_needing([(0, 10, 2.5)])
   hire(edit plan, "Bo", [:build], "1 1 1 1")
   hire(edit plan, "Tess", [:test], ". . . . . 1")
   expect holdup_of(plan) == Holdup { skill: :test, reason: :understaffed(1) }
 }
 
-test "if nobody more would help, it's the longest stage, and the earlier of two that tie" {
+test "if nobody more would help, the longest stage is blamed, or the earlier of two that tie" {
   var plan = plan_needing([(5, 5, 2.5)])
   hire(edit plan, "Dee", [:design], "1 1")
   hire(edit plan, "Bo", [:build], ". . 1 1")

@@ -199,7 +199,7 @@ test "a plan can be carried past its end, but not to its first week or with a ba
   expect tab.is_visible("With one more builder, it would finish on Wed Apr 21")
 }
 
-test "Download saves the plan as it stands, and Cancel or Escape changes nothing" {
+test "Carry forward's Download saves the plan as it stands, and Cancel or Escape changes nothing" {
   tab = open_plan(worked_plan())
   pick_from_menu(tab, "Carry forward…")
   tab.type("Test days left in Beta", "1")

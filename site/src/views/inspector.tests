@@ -26,7 +26,7 @@ test "pointing at a cell explains all of its twenty hours" {
   expect tab.texts(css(".inspector > p > *")) == ["Tess", "Mar 24 – Mar 26"]
 }
 
-test "the keys inspect too, and a screen reader is told what each cell holds" {
+test "the keys can inspect a cell, and a screen reader is told what each cell holds" {
   tab = open_plan(worked_plan())
   tab.press_in(css("#grid"), "end")
   expect tab.texts(css(".inspector .share")) == ["Time off"]

@@ -119,7 +119,7 @@ test "a slow design is blamed when it keeps a builder waiting" {
   expect tab.texts(css(".stage.holdup")) == ["Design"]
 }
 
-test "it isn't when no builder could start any sooner" {
+test "a slow design isn't blamed when no builder could start any sooner" {
   tab = open_plan(slow_design_plan(15, building: ". . . . . . . . 1 1"))
   expect verdict(tab, 1) == [
     "No finish date",
@@ -130,7 +130,7 @@ test "it isn't when no builder could start any sooner" {
   ]
 }
 
-test "if either skill would finish the project, the sooner finish wins" {
+test "of two skills that would each finish a project, the one that finishes it sooner is blamed" {
   tab = open_plan(slow_design_plan(10))
   expect verdict(tab, 1) == [
     "No finish date",
@@ -141,7 +141,7 @@ test "if either skill would finish the project, the sooner finish wins" {
   ]
 }
 
-test "if both would finish it on the same day, the later stage is blamed" {
+test "of two skills that would finish a project on the same day, the later is blamed" {
   var plan = plan_needing([(5, 5, 0)], weeks: 2)
   hire(edit plan, "Dee", [:design], "1 1")
   hire(edit plan, "Bo", [:build], "1 1 1")
@@ -181,7 +181,7 @@ test "a tenth of a day of missing design leaves all the later work short" {
 }
 
 // Nia does 1.375 days and the extra builder 5, which leaves 2.525.
-test "the shortfall with one more person is rounded up too" {
+test "the shortfall with one more person is rounded up to a tenth of a day" {
   var plan = plan_needing([(0, 8.9, 0)], weeks: 1)
   plan.set_assumptions(Assumptions { starting_pace: 55 })
   hire(edit plan, "Nia", [:build], "1", knows: [])

@@ -13,13 +13,13 @@ test "the ledger accounts for all ten painted cells" {
   expect textures(tab, ".ledger .paint-orange") == ["productive 960", "overhead 240"]
 }
 
-test "sorting keeps each project with its own figures" {
+test "sorting the ledger keeps each project with its own figures" {
   tab = open_plan(worked_plan())
   tab.click("Days painted")
   expect tab.texts(css(".ledger tbody tr:has(.project)"))[0] == "Be Beta 2.5 2 0 0.5 0 0 0"
 }
 
-test "the last column isn't cut off on a small laptop" {
+test "the ledger's last column isn't cut off on a small laptop" {
   tab = open_plan(worked_plan())
   tab.resize(1024, 768)
   last = tab.bounding_box(css(".ledger thead th:last-child"))

@@ -48,7 +48,7 @@ test "removing the only tester takes away the finish date, until it's undone" {
   expect saved_paint(tab)[2] == ". . . . 1 1 1 ."
 }
 
-test "a form closes if another tab changes the plan under it" {
+test "a person's form closes if another tab removes that person" {
   tab = open_plan(worked_plan())
   tab.click("Edit Bo")
   expect tab.count(css("form")) == 1

@@ -22,7 +22,7 @@ test "a new project becomes the brush, and finishes once it's painted" {
   expect tab.texts(css(".lane.paint-pink .headline > *")) == ["Wed Mar 3", "2 days early"]
 }
 
-test "saving a form untouched changes nothing" {
+test "saving a project's form untouched changes nothing" {
   var plan = worked_plan()
   alpha = Project { ..plan.projects[0], target: date("2027-03-19") }
   plan.put_project(alpha)

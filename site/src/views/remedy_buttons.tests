@@ -36,7 +36,7 @@ test "Fill the gap takes the builder with carried practice, unless the other kno
   expect saved_paint(tab) == ["1 . . . . . . .", ". . . . . . . ."]
 }
 
-test "when there isn't room, it says why" {
+test "Fill the gap says why a project is still short, whether or not it painted anything" {
   tab = open_plan(worked_plan())
   for lead in ["Painted 4 free cells.", "Nothing was painted."] {
     tab.click("Fill the gap in Beta")
@@ -44,7 +44,7 @@ test "when there isn't room, it says why" {
   }
 }
 
-test "when earlier work leaves no room, it doesn't say that an idle builder isn't free" {
+test "when earlier work leaves no room, Fill the gap doesn't say that an idle builder isn't free" {
   (designing, reason) = each(
     (". . . . . . 1", "no builder is free from Wed Mar 24, when building can start"),
     (". . . . . . . 1", "the plan ends before building can start"),
@@ -57,7 +57,7 @@ test "when earlier work leaves no room, it doesn't say that an idle builder isn'
   expect tab.has_text(css(".toasts"), "Alpha is still short, as {reason}.")
 }
 
-test "if it says that nobody is free, that's so from the date it gives" (sketch: Sketch) {
+test "if Fill the gap says that nobody is free from a date, nobody is" (sketch: Sketch) {
   set_time_limit(240s)
   tab = open_plan(sketch.plan())
   if not tab.is_visible("Fill the gap in Alpha") { return }
@@ -100,7 +100,7 @@ test "the sample has 11 cells to free, and none to keep" {
 }
 
 // Bo's split cell waits too, but it's partly productive, so it was never one to erase.
-test "the message counts the wasted cells that are kept, which stay hatched and in the ledger" {
+test "freeing says how many wasted cells it kept, and those stay hatched and in the ledger" {
   (testing, kept, wasted) =
     each(("1", "1 cell that waits", "3.8 days"), ("1 1 1", "3 cells that wait", "8.8 days"))
   var plan = plan_needing([(5, 5, 5), (0, 1, 0)])

@@ -64,7 +64,7 @@ test "a changed sample can be downloaded, kept through a reload, replaced and br
   expect tab.count(css("dialog")) == 0 and saved_plan(tab).painted_cells() == 86
 }
 
-test "each way asks first, with the focus on Cancel, and Replace is one step to undo" {
+test "each way to replace a plan asks first, focused on Cancel, and Replace is one step to undo" {
   set_time_limit(120s)
   way = each(Way.empty, Way.sample, Way.file)
   tab = open_plan(worked_plan())
@@ -79,7 +79,7 @@ test "each way asks first, with the focus on Cancel, and Replace is one step to 
 }
 
 // Enter presses Cancel, which has the focus.
-test "backing out changes nothing, and leaves Undo and Redo as they were" {
+test "backing out of replacing a plan changes nothing, and leaves Undo and Redo as they were" {
   set_time_limit(120s)
   tab = open_plan(worked_plan())
   tab.click(cell_at(2, 0))
@@ -96,7 +96,7 @@ test "backing out changes nothing, and leaves Undo and Redo as they were" {
   }
 }
 
-test "one person or one project is enough to ask about" {
+test "a plan with just one person or one project isn't replaced without asking" {
   set_time_limit(120s)
   var staffed = plan_needing([])
   hire(edit staffed, "Dee", [:design], "", knows: [])
@@ -117,7 +117,7 @@ test "a plan with neither people nor projects is replaced with no question" {
   expect saved_size(tab) == size_after(way) and saved_plan(tab) != plan_needing([])
 }
 
-test "the same plan brings no question, and no step to undo" {
+test "replacing a plan with the same one brings no question, and no step to undo" {
   way = each(Way.sample, Way.file)
   tab = if way == :sample { open_tab("/") } else { open_plan(filed_plan()) }
   try_replacing(tab, way)
