@@ -1,5 +1,5 @@
 import json
-import test_tabs { css }
+import test_tabs { css, open_tab }
 import ./pages { Opener, open_by, open_plan, saved_plan, worked_plan }
 import ./rules/fixtures { days_of }
 import ./rules/plan { Plan }
@@ -44,4 +44,24 @@ test "another tab's change closes a form just when saving it would reverse that 
     expect saved_plan(tab) == theirs
     tab.press("escape")
   }
+}
+
+test "a person's form closes if another tab removes that person" {
+  tab = open_plan(worked_plan())
+  tab.click("Edit Bo")
+  expect tab.count(css("form")) == 1
+  other = open_tab("/")
+  other.click("Edit Bo")
+  other.click("Remove")
+  expect tab.count(css("form")) == 0
+}
+
+test "a half-filled form outlasts a cell that's painted in another tab" {
+  tab = open_plan(worked_plan())
+  tab.click("Add project")
+  tab.type("Name", "Round-ups")
+  other = open_tab("/")
+  other.press_in(css("#grid"), "t")
+  other.press("space")
+  expect tab.count(css("form")) == 1 and tab.value("Name") == "Round-ups"
 }

@@ -88,6 +88,15 @@ pub fn open_file(tab: BrowserTab, text: Str) {
   drop_file(tab, text)
 }
 
+// The width of A4 in pixels, inside margins of a centimeter.
+pub const upright = 718
+pub const landscape = 1047
+
+pub fn print_on(tab: BrowserTab, paper: Int) {
+  tab.resize(paper, 800)
+  tab.set_printing(true)
+}
+
 pub fn cell_at(row: Int, half: Int) -> Text { css("#cell-{row}-{half}") }
 
 // What a project's lane says, from the top: its finish or shortfall, any slip, and its holdup.

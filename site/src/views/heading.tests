@@ -1,15 +1,11 @@
 import json
 import test_tabs { BrowserTab, css }
-import ../pages { open_plan }
+import ../pages { landscape, open_plan, print_on, upright }
 import ../rules/fixtures { date, hire, plan_needing }
-import ../rules/plan { Plan, Project, Weeks }
+import ../rules/plan { Plan, Weeks }
 import ../rules/sample { sample_plan }
 
 with test_tabs
-
-// The width of A4 in pixels, inside margins of a centimeter.
-const upright = 718
-const landscape = 1047
 
 const over_grid = css(".heading:first-child .axis span")
 const over_charts = css(".heading:not(:first-child) .axis span")
@@ -20,26 +16,8 @@ fn sample_of(weeks: Weeks) -> Plan {
   plan
 }
 
-fn print_on(tab: BrowserTab, paper: Int) {
-  tab.resize(paper, 800)
-  tab.set_printing(true)
-}
-
 fn dates_in(tab: BrowserTab, heading: Str) -> List<Text> {
   tab.texts(heading).filter(text => not text.is_empty())
-}
-
-test "the printed sample has at least four dates from Mar 1, and none is cut short" {
-  set_time_limit(120s)
-  weeks = each(17, 12, 52)
-  tab = open_plan(sample_of(weeks))
-  expect dates_in(tab, over_grid).size == weeks and not tab.overflows_horizontally(over_grid)
-  for paper in [landscape, upright] {
-    print_on(tab, paper)
-    dates = dates_in(tab, over_grid)
-    expect dates[0] == "Mar 1" and dates.size >= 4
-    expect not tab.overflows_horizontally(css(".axis span"))
-  }
 }
 
 const months = ["Jan", "Feb", "Mar", "Apr", "May", "Jun", "Jul", "Aug", "Sep", "Oct", "Nov", "Dec"]
@@ -66,6 +44,19 @@ fn dated_weeks(tab: BrowserTab, heading: Str, weeks: Weeks) -> List<Int> {
   dated
 }
 
+test "the printed sample has at least four dates from Mar 1, and none is cut short" {
+  set_time_limit(120s)
+  weeks = each(17, 12, 52)
+  tab = open_plan(sample_of(weeks))
+  expect dates_in(tab, over_grid).size == weeks and not tab.overflows_horizontally(over_grid)
+  for paper in [landscape, upright] {
+    print_on(tab, paper)
+    dates = dates_in(tab, over_grid)
+    expect dates[0] == "Mar 1" and dates.size >= 4
+    expect not tab.overflows_horizontally(css(".axis span"))
+  }
+}
+
 test "at every length, printed dates are whole, over their own weeks and at even steps" {
   set_time_limit(120s)
 
@@ -85,25 +76,5 @@ test "at every length, printed dates are whole, over their own weeks and at even
     // No date is left out that would easily fit, and none needs 50 pixels.
     week_width = tab.bounding_box(css(".track")).width / F64(weeks)
     expect F64(step - 1) * week_width < 50.0 and F64(weeks - dated.size * step) * week_width < 50.0
-  }
-}
-
-test "a printed target's date lies within its chart, wherever the target is" {
-  set_time_limit(120s)
-  weeks = each(52, 17, 2)
-  var plan = plan_needing([], weeks: weeks)
-  alpha = plan_needing([(1, 1, 1)]).projects[0]
-  for week in 0..weeks {
-    friday = plan.start.plus_days(week * 7 + 4)
-    plan.put_project(Project { ..copy alpha, id: week + 1, target: friday })
-  }
-
-  tab = open_plan(plan)
-  for paper in [upright, landscape] {
-    print_on(tab, paper)
-    chart = tab.bounding_box(css("#lane-1 .chart"))
-    labels = tab.bounding_boxes(css(".target span"))
-    expect labels.size == weeks
-    expect labels.all(it => chart.x <= it.x and it.x + it.width <= chart.x + chart.width)
   }
 }

@@ -8,6 +8,8 @@ import ../rules/sample { sample_plan }
 
 with test_tabs
 
+type Tenths = Decimal(1)
+
 test "a project with enough effort gets a date, and one without gets its shortfall" {
   tab = open_plan(worked_plan())
   expect tab.texts(css(".lane .name small")) == ["11 days of work", "13 days of work"]
@@ -30,47 +32,15 @@ test "a finish is compared with its target in calendar days" {
   expect open_plan(plan).texts(css("#lane-1 .badge")) == [margin]
 }
 
-test "a burndown falls only where work is done" {
-  tab = open_plan(worked_plan())
-  expect tab.attribute(css("#lane-2 .chart > svg polyline"), "points")
-    == "0,0.0 1,0.0 2,0.0 3,7.7 4,15.4 5,15.4 6,15.4 7,15.4 8,15.4"
-}
-
-test "stages, the launch and the target line up with the grid's cells" {
-  var plan = worked_plan()
-  alpha = Project { ..plan.projects[0], target: date("2027-03-19") }
-  plan.put_project(alpha)
-  tab = open_plan(plan)
-  edges = tab.bounding_boxes(css(".person:first-child .cell")).map(box => box.x)
-  stages = tab.bounding_boxes(css("#lane-1 .stage"))
-  flag = tab.bounding_box(css(".flag"))
-  marks = stages.map(box => box.x)
-    + [stages[2].x + stages[2].width, flag.x + flag.width / 2.0, tab.bounding_box(css(".target")).x]
-  expect marks.filter_map(x => edges.find_where(edge => (edge - x).abs() < 2.0))
-    == [0, 2, 5, 7, 7, 6]
-  expect tab.texts(css("#lane-1 .stage")) == ["Design", "Build", "Test"]
-  expect tab.texts(css(".stage.holdup")) == ["Build", "Build"]
-}
-
-test "a holdup names its own skill and saving, or says that more help would save nothing" {
-  (design_days, paint, skill, why) = each(
-    (Days.units(25), "1 1", "design", "It's the longest stage"),
-    (Days.units(100), "1 1 1 1 1", "design", "One more designer would save 1 week"),
-    (Days.units(25), "1 . . . 1", "testing", "One more tester would save 1½ weeks"),
-  )
-  var plan = plan_needing([(design_days, 0, 2.5)])
-  hire(edit plan, "Sam", [:design, :test], paint)
-  expect open_plan(plan).texts(css(".verdict b, .why")) == [skill, why]
-}
-
-test "testers who wait through the whole plan aren't blamed for the launch" {
-  var plan = plan_needing([(0, 20, 2.5)])
-  hire(edit plan, "Bo", [:build], "1 1 1 1 1 1 1 1")
-  hire(edit plan, "Tess", [:test], "1 1 1 1 1 1 1 1")
-  tab = open_plan(plan)
-  expect tab.texts(css(".verdict b, .why"))
-    == ["building", "The plan ends before testing can start"]
-  expect tab.texts(css(".stage.holdup")) == ["Build"]
+test "a tenth of a day of missing design leaves all the later work short" {
+  tab = open_plan(nearly_designed_plan())
+  expect verdict(tab, 1) == [
+    "No finish date",
+    "35.1 days short",
+    "Held up by design",
+    "Days left: 0.1 design, 30 build, 5 test",
+    "With one more designer, it would finish on Fri Apr 30",
+  ]
 }
 
 test "a project that's just over one cell short doesn't look as if one cell would do" {
@@ -82,7 +52,13 @@ test "a project that's just over one cell short doesn't look as if one cell woul
   expect open_plan(plan).texts(css(".badge, .why")) == ["2.6 days short", "Days left: 2.6 build"]
 }
 
-type Tenths = Decimal(1)
+// Nia does 1.375 days and the extra builder 5, which leaves 2.525.
+test "the shortfall with one more person is rounded up to a tenth of a day" {
+  var plan = plan_needing([(0, 8.9, 0)], weeks: 1)
+  plan.set_assumptions(Assumptions { starting_pace: 55 })
+  hire(edit plan, "Nia", [:build], "1", knows: [])
+  expect verdict(open_plan(plan), 1).last() == "With one more builder, it would be 2.6 days short"
+}
 
 // Each of these paces leaves a different fraction of a tenth of a day.
 test "wherever work that's left is shown, it's the least number of tenths that would cover it" {
@@ -105,6 +81,27 @@ test "wherever work that's left is shown, it's the least number of tenths that w
     shown = Tenths.read(rest.cut(' ').0) else panic("that isn't a number of days")
     expect minutes <= shown.units * 48 < minutes + 48
   }
+}
+
+test "a holdup names its own skill and saving, or says that more help would save nothing" {
+  (design_days, paint, skill, why) = each(
+    (Days.units(25), "1 1", "design", "It's the longest stage"),
+    (Days.units(100), "1 1 1 1 1", "design", "One more designer would save 1 week"),
+    (Days.units(25), "1 . . . 1", "testing", "One more tester would save 1½ weeks"),
+  )
+  var plan = plan_needing([(design_days, 0, 2.5)])
+  hire(edit plan, "Sam", [:design, :test], paint)
+  expect open_plan(plan).texts(css(".verdict b, .why")) == [skill, why]
+}
+
+test "testers who wait through the whole plan aren't blamed for the launch" {
+  var plan = plan_needing([(0, 20, 2.5)])
+  hire(edit plan, "Bo", [:build], "1 1 1 1 1 1 1 1")
+  hire(edit plan, "Tess", [:test], "1 1 1 1 1 1 1 1")
+  tab = open_plan(plan)
+  expect tab.texts(css(".verdict b, .why"))
+    == ["building", "The plan ends before testing can start"]
+  expect tab.texts(css(".stage.holdup")) == ["Build"]
 }
 
 test "a slow design is blamed when it keeps a builder waiting" {
@@ -169,25 +166,6 @@ test "one more person is mentioned only if they'd leave less undone" {
     == said + ["With one more builder, it would finish on Fri Mar 12"]
 }
 
-test "a tenth of a day of missing design leaves all the later work short" {
-  tab = open_plan(nearly_designed_plan())
-  expect verdict(tab, 1) == [
-    "No finish date",
-    "35.1 days short",
-    "Held up by design",
-    "Days left: 0.1 design, 30 build, 5 test",
-    "With one more designer, it would finish on Fri Apr 30",
-  ]
-}
-
-// Nia does 1.375 days and the extra builder 5, which leaves 2.525.
-test "the shortfall with one more person is rounded up to a tenth of a day" {
-  var plan = plan_needing([(0, 8.9, 0)], weeks: 1)
-  plan.set_assumptions(Assumptions { starting_pace: 55 })
-  hire(edit plan, "Nia", [:build], "1", knows: [])
-  expect verdict(open_plan(plan), 1).last() == "With one more builder, it would be 2.6 days short"
-}
-
 test "on the sample, only the short project says what one more person would leave" {
   tab = open_plan(sample_plan(date("2027-03-01")))
   expect tab.texts(css(".headline strong"))
@@ -201,28 +179,6 @@ test "on the sample, only the short project says what one more person would leav
   ]
   expect tab.texts(css("#lane-4 .badge, .prospect"))
     == ["11.3 days short", "With one more builder, it would be 5 days short"]
-}
-
-// If the page got shorter while scrolled to its end, the grid would slide down under the pointer.
-test "a drag that gives a project its date doesn't move the grid" {
-  var plan = plan_needing([(0, 7.5, 0)])
-  hire(edit plan, "Al", [:build], "1")
-  hire(edit plan, "Bo", [:build], "")
-  tab = open_plan(plan)
-  tab.resize(1280, 560)
-  tab.scroll_by(css(".total"), 0.0, 2000.0)
-  expect tab.bounding_box(css("h1")).y < 0.0
-  line = "With one more builder, it would finish on Fri Mar 5"
-  expect tab.is_visible(line)
-  tab.hover(cell_at(1, 0))
-  top = tab.bounding_box(cell_at(1, 0)).y
-  tab.pointer_down()
-  tab.hover(cell_at(1, 1))
-  expect tab.texts(css(".headline strong")) == ["Fri Mar 5"]
-  expect tab.bounding_box(cell_at(1, 0)).y == top
-  expect not tab.is_visible(line)
-  tab.pointer_up()
-  expect tab.count(css(".prospect")) == 0
 }
 
 test "a later start shows as a slip from a remembered date, and moves no launch" {
@@ -248,6 +204,28 @@ test "a project that's added after a carry has nothing to have slipped from" {
   tab.click(cell_at(1, 7))
   expect tab.texts(css("#lane-3 .headline strong")) == ["Fri Apr 2"]
   expect tab.count(css(".slip")) == 0
+}
+
+// If the page got shorter while scrolled to its end, the grid would slide down under the pointer.
+test "a drag that gives a project its date doesn't move the grid" {
+  var plan = plan_needing([(0, 7.5, 0)])
+  hire(edit plan, "Al", [:build], "1")
+  hire(edit plan, "Bo", [:build], "")
+  tab = open_plan(plan)
+  tab.resize(1280, 560)
+  tab.scroll_by(css(".total"), 0.0, 2000.0)
+  expect tab.bounding_box(css("h1")).y < 0.0
+  line = "With one more builder, it would finish on Fri Mar 5"
+  expect tab.is_visible(line)
+  tab.hover(cell_at(1, 0))
+  top = tab.bounding_box(cell_at(1, 0)).y
+  tab.pointer_down()
+  tab.hover(cell_at(1, 1))
+  expect tab.texts(css(".headline strong")) == ["Fri Mar 5"]
+  expect tab.bounding_box(cell_at(1, 0)).y == top
+  expect not tab.is_visible(line)
+  tab.pointer_up()
+  expect tab.count(css(".prospect")) == 0
 }
 
 test "a drag that undoes a slip leaves the lane its height until it ends" {

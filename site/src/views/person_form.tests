@@ -1,4 +1,4 @@
-import test_tabs { css, open_tab, role }
+import test_tabs { css, role }
 import ../pages { cell_at, open_plan, saved_paint, saved_plan, worked_plan }
 import ../rules/fixtures { with_practice }
 
@@ -21,14 +21,6 @@ test "a new person needs a name and a skill, and starts as a newcomer" {
   expect tab.texts(css("#lane-2 .badge")) == ["10 days short"]
 }
 
-test "a tester who knows the project finishes it sooner" {
-  tab = open_plan(worked_plan())
-  tab.click("Edit Tess")
-  tab.click(role(:checkbox, "Alpha"))
-  tab.click("Save")
-  expect tab.texts(css("#lane-1 .headline strong")) == ["Fri Mar 19"]
-}
-
 test "a form that's left half filled changes nothing, and starts afresh" {
   tab = open_plan(worked_plan())
   tab.click("Edit Bo")
@@ -36,26 +28,6 @@ test "a form that's left half filled changes nothing, and starts afresh" {
   tab.press("escape")
   tab.click("Edit Dee")
   expect tab.value("Name") == "Dee" and saved_plan(tab) == worked_plan()
-}
-
-test "removing the only tester takes away the finish date, until it's undone" {
-  tab = open_plan(worked_plan())
-  tab.press_in(css("#grid"), "ctrl+end")
-  tab.click("Edit Tess")
-  tab.click("Remove")
-  expect tab.texts(css("#lane-1 .headline > *")) == ["No finish date", "2 days short"]
-  tab.click("Undo")
-  expect saved_paint(tab)[2] == ". . . . 1 1 1 ."
-}
-
-test "a person's form closes if another tab removes that person" {
-  tab = open_plan(worked_plan())
-  tab.click("Edit Bo")
-  expect tab.count(css("form")) == 1
-  other = open_tab("/")
-  other.click("Edit Bo")
-  other.click("Remove")
-  expect tab.count(css("form")) == 0
 }
 
 test "renaming someone keeps their skills and what they know" {
@@ -67,15 +39,12 @@ test "renaming someone keeps their skills and what they know" {
     == Person { id: 2, name: "Bob", skills: [:build], knows: [1, 2] }
 }
 
-test "editing someone keeps their paint and time off, and removing them keeps the others'" {
+test "a tester who knows the project finishes it sooner" {
   tab = open_plan(worked_plan())
-  tab.click("Edit Dee")
-  tab.click(role(:checkbox, "Test"))
+  tab.click("Edit Tess")
+  tab.click(role(:checkbox, "Alpha"))
   tab.click("Save")
-  tab.click("Edit Bo")
-  tab.click("Remove")
-  expect saved_plan(tab).rows.map(row => row.person.skills) == [[:design, :test], [:test]]
-  expect saved_paint(tab) == ["1 1 1 . . . . off", ". . . . 1 1 1 ."]
+  expect tab.texts(css("#lane-1 .headline strong")) == ["Fri Mar 19"]
 }
 
 test "a person's form shows their carried practice on just the projects that they're new to" {
@@ -91,4 +60,25 @@ test "a person's form shows their carried practice on just the projects that the
   expect saved_plan(tab).rows[0].practice == plan.rows[0].practice
   tab.click("Edit Tess")
   expect tab.count(css(".practice")) == 0
+}
+
+test "editing someone keeps their paint and time off, and removing them keeps the others'" {
+  tab = open_plan(worked_plan())
+  tab.click("Edit Dee")
+  tab.click(role(:checkbox, "Test"))
+  tab.click("Save")
+  tab.click("Edit Bo")
+  tab.click("Remove")
+  expect saved_plan(tab).rows.map(row => row.person.skills) == [[:design, :test], [:test]]
+  expect saved_paint(tab) == ["1 1 1 . . . . off", ". . . . 1 1 1 ."]
+}
+
+test "removing the only tester takes away the finish date, until it's undone" {
+  tab = open_plan(worked_plan())
+  tab.press_in(css("#grid"), "ctrl+end")
+  tab.click("Edit Tess")
+  tab.click("Remove")
+  expect tab.texts(css("#lane-1 .headline > *")) == ["No finish date", "2 days short"]
+  tab.click("Undo")
+  expect saved_paint(tab)[2] == ". . . . 1 1 1 ."
 }

@@ -1,10 +1,17 @@
-import test_tabs { css, open_tab, role }
+import test_tabs { css, role }
 import ../pages { cell_at, open_plan, saved_paint, saved_plan, textures, worked_plan }
 import ../rules/fixtures { date, days_of }
 import ../rules/plan { Plan }
 import ../rules/work { Work }
 
 with test_tabs
+
+fn launched_plan() -> Plan {
+  var plan = worked_plan()
+  alpha = Project { ..plan.projects[0], target: date("2027-02-26") }
+  plan.put_project(alpha.needing(days_of(0, 0, 0), date("2027-02-24")))
+  plan
+}
 
 test "a new project becomes the brush, and finishes once it's painted" {
   tab = open_plan(worked_plan())
@@ -44,37 +51,6 @@ test "days that aren't a valid amount aren't saved as none" {
   }
 }
 
-test "removing the brush's project clears its paint, and picks another brush" {
-  tab = open_plan(worked_plan())
-  tab.click("Paint Beta")
-  tab.click("Edit Beta")
-  tab.click("Remove")
-  tab.click(cell_at(1, 7))
-  expect saved_paint(tab)[1] == ". 1 1 1 1 . . 1"
-}
-
-test "editing a project keeps all the paint, and removing it keeps the rest" {
-  tab = open_plan(worked_plan())
-  tab.click("Edit Alpha")
-  tab.type("Build days", "7")
-  tab.click("Save")
-  expect saved_plan(tab).projects.map(it => it.need) == [days_of(5, 7, 2), days_of(0, 10, 3)]
-  expect saved_plan(tab).rows == worked_plan().rows
-  tab.click("Edit Alpha")
-  tab.click("Remove")
-  expect saved_paint(tab) == [". . . . . . . off", ". . 2 2 . . . .", ". . . . . . . ."]
-}
-
-test "a half-filled form outlasts a cell that's painted in another tab" {
-  tab = open_plan(worked_plan())
-  tab.click("Add project")
-  tab.type("Name", "Round-ups")
-  other = open_tab("/")
-  other.press_in(css("#grid"), "t")
-  other.press("space")
-  expect tab.count(css("form")) == 1 and tab.value("Name") == "Round-ups"
-}
-
 test "days of work are shown rounded up, and keep their minutes unless they're changed" {
   var plan = worked_plan()
   plan.put_project(Project {
@@ -91,13 +67,6 @@ test "days of work are shown rounded up, and keep their minutes unless they're c
   tab.type("Test days", "0.2")
   tab.click("Save")
   expect saved_plan(tab).projects[0].need == Work { design: 1, build: 3036, test: 96 }
-}
-
-fn launched_plan() -> Plan {
-  var plan = worked_plan()
-  alpha = Project { ..plan.projects[0], target: date("2027-02-26") }
-  plan.put_project(alpha.needing(days_of(0, 0, 0), date("2027-02-24")))
-  plan
 }
 
 test "a launched project has its date and margin, but no holdup, stage or flag" {
@@ -124,4 +93,25 @@ test "a launched project can be saved with no days, until some days reopen it" {
   tab.type("Design days", "0")
   tab.click("Save")
   expect tab.texts(css("form [role=alert]")) == ["Enter some days for at least one stage."]
+}
+
+test "editing a project keeps all the paint, and removing it keeps the rest" {
+  tab = open_plan(worked_plan())
+  tab.click("Edit Alpha")
+  tab.type("Build days", "7")
+  tab.click("Save")
+  expect saved_plan(tab).projects.map(it => it.need) == [days_of(5, 7, 2), days_of(0, 10, 3)]
+  expect saved_plan(tab).rows == worked_plan().rows
+  tab.click("Edit Alpha")
+  tab.click("Remove")
+  expect saved_paint(tab) == [". . . . . . . off", ". . 2 2 . . . .", ". . . . . . . ."]
+}
+
+test "removing the brush's project clears its paint, and picks another brush" {
+  tab = open_plan(worked_plan())
+  tab.click("Paint Beta")
+  tab.click("Edit Beta")
+  tab.click("Remove")
+  tab.click(cell_at(1, 7))
+  expect saved_paint(tab)[1] == ". 1 1 1 1 . . 1"
 }
