@@ -1,4 +1,4 @@
-import test_tabs { css, open_blank_tab, open_tab }
+import test_tabs { css, open_blank_tab, open_tab, wait }
 import ./pages { older_plan, open_file }
 
 with test_tabs
@@ -7,6 +7,16 @@ test "the first visit shows a launch that's early, one that's late and one that'
   tab = open_tab("/")
   expect tab.texts(css(".lane .badge"))
     == ["2 days early", "7 days late", "2 days early", "11.3 days short"]
+}
+
+test "a first visit after a Monday starts the sample on the next, with no line or notice" {
+  tab = open_blank_tab()
+  wait(24h * each(1, 6))  // It's now Tuesday, March 2, or Sunday, March 7.
+  tab.visit("/")
+  expect tab.texts(css(".axis span"))[0] == "Mar 8"
+  expect tab.texts(css(".headline strong, .badge.danger"))
+    == ["Wed Apr 14", "Fri Apr 30", "Wed May 19", "No finish date", "11.3 days short"]
+  expect tab.count(css(".today, .today-key, .alert")) == 0
 }
 
 test "on a phone the weeks scroll, while the page and the finish dates stay put" {

@@ -1,6 +1,8 @@
 import test_tabs { css }
 import ./pages { cell_at, open_plan, saved_paint, worked_plan }
 import ./rules/assumptions
+import ./rules/fixtures { hire, plan_needing }
+import ./rules/plan { Days }
 
 with test_tabs
 
@@ -11,6 +13,21 @@ test "a plan can be painted from the keyboard alone" {
   expect saved_paint(tab)[0] == "2 12 . off . . . off"
   for key in ["ctrl+z", "ctrl+z", "ctrl+shift+z"] { tab.press(key) }
   expect saved_paint(tab)[0] == "2 12 . . . . . off"
+}
+
+test "of eleven projects, the digits pick just the first nine, and the ledger lists them all" {
+  var plan = plan_needing(List.filled(11, (Days.units(0), Days.units(100), Days.units(0))))
+  hire(edit plan, "Bo", [:build], "")
+  tab = open_plan(plan)
+  for key in ["9", "0"] {
+    tab.press_in(css("#grid"), key)
+    expect tab.texts(css(".brush[aria-pressed=true] .project-name")) == ["Iota"]
+  }
+
+  expect tab.is_disabled("Undo")
+  expect tab.texts(css(".ledger .title")) == plan.projects.map(it => it.name)
+  expect tab.is_visible("1–11 of 11")
+  expect tab.texts(css(":is(.person, .total) .trail")) == ["Nothing painted", "Nothing painted"]
 }
 
 test "Undo during a drag takes back just the drag" {

@@ -61,6 +61,42 @@ test "Shift or the switch splits a cell, and the right button and Inspect leave 
   expect saved_paint(tab)[0] == "12 12 1 . . . . off"
 }
 
+test "a cell is split three ways, and the page says why it takes no fourth project" {
+  var plan = plan_needing([(0, 10, 0), (0, 10, 0), (0, 10, 0), (0, 10, 0)])
+  hire(edit plan, "Bo", [:build], "", knows: [1, 2, 3, 4])
+  tab = open_plan(plan)
+  tab.click("Split cells")
+  for name in ["Alpha", "Beta", "Gamma"] {
+    tab.click("Paint {name}")
+    tab.click(cell_at(0, 0))
+  }
+
+  third = "Build: 4 h productive, 2.7 h switching"
+  expect tab.texts(css(".inspector .share p span")) == [third, third, third]
+  shortfalls: List<Text> = ["9.5 days short", "9.5 days short", "9.5 days short", "10 days short"]
+  refusal = "A half week can be split among 3 projects at most."
+  expect tab.texts(css(".lane .badge")) == shortfalls and not tab.is_visible(refusal)
+  tab.click("Paint Delta")
+  tab.click(cell_at(0, 0))
+  expect saved_paint(tab) == ["123 . . . . . . ."]
+  expect tab.texts(css(".lane .badge")) == shortfalls and tab.is_visible(refusal)
+}
+
+test "Shift doesn't split a cell with Space, or once a drag has begun" {
+  var plan = plan_needing([(0, 10, 0), (0, 10, 0)])
+  hire(edit plan, "Bo", [:build], "1 1 1 1")
+  tab = open_plan(plan)
+  tab.click("Paint Beta")
+  tab.press_in(css("#grid"), "shift+space")
+  expect saved_paint(tab) == ["2 1 1 1 . . . ."]
+  tab.hover(cell_at(0, 1))
+  tab.pointer_down()
+  tab.key_down("shift")
+  tab.hover(cell_at(0, 2))
+  tab.pointer_up()
+  expect saved_paint(tab) == ["2 2 2 1 . . . ."]
+}
+
 test "time off has to be erased before it's painted, and the page says so" {
   tab = open_plan(worked_plan())
   tab.click(cell_at(0, 7))

@@ -12,14 +12,17 @@ pub fn days_of(design: Days, build: Days, testing: Days) -> Work {
   Work { design: design.units * 48, build: build.units * 48, test: testing.units * 48 }
 }
 
-// It starts on Monday, March 1, 2027. The projects are Alpha, Beta and Gamma, whose ids are 1 to 3,
-// and each needs these days of design, building and testing.
+const project_names = [
+  "Alpha", "Beta", "Gamma", "Delta", "Epsilon", "Zeta", "Eta", "Theta", "Iota", "Kappa", "Lambda",
+]
+
+// It starts on Monday, March 1, 2027. The projects are Alpha, Beta and so on, with ids from 1, and
+// each needs these days of design, building and testing.
 pub fn plan_needing(needs: [(Days, Days, Days)], weeks: Weeks = 4) -> Plan {
-  names = ["Alpha", "Beta", "Gamma"]
   var plan = Plan(date("2027-03-01"), weeks)
   for at, (design, build, testing) in needs {
     (color, need) = (plan.least_used_color(), days_of(design, build, testing))
-    plan.put_project(Project { id: at + 1, name: names[at], color, need })
+    plan.put_project(Project { id: at + 1, name: project_names[at], color, need })
   }
 
   plan

@@ -1,9 +1,17 @@
 import test_tabs { css }
 import ../pages { landscape, open_plan, print_on, upright, worked_plan }
-import ../rules/fixtures { date, plan_needing }
-import ../rules/plan { Project }
+import ../rules/fixtures { date, hire, plan_needing }
+import ../rules/plan { Plan, Project, Weeks }
 
 with test_tabs
+
+// Alpha finishes on Wednesday, March 3.
+fn plan_due(target: Str, weeks: Weeks = 4) -> Plan {
+  var plan = plan_needing([(0, 2.5, 0)], weeks: weeks)
+  hire(edit plan, "Bo", [:build], "1")
+  plan.put_project(Project { ..copy plan.projects[0], target: date(target) })
+  plan
+}
 
 test "a burndown falls only where work is done" {
   tab = open_plan(worked_plan())
@@ -25,6 +33,39 @@ test "stages, the launch and the target line up with the grid's cells" {
     == [0, 2, 5, 7, 7, 6]
   expect tab.texts(css("#lane-1 .stage")) == ["Design", "Build", "Test"]
   expect tab.texts(css(".stage.holdup")) == ["Build", "Build"]
+}
+
+test "a target is drawn just if it's in the grid's weeks, and has a margin either way" {
+  (target, margin, label) = each(
+    ("2027-02-28", "3 days late", ""),
+    ("2027-03-01", "2 days late", "Target Mar 1"),
+    ("2027-03-28", "25 days early", "Target Mar 28"),
+    ("2027-03-29", "26 days early", ""),
+  )
+  tab = open_plan(plan_due(target))
+  expect tab.texts(css(".headline > *")) == ["Wed Mar 3", margin]
+  expect tab.texts(css(".target")) == if label.is_empty() { [] } else { [label] }
+}
+
+test "a target on the plan's last Sunday is at the chart's right edge" {
+  tab = open_plan(plan_due("2027-03-28"))
+  chart = tab.bounding_box(css(".chart"))
+  expect (tab.bounding_box(css(".target")).x - (chart.x + chart.width)).abs() < 2.0
+}
+
+test "a target's label is on its right for two weeks on the screen, and half the plan in print" {
+  (target, sides) = each(
+    ("2027-03-11", [true, true]),
+    ("2027-03-12", [false, true]),
+    ("2027-04-08", [false, true]),
+    ("2027-04-09", [false, false]),
+  )
+  tab = open_plan(plan_due(target, weeks: 12))
+  for at, is_on_right in sides {
+    if at == 1 { print_on(tab, landscape) }
+    (line, label) = (tab.bounding_box(css(".target")), tab.bounding_box(css(".target span")))
+    expect (label.x > line.x) == is_on_right
+  }
 }
 
 test "a printed target's date lies within its chart, wherever the target is" {

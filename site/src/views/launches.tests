@@ -83,6 +83,12 @@ test "wherever work that's left is shown, it's the least number of tenths that w
   }
 }
 
+test "a lane shows more days than one stage can have, if its stages add up to that" {
+  tab = open_plan(plan_needing([(9999, 9999, 9999)]))
+  expect tab.texts(css(".lane :is(.name small, .badge)"))
+    == ["29997 days of work", "29997 days short"]
+}
+
 test "a holdup names its own skill and saving, or says that more help would save nothing" {
   (design_days, paint, skill, why) = each(
     (Days.units(25), "1 1", "design", "It's the longest stage"),

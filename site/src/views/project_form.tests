@@ -1,5 +1,5 @@
-import test_tabs { css, role }
-import ../pages { cell_at, open_plan, saved_paint, saved_plan, textures, worked_plan }
+import test_tabs { css, open_tab, role }
+import ../pages { cell_at, open_plan, saved_paint, saved_plan, textures, verdict, worked_plan }
 import ../rules/fixtures { date, days_of }
 import ../rules/plan { Plan }
 import ../rules/work { Work }
@@ -114,4 +114,22 @@ test "removing the brush's project clears its paint, and picks another brush" {
   tab.click("Remove")
   tab.click(cell_at(1, 7))
   expect saved_paint(tab)[1] == ". 1 1 1 1 . . 1"
+}
+
+test "a project with a blank name can still be removed, and removals say what Undo brings back" {
+  tab = open_tab("/")
+  tab.click("Edit Card Freeze")
+  tab.type("Name", " ")
+  tab.click("Save")
+  expect tab.texts(css("form [role=alert]")) == ["Give the project a name."]
+  tab.click("Remove")
+  expect tab.is_visible("Card Freeze and its paint were removed. Undo brings them back.")
+  expect tab.is_visible("73 cells") and verdict(tab, 3)[0] == "Fri May 7"
+  tab.click("Edit Callum Reid")
+  tab.click("Remove")
+  expect tab.is_visible("Callum Reid was removed. Undo brings them back.")
+  expect tab.texts(css(".lane :is(.name strong, .badge)")) == [
+    "Savings Pots", "7.5 days short", "Instant Payments", "12.5 days short", "Joint Accounts",
+    "11.3 days short",
+  ]
 }

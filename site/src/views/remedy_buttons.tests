@@ -1,13 +1,15 @@
 import test_tabs { css, role }
 import ../pages {
   cell_at, nearly_designed_plan, open_plan, saved_paint, saved_plan, slow_design_plan, textures,
-  worked_plan,
+  verdict, worked_plan,
 }
 import ../rules/fixtures { Sketch, date, hire, plan_needing }
 import ../rules/sample { sample_plan }
 import ./carry_helpers { finishes, save_carry }
 
 with test_tabs
+
+const free_button = ".ledger header button"
 
 test "filling a gap gives the project a date, when there's room" {
   var plan = worked_plan()
@@ -17,6 +19,20 @@ test "filling a gap gives the project a date, when there's room" {
   expect saved_paint(tab)[1..] == ["2 1 12 12 1 2 2 2 . . . .", ". . . . 1 1 1 . 2 2 2 ."]
   expect tab.is_visible("Painted 7 free cells. Beta now finishes on Wed Apr 7.")
   expect tab.texts(css("#lane-2 .headline")) == ["Wed Apr 7"]
+}
+
+test "Fill the gap leaves a cell that it painted, even if that turns out not to be needed" {
+  var plan = plan_needing([(0, 2.5, 0)])
+  hire(edit plan, "Nia", [:build], "", knows: [])
+  hire(edit plan, "Bo", [:build], "off")
+  tab = open_plan(plan)
+  tab.click("Fill the gap in Alpha")
+  expect saved_paint(tab) == ["1 . . . . . . .", "off 1 . . . . . ."]
+  expect tab.is_visible("Painted 2 free cells. Alpha now finishes on Fri Mar 5.")
+  expect tab.count(css(free_button)) == 0
+  tab.click("Erase")
+  tab.click(cell_at(0, 0))
+  expect saved_paint(tab)[0] == ". . . . . . . ." and verdict(tab, 1)[0] == "Fri Mar 5"
 }
 
 test "Fill the gap takes the builder with carried practice, unless the other knows the project" {
@@ -76,8 +92,6 @@ test "freeing wasted cells leaves the partly useful ones, and the dates" {
   expect saved_paint(tab) == ["1 1 . . . . . off", ". . 12 12 1 . . .", ". . . . . 1 1 ."]
   expect tab.texts(css(".headline > *")) == ["Wed Mar 24", "No finish date", "11 days short"]
 }
-
-const free_button = ".ledger header button"
 
 test "freeing isn't offered when all the wasted cells wait on a project with no finish date" {
   tab = open_plan(slow_design_plan(15))
