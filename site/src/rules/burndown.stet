@@ -5,7 +5,7 @@ import ./cell { Cell, ProjectId }
 import ./definition {
   Job, discounted, effort_at, finish_of, left_at, painted, practice_at, team_effort, undivided,
 }
-import ./plan { Person, Project, Row, max_practice }
+import ./plan { Person, Plan, Project, Row, max_practice }
 import ./step {
   Offer, Step, burns_only_ready_work, has_ready_skill, is_fair, is_ready, ready_effort, ready_work,
   spends, take_step,
@@ -18,8 +18,12 @@ part proofs/burndown
 // `practice` is how long each row's person has worked on the project.
 pub data Burndown { need: Work, steps: List<Step>, shortfall: Work, practice: List<Minutes> }
 
-// It covers the first `halves` half weeks of the rows.
-pub fn burn_down(
+pub fn burn_down(plan: Plan, project: Project) -> Burndown {
+  burn_down_rows(project, plan.rows, plan.halves(), plan.assumptions)
+}
+
+// This is for a part of the grid, or another team. It covers the rows' first `halves` half weeks.
+pub fn burn_down_rows(
   project: Project,
   rows: [Row],
   halves: Size,

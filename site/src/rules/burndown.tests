@@ -1,9 +1,6 @@
 import ./fixtures { hire, plan_needing, with_practice }
-import ./plan { Plan }
 
-fn alpha(plan: Plan) -> Burndown {
-  burn_down(plan.projects[0], plan.rows, plan.halves(), plan.assumptions)
-}
+fn alpha(plan: Plan) -> Burndown { burn_down(plan, plan.projects[0]) }
 
 fn done_each_half(burndown: Burndown) -> List<Int> {
   burndown.steps.map(step => step.before.total() - step.after.total())

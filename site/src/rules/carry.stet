@@ -1,6 +1,6 @@
 // Moving a plan on to a later week, with the work that's left and the practice that's been gained.
 import time
-import ./burndown { Burndown, burn_down, follows }
+import ./burndown { Burndown, burn_down, burn_down_rows, follows }
 import ./calendar
 import ./cell { ProjectId }
 import ./definition {
@@ -29,7 +29,7 @@ pub fn carried_to(plan: Plan, date: PlanDate) -> Plan {
   for at, project in plan.projects {
     invariant carried.start == date.monday() and is_carried_up_to(at, plan, carried, gone)
 
-    past = burn_down(project, plan.rows, min(weeks * 2, plan.halves()), plan.assumptions)
+    past = burn_down_rows(project, plan.rows, min(weeks * 2, plan.halves()), plan.assumptions)
     carried.put_project(carried_project(plan, project, past))
     carried.set_practice(project.id, past.practice)
   }
@@ -110,7 +110,7 @@ fn carried_project(plan: Plan, project: Project, past: Burndown) -> Project {
   proved require follows(past, job) and 0 < past.steps.size <= plan.weeks * 2
   claim is_brought_forward(plan, project, result, past.steps.size)
 
-  whole = burn_down(project, plan.rows, plan.halves(), plan.assumptions)
+  whole = burn_down(plan, project)
   remembered = Remembered { finish: ending_of(project, whole, plan.start).date() }
 
   match past.finish() {

@@ -95,7 +95,7 @@ spec fn is_from_burndown(share: Share, outlooks: [Outlook], row: Int, half: Int)
 fn outlook_for(plan: Plan, project: Project) -> Outlook {
   claim result.project == project and is_sound(result, plan)
 
-  burndown = burn_down(project, plan.rows, plan.halves(), plan.assumptions)
+  burndown = burn_down(plan, project)
   Outlook {
     project,
     burndown,

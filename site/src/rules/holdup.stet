@@ -1,5 +1,5 @@
 // Which skill is holding up a launch.
-import ./burndown { Burndown, Span, burn_down, follows, is_span, opens }
+import ./burndown { Burndown, Span, burn_down, burn_down_rows, follows, is_span, opens }
 import ./cell { Cell, ProjectId }
 import ./definition {
   Job, effort_at, finish_of, help, job_of, keep_step, left_at, practice_at, work_never_grows,
@@ -102,7 +102,7 @@ fn find_stoppage(plan: Plan, project: Project, burndown: Burndown, stop: Skill) 
   proof work_never_grows(job, 0, plan.weeks * 2)
   earlier = project.before(stop) else panic("a project's first stage opens at once")
   proof earlier_work_finishes(job, job_of(plan, earlier), stop, plan.weeks * 2)
-  lead_up = burn_down(earlier, plan.rows, plan.halves(), plan.assumptions)
+  lead_up = burn_down(plan, earlier)
   skill = find_bottleneck(plan, earlier, lead_up).skill
   proof unopened_stage_is_untouched(job, skill, plan.weeks * 2)
   Holdup { skill, reason: :crowds_out(stop) }
@@ -256,7 +256,7 @@ fn burn_down_with_help(plan: Plan, project: Project, skill: Skill) -> Burndown {
   spec trial = Job { project, rows, costs: plan.assumptions }
   spec halves = plan.weeks * 2
   proof trial_keeps_step(trial, helped, rows[rows.size - 1], halves, halves)
-  burn_down(project, rows, plan.halves(), plan.assumptions)
+  burn_down_rows(project, rows, plan.halves(), plan.assumptions)
 }
 
 fn is_on(project: ProjectId, row: Row) -> Bool { row.cells.any(cell => cell.projects.has(project)) }

@@ -4,7 +4,7 @@ import ./plan { Days }
 
 fn holdup_of(plan: Plan) -> Holdup {
   project = plan.projects[0]
-  find_holdup(plan, project, burn_down(project, plan.rows, plan.halves(), plan.assumptions))
+  find_holdup(plan, project, burn_down(plan, project))
 }
 
 test "a project that falls short is held up where it stalls, not where most work is left" {
@@ -47,13 +47,13 @@ test "help that would leave more undone isn't mistaken for the best" {
 
 fn after_hiring(take plan: Plan, skill: Skill) -> Burndown {
   hire(edit plan, "Extra", [skill], List.filled(plan.halves(), "1").join(" "))
-  burn_down(plan.projects[0], plan.rows, plan.halves(), plan.assumptions)
+  burn_down(plan, plan.projects[0])
 }
 
 test "a hire in the blamed skill does as promised, and no other does more" (sketch: Sketch) {
   var plan = sketch.plan()
   plan.set_calendar(copy plan.start, each(1, 2, 4))
-  shortfall = burn_down(plan.projects[0], plan.rows, plan.halves(), plan.assumptions).shortfall
+  shortfall = burn_down(plan, plan.projects[0]).shortfall
   if shortfall.total() == 0 { return }
   holdup = holdup_of(plan)
   hired = after_hiring(plan, holdup.skill)

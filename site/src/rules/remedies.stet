@@ -99,7 +99,7 @@ fn next_opening(plan: Plan, project: Project) -> (Size, Size)? {
     some((row, half)) => is_first_opening(plan, project, row, half)
   }
 
-  burndown = burn_down(project, plan.rows, plan.halves(), plan.assumptions)
+  burndown = burn_down(plan, project)
   stage = try burndown.shortfall.open_stage()
   span = try burndown.spans().first_where(it => it.stage == stage)
   for half in span.first..span.end {

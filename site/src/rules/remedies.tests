@@ -38,7 +38,7 @@ test "no amount of practice comes before knowing the project" {
 // Fill the gap, written plainly, as it was before it counted carried practice.
 fn filled_without_practice(take plan: Plan, project: Project) -> Plan {
   loop {
-    burndown = burn_down(project, plan.rows, plan.halves(), plan.assumptions)
+    burndown = burn_down(plan, project)
     stage = burndown.shortfall.open_stage() else return plan
     var openings = List<(Size, Size)>()
     for half, step in burndown.steps {
@@ -138,9 +138,7 @@ test "filling stops as soon as the project finishes" (sketch: Sketch) {
       if cell == before.rows[at].cells[half] { continue }
       var fewer = copy after
       fewer.dab(at, half, :erase)
-      if burn_down(fewer.projects[0], fewer.rows, 8, fewer.assumptions).finish() is none {
-        needed += 1
-      }
+      if burn_down(fewer, fewer.projects[0]).finish() is none { needed += 1 }
     }
   }
 

@@ -167,7 +167,7 @@ view OldLaunches(carried: Plan, edit ticked: List<ProjectId>) {
 }
 
 view Preview(plan: Plan, project: Project) {
-  burndown = burn_down(project, plan.rows, plan.halves(), plan.assumptions)
+  burndown = burn_down(plan, project)
 
   <div class="preview" role="status" aria-label="Finish of {project.name}">
     <Headline ending={ending_of(project, burndown, plan.start)} target={project.target}/>

@@ -31,7 +31,7 @@ fn fill(project: Project) {
 }
 
 fn outcome(plan: Plan, project: Project) -> Text {
-  burndown = burn_down(project, plan.rows, plan.halves(), plan.assumptions)
+  burndown = burn_down(plan, project)
   if burndown.shortfall.open_stage() is some(stage) {
     return "{project.name} is still short, as {obstacle(plan.start, burndown, stage)}."
   }
