@@ -3,7 +3,8 @@ import time { Date }
 import ./definition { end_of_half }
 import ./plan { PlanDate }
 
-fn day_of(start: PlanDate, days: Int) -> Date {
+// This and `last_day` are inline, so that the prover sees that the forecast's dates can't panic.
+inline fn day_of(start: PlanDate, days: Int) -> Date {
   claim result.day_number() == start.monday().day_number() + days
 
   start.monday().plus_days(days) else panic("a plan ends long before the year 9999")
@@ -13,7 +14,7 @@ pub fn week_start(start: PlanDate, week: Size) -> Date { day_of(start, week * 7)
 
 pub fn first_day(start: PlanDate, half: Size) -> Date { day_of(start, half / 2 * 7 + half % 2 * 2) }
 
-pub fn last_day(start: PlanDate, half: Size) -> Date {
+pub inline fn last_day(start: PlanDate, half: Size) -> Date {
   claim result.day_number() == end_of_half(start, half)
 
   day_of(start, half / 2 * 7 + half % 2 * 2 + 2)

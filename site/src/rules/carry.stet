@@ -1,6 +1,6 @@
 // Moving a plan on to a later week, with the work that's left and the practice that's been gained.
 import time
-import ./burndown { Burndown, burn_down, burn_down_rows, follows }
+import ./burndown { Burndown, burn_down_rows, follows }
 import ./calendar
 import ./cell { ProjectId }
 import ./definition {
@@ -104,21 +104,17 @@ pub spec fn has_same_minutes(was: Forecast, now: Forecast, gone: Int, row: Int, 
     and every at in 0..before.size { after[at].account == before[at].account }
 }
 
-// `past` covers the weeks that leave.
+// `past` covers the weeks that leave. If they leave nothing undone, its finish becomes its launch.
 fn carried_project(plan: Plan, project: Project, past: Burndown) -> Project {
   spec job = job_of(plan, project)
   proved require follows(past, job) and 0 < past.steps.size <= plan.weeks * 2
   claim is_brought_forward(plan, project, result, past.steps.size)
 
-  whole = burn_down(plan, project)
-  remembered = Remembered { finish: ending_of(project, whole, plan.start).date() }
-
-  match past.finish() {
-    some(half) => {
-      proof work_never_grows(job, half + 1, past.steps.size)
-      Project { ..project, remembered }.needing(past.shortfall, calendar.last_day(plan.start, half))
-    }
-    none => Project { ..project, remembered, need: past.shortfall }
+  finish = ending_of(plan, project).date()
+  remembering = Project { ..project, remembered: Remembered { finish } }
+  match finish {
+    some(date) => remembering.needing(past.shortfall, date)
+    none => Project { ..remembering, need: past.shortfall }
   }
 }
 

@@ -8,14 +8,13 @@ fn later(plan: Plan, days: Int) -> PlanDate {
   plan.start.monday().plus_days(days) else panic("that's a date")
 }
 
-fn endings(plan: Plan) -> List<Ending> {
-  predict(plan).outlooks.map(it => ending_of(it.project, it.burndown, plan.start))
-}
+fn endings(plan: Plan) -> List<Ending> { predict(plan).outlooks.map(it => it.ending) }
 
 // `gone` half weeks have left the grid since `before`.
 fn expect_same_forecast(before: Plan, after: Plan, gone: Int) {
   expect endings(after) == endings(before).map(ending => match ending {
-    :finishes(day) if day < after.start => Ending.launched(day)
+    :finishes(_, day) if day < after.start => Ending.launched(day)
+    :finishes(half, day) => Ending.finishes(half - gone, day)
     else => ending
   })
 

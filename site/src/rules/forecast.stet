@@ -4,20 +4,15 @@ import ./burndown {
   Burndown, account_follows, accounts_for, burn_down, follows, is_finish, is_unbroken, opens,
 }
 import ./cell { Cell, ProjectId }
-import ./definition { finish_of, job_of, left_at }
+import ./definition { job_of, left_at }
+import ./ending { Ending, ending_from, is_ending_of }
 import ./holdup { Holdup, find_holdup, holds_up }
 import ./plan { Plan, Project }
 import ./step { is_fair, is_too_early }
 import ./work { Work, amount, minutes_a_cell }
 
-// `finish` is the first half week that leaves nothing undone. For a project that has launched,
-// that's the first of all, and there's no holdup.
-pub data Outlook { project: Project, burndown: Burndown, finish: Size?, holdup: Holdup? }
-
-// The half week in which the project's last work is done.
-pub fn Outlook.finish_in_grid(self) -> Size? {
-  if @project.launched is none { @finish } else { none }
-}
+// Only a project that has launched has no holdup.
+pub data Outlook { project: Project, burndown: Burndown, ending: Ending, holdup: Holdup? }
 
 // One project's part of a cell. `left` is that project's work as the half week began.
 pub data Share { project: Project, left: Work, account: Account }
@@ -50,7 +45,7 @@ spec fn are_sound(outlooks: [Outlook], plan: Plan) -> Bool {
 }
 
 // Work is burned down only by people who have the skill for a stage that's ready, and by just as
-// much as the definition says. The finish and the holdup follow from that work.
+// much as the definition says. The ending and the holdup follow from that work.
 spec fn is_sound(outlook: Outlook, plan: Plan) -> Bool {
   opaque
 
@@ -60,8 +55,8 @@ spec fn is_sound(outlook: Outlook, plan: Plan) -> Bool {
     and is_unbroken(burndown)
     and accounts_for(burndown, outlook.project.id, plan.rows)
     and follows(burndown, job)
-    and is_finish(outlook.finish, burndown)
-    and outlook.finish == finish_of(job, plan.weeks * 2)
+    and is_ending_of(outlook.ending, plan, outlook.project)
+    and (outlook.ending is :launched(_) or is_finish(outlook.ending.half(), burndown))
     and (outlook.holdup is none) == (outlook.project.launched is not none)
     and if outlook.holdup is some(holdup) {
       holds_up(holdup, job, plan.weeks * 2) and opens(holdup.skill, burndown.steps)
@@ -99,7 +94,7 @@ fn outlook_for(plan: Plan, project: Project) -> Outlook {
   Outlook {
     project,
     burndown,
-    finish: burndown.finish(),
+    ending: ending_from(plan, project, burndown),
     holdup: if project.launched is none { find_holdup(plan, project, burndown) } else { none },
   }
 }
@@ -186,7 +181,7 @@ pub proof fn share_is_fair(
   }
 }
 
-// Someone who's painted too early has a share that waits, and its project has the defined finish.
+// Someone who's painted too early has a share that waits, and its project has the defined ending.
 pub proof fn early_share_waits(
   forecast: Forecast,
   plan: Plan,
@@ -206,7 +201,7 @@ pub proof fn early_share_waits(
     and share.project.id == project.id
     and share.account.waiting > 0
   claim any outlook in forecast.outlooks {
-    outlook.project.id == project.id and outlook.finish == finish_of(job, plan.weeks * 2)
+    outlook.project.id == project.id and is_ending_of(outlook.ending, plan, project)
   }
 
   prove every outlook in forecast.outlooks {

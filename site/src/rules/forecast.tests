@@ -113,7 +113,7 @@ fn compare_with_model(plan: Plan) {
   expect forecast.outlooks.map(it => it.project) == plan.projects
   for outlook in forecast.outlooks {
     run = model(plan, outlook.project)
-    expect outlook.finish_in_grid() == run.finish
+    expect outlook.ending.half() == run.finish
     expect Skill.all.map(stage => outlook.burndown.shortfall.at(stage)) == run.left
     expect outlook.holdup == model_holdup(plan, outlook.project)
     for half, accounts in run.spent {
@@ -168,7 +168,7 @@ test "the order of the people changes no date, holdup or total" (sketch: Sketch)
   forward = predict(sketch.plan()).outlooks
   backward = predict(Sketch { ..sketch, people: sketch.people.reversed() }.plan()).outlooks
   for at, outlook in forward {
-    expect outlook.finish == backward[at].finish and outlook.holdup == backward[at].holdup
+    expect outlook.ending == backward[at].ending and outlook.holdup == backward[at].holdup
     expect outlook.burndown.account() == backward[at].burndown.account()
   }
 }

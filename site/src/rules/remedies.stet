@@ -218,7 +218,7 @@ spec fn is_freeable(forecast: Forecast, row: Int, half: Int) -> Bool {
   shares = forecast.cells.get(row)?.get(half) else return false
   does_no_good(forecast, row, half) and every share in shares {
     share.account.waiting == 0 or every outlook in forecast.outlooks {
-      outlook.project.id != share.project.id or outlook.finish is not none
+      outlook.project.id != share.project.id or outlook.ending is not :falls_short(_)
     }
   }
 }
@@ -271,7 +271,9 @@ fn should_free(shares: [Share], forecast: Forecast) -> Bool {
 fn waits_on_gap(shares: [Share], forecast: Forecast) -> Bool {
   shares.any(share => {
     share.account.waiting > 0
-      and forecast.outlooks.any(it => it.project.id == share.project.id and it.finish is none)
+      and forecast.outlooks.any(
+        it => it.project.id == share.project.id and it.ending is :falls_short(_)
+      )
   })
 }
 

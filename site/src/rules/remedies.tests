@@ -99,7 +99,7 @@ test "freeing takes no waiting time from a project with no finish date" (sketch:
   was = predict(plan).outlooks
   free_wasted_cells(edit plan)
   for at, outlook in predict(plan).outlooks {
-    if outlook.finish is not none { continue }
+    if outlook.ending is not :falls_short(_) { continue }
     expect outlook.burndown.account().waiting == was[at].burndown.account().waiting
   }
 }

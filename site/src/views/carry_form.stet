@@ -2,7 +2,6 @@
 import fields
 import extra/data_table { column }
 import ../document
-import ../rules/burndown { burn_down }
 import ../rules/calendar
 import ../rules/carry { carried_to, correct }
 import ../rules/cell { ProjectId }
@@ -167,9 +166,7 @@ view OldLaunches(carried: Plan, edit ticked: List<ProjectId>) {
 }
 
 view Preview(plan: Plan, project: Project) {
-  burndown = burn_down(plan, project)
-
   <div class="preview" role="status" aria-label="Finish of {project.name}">
-    <Headline ending={ending_of(project, burndown, plan.start)} target={project.target}/>
+    <Headline ending={ending_of(plan, project)} target={project.target}/>
   </div>
 }

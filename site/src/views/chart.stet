@@ -41,10 +41,10 @@ pub view Chart(outlook: Outlook) {
       </div>
     }
     if outlook.project.target is some(target) { <Target date={target}/> }
-    if earlier_finish(outlook) is some(was) and outlook.finish_in_grid() != was {
+    if earlier_finish(outlook) is some(was) and outlook.ending.half() != was {
       <span class="flag former" style.--from={was + 1}></span>
     }
-    if outlook.finish_in_grid() is some(finish) {
+    if outlook.ending.half() is some(finish) {
       <span class="flag" style.--from={finish + 1}><Icon name={icons.rocket}/></span>
     }
   </div>

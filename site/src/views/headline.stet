@@ -7,7 +7,7 @@ pub view Headline(ending: Ending, target: Date?) {
   <p class="headline">
     match ending {
       :launched(date) => <strong>"Launched {words.weekday_date(date)}"</strong>
-      :finishes(date) => <strong>{words.weekday_date(date)}</strong>
+      :finishes(_, date) => <strong>{words.weekday_date(date)}</strong>
       :falls_short(left) => {
         <strong class="danger">"No finish date"</strong>
         <span class="badge danger">"{words.days_left(left.total())} short"</span>

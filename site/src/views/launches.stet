@@ -4,7 +4,6 @@ import ../dialogs
 import ../document
 import ../painter
 import ../rules/calendar
-import ../rules/ending { Ending, ending_of }
 import ../rules/forecast { Outlook }
 import ../rules/holdup { Holdup, Prospect }
 import ../rules/plan { Project, Remembered }
@@ -61,7 +60,7 @@ view Title(project: Project) {
 
 view Verdict(outlook: Outlook) {
   <div class="verdict">
-    <Headline ending={ending_for(outlook)} target={outlook.project.target}/>
+    <Headline ending={outlook.ending} target={outlook.project.target}/>
     if slipped_from(outlook) is some(remembered) {
       <Slip remembered={remembered}/>
     } else if painter.is_stroking
@@ -74,14 +73,10 @@ view Verdict(outlook: Outlook) {
   </div>
 }
 
-fn ending_for(outlook: Outlook) -> Ending {
-  ending_of(outlook.project, outlook.burndown, document.plan.start)
-}
-
 // The finish from before the latest carry, if it's not the same now.
 fn slipped_from(outlook: Outlook) -> Remembered? {
   remembered = try outlook.project.remembered
-  if remembered.finish == ending_for(outlook).date() { none } else { remembered }
+  if remembered.finish == outlook.ending.date() { none } else { remembered }
 }
 
 view Slip(remembered: Remembered) {
@@ -96,7 +91,7 @@ view Slip(remembered: Remembered) {
 
 view Blame(outlook: Outlook, holdup: Holdup) {
   <p class="holdup">
-    <span>"Held up by " <b>{holdup.skill.activity}</b></span> if outlook.finish is none {
+    <span>"Held up by " <b>{holdup.skill.activity}</b></span> if outlook.ending is :falls_short(_) {
       <FillButton project={outlook.project}/>
     }
     <Movement outlook={outlook}/>
@@ -113,7 +108,9 @@ view Blame(outlook: Outlook, holdup: Holdup) {
 view WithOneMore(holdup: Holdup) {
   prospect = holdup.prospect else return
 
-  <p class="prospect">"With one more {holdup.skill.worker}, it would {ending(prospect)}"</p>
+  <p class="prospect">
+    "With one more {holdup.skill.worker}, it would {prospect_in_words(prospect)}"
+  </p>
 }
 
 fn explanation(holdup: Holdup, shortfall: Work) -> Text {
@@ -133,7 +130,7 @@ fn explanation(holdup: Holdup, shortfall: Work) -> Text {
   }
 }
 
-fn ending(prospect: Prospect) -> Text {
+fn prospect_in_words(prospect: Prospect) -> Text {
   match prospect {
     :finishes(half) =>
       "finish on {words.weekday_date(calendar.last_day(document.plan.start, half))}"

@@ -19,10 +19,10 @@ pub fn earlier_outlook(outlook: Outlook) -> Outlook? {
   @earlier.first_where(it => it.project.id == id and it.project.name == name)
 }
 
-pub fn earlier_finish(outlook: Outlook) -> Size? { earlier_outlook(outlook)?.finish_in_grid() }
+pub fn earlier_finish(outlook: Outlook) -> Size? { earlier_outlook(outlook)?.ending.half() }
 
 pub view Movement(outlook: Outlook) {
-  (some(was), some(now)) = (earlier_finish(outlook), outlook.finish_in_grid()) else return
+  (some(was), some(now)) = (earlier_finish(outlook), outlook.ending.half()) else return
 
   if now < was {
     <span class="moved success">"{words.weeks(was - now)} sooner"</span>

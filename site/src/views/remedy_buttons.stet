@@ -4,10 +4,10 @@ import ../document
 import ../presses
 import ../rules/burndown { Burndown, burn_down }
 import ../rules/calendar
+import ../rules/ending { ending_from }
 import ../rules/forecast { Forecast }
 import ../rules/plan { Plan, PlanDate, Project }
 import ../rules/remedies
-import ../rules/work { Skill }
 import ../words
 
 pub view FillButton(project: Project) {
@@ -32,16 +32,15 @@ fn fill(project: Project) {
 
 fn outcome(plan: Plan, project: Project) -> Text {
   burndown = burn_down(plan, project)
-  if burndown.shortfall.open_stage() is some(stage) {
-    return "{project.name} is still short, as {obstacle(plan.start, burndown, stage)}."
+  match ending_from(plan, project, burndown).date() {
+    some(date) => "{project.name} now finishes on {words.weekday_date(date)}."
+    none => "{project.name} is still short, as {obstacle(plan.start, burndown)}."
   }
-
-  finish = burndown.finish() else panic("a project with no shortfall has finished")
-  "{project.name} now finishes on {words.weekday_date(calendar.last_day(plan.start, finish))}."
 }
 
 // Filling doesn't hurry earlier work, so people may well be free before the stage can start.
-fn obstacle(start: PlanDate, burndown: Burndown, stage: Skill) -> Text {
+fn obstacle(start: PlanDate, burndown: Burndown) -> Text {
+  stage = burndown.shortfall.open_stage() else panic("a project that falls short has work left")
   span = burndown.spans().first_where(it => it.stage == stage)
     else return "the plan ends before {stage.activity} can start"
   opening = words.weekday_date(calendar.first_day(start, span.first))
