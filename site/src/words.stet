@@ -4,32 +4,32 @@ import time { Date }
 import unicode
 import ./rules/calendar
 import ./rules/plan { PlanDate }
-import ./rules/work { Minutes, minutes_a_day, minutes_a_tenth }
+import ./rules/work { Minutes, minutes_a_day, tenths_to_cover }
+
+fn as_decimal(tenths: Int) -> Text {
+  if tenths % 10 == 0 { "{tenths / 10}" } else { "{tenths / 10}.{tenths % 10}" }
+}
 
 // To the nearest tenth. Only no time at all is written as 0.
 fn count_in(minutes: Minutes, unit: Minutes) -> Text {
   nearest = (minutes * 10 + unit / 2) / unit
-  tenths = if minutes > 0 { max(1, nearest) } else { 0 }
-  if tenths % 10 == 0 { "{tenths / 10}" } else { "{tenths / 10}.{tenths % 10}" }
+  as_decimal(if minutes > 0 { max(1, nearest) } else { 0 })
 }
 
 pub fn hours(minutes: Minutes) -> Text { "{count_in(minutes, 60)} h" }
 
 pub fn day_count(minutes: Minutes) -> Text { count_in(minutes, minutes_a_day) }
 
-pub fn days(minutes: Minutes) -> Text {
-  count = day_count(minutes)
+pub fn days(minutes: Minutes) -> Text { with_days(day_count(minutes)) }
+
+// These two are for work that's left, which is rounded up.
+pub fn day_count_left(left: Minutes) -> Text { as_decimal(tenths_to_cover(left)) }
+
+pub fn days_left(left: Minutes) -> Text { with_days(day_count_left(left)) }
+
+fn with_days(count: Str) -> Text {
   if count == "1" { "1 day" } else { "{count} days" }
 }
-
-// Work that's left is rounded up to a tenth of a day, so that the figure shown would cover it.
-pub fn rounded_up(left: Minutes) -> Minutes {
-  claim left <= result < left + 48 and result % 48 == 0
-
-  left.ceil_div(minutes_a_tenth) * minutes_a_tenth
-}
-
-pub fn days_left(left: Minutes) -> Text { days(rounded_up(left)) }
 
 pub fn short_date(date: Date) -> Text { locale.date(date, style: :month_and_day) }
 
@@ -59,6 +59,9 @@ fn first_letters(word: Str, count: Size) -> Text {
 
 expect [0, 1, 480, 1200, 1223, 1224].map(it => days(it))
   == ["0 days", "0.1 days", "1 day", "2.5 days", "2.5 days", "2.6 days"]
+
+expect [0, 1, 433, 480, 481].map(it => days_left(it))
+  == ["0 days", "0.1 days", "1 day", "1 day", "1.1 days"]
 
 expect ["Card  freeze v2", "Épargne", "X"].map(it => initials(it)) == ["CF", "Ép", "X"]
 

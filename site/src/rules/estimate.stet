@@ -1,6 +1,6 @@
 // A project's work as the forms show it and take it, in tenths of a day.
 import ./plan { Days, Need }
-import ./work { Minutes, Skill, Work, minutes_a_tenth }
+import ./work { Minutes, Skill, Work, minutes_a_tenth, tenths_to_cover }
 
 pub data Estimate { design: Days, build: Days, test: Days }
 
@@ -23,7 +23,7 @@ pub spec fn is_shown_as(minutes: Int, figure: Days) -> Bool {
   minutes <= figure.units * 48 < minutes + 48
 }
 
-fn covering(minutes: Minutes) -> Days { Days.units(minutes.ceil_div(minutes_a_tenth)) }
+fn covering(minutes: Minutes) -> Days { Days.units(tenths_to_cover(minutes)) }
 
 pub fn Estimate.work(self) -> Need {
   claim every stage: Skill { result.at(stage) == @at(stage).units * 48 }
@@ -52,6 +52,21 @@ pub spec fn is_revision(now: Work, was: Work, entered: Estimate) -> Bool {
     (minutes, figure) = (was.at(stage), entered.at(stage))
     now.at(stage) == if is_shown_as(minutes, figure) { minutes } else { figure.units * 48 }
   }
+}
+
+// An estimate while it's in a form's fields. A figure that's blank or invalid is none.
+pub data TypedDays { design: Days? = none, build: Days? = none, test: Days? = none }
+
+pub fn Estimate.as_typed(self) -> TypedDays {
+  TypedDays { design: @design, build: @build, test: @test }
+}
+
+pub fn TypedDays.if_complete(self) -> Estimate? {
+  Estimate { design: try @design, build: try @build, test: try @test }
+}
+
+pub fn TypedDays.with_blanks_as_zero(self) -> Estimate {
+  Estimate { design: @design else 0, build: @build else 0, test: @test else 0 }
 }
 
 test "only the figures that were changed lose their exact minutes" {

@@ -9,6 +9,13 @@ pub const minutes_a_cell = 1200  // Half of a five-day week.
 
 pub type Minutes = Int where it >= 0
 
+// Work that's left is always shown as the fewest tenths of a day that would cover it.
+pub fn tenths_to_cover(minutes: Minutes) -> Int {
+  claim minutes <= result * 48 < minutes + 48
+
+  minutes.ceil_div(minutes_a_tenth)
+}
+
 // Each stage takes the skill of the same name, and they're listed in the order that they're done.
 pub table Skill | label: Str | activity: Str | worker: Str {
   design        | "Design"   | "design"      | "designer"

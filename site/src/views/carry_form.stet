@@ -7,8 +7,8 @@ import ../rules/carry { carried_to, correct }
 import ../rules/cell { ProjectId }
 import ../rules/clearing { clear_launches, launches_still_painted, launches_to_clear }
 import ../rules/ending { ending_of }
-import ../rules/estimate { Estimate, estimate_of }
-import ../rules/plan { Days, Plan, PlanDate, Project }
+import ../rules/estimate { TypedDays, estimate_of }
+import ../rules/plan { Plan, PlanDate, Project }
 import ../rules/work { Skill }
 import ../today
 import ../words
@@ -17,8 +17,8 @@ import ./headline { Headline }
 import ./paint { Tag }
 import ./plan_file
 
-// What's in a project's fields, in the order of the stages. A blank or invalid figure is none.
-data Line { id: ProjectId, days: List<Days?> }
+// A project that's under way, and what's in its fields.
+data Line { key id: ProjectId, days: TypedDays }
 
 // The figures and the ticks for one week.
 data Draft { key week: PlanDate, lines: List<Line>, ticked: List<ProjectId> }
@@ -30,24 +30,27 @@ pub view CarryForm() {
 
   // A date passes through other weeks as it's typed, so every week that's been shown keeps its own.
   var drafts: List<Draft> = @carried.map(plan => [draft_for(plan)].list()) else []
-  live shown = @drafts.find_where(draft => draft.week == @week)
+  live draft_index = @drafts.find_where(draft => draft.week == @week)
 
-  live problem: Text? = match @shown {
+  live problem: Text? = match @draft_index {
     none => "Choose a date after the plan’s first week."
-    some(at) if @drafts[at].lines.any(line => line.entered() is none) =>
+    some(at) if @drafts[at].lines.any(line => line.days.if_complete() is none) =>
       "Enter 0 to 9999 days for each stage."
     else => none
   }
 
   fn follow_week() {
-    if @shown is none and @carried is some(plan) { @drafts.push(draft_for(plan)) }
+    if @draft_index is none and @carried is some(plan) { @drafts.push(draft_for(plan)) }
   }
 
   fn save() {
     var plan = copy @carried else return
-    draft = @drafts[@shown else return]
+    draft = @drafts[@draft_index else return]
     clear_launches(edit plan, document.plan, draft.ticked)
-    for line in draft.lines { correct(edit plan, line.id, line.entered() else return) }
+    for line in draft.lines {
+      correct(edit plan, line.id, line.days.if_complete() else return)
+    }
+
     document.commit(plan)
   }
 
@@ -62,7 +65,7 @@ pub view CarryForm() {
         "Any week after the plan’s first. Paint, time off and targets keep their dates."
       </small>
     </label>
-    if @carried is some(plan) and @shown is some(at) {
+    if @carried is some(plan) and @draft_index is some(at) {
       // Without the key, text that's invalid would stay in its field, over another week's blank.
       <WorkLeft key={plan.start} plan={plan} lines={edit @drafts[at].lines}/>
       <OldLaunches carried={plan} ticked={edit @drafts[at].ticked}/>
@@ -90,17 +93,9 @@ fn week_for(date: PlanDate?) -> PlanDate? {
 // The forecast's figures, with every old launch ticked.
 fn draft_for(carried: Plan) -> Draft {
   under_way = carried.projects.filter(it => document.plan.project(it.id)?.launched is none)
-  lines = under_way.map(project => {
-    shown = estimate_of(project.need)
-    Line { id: project.id, days: Skill.all.map(stage => some(shown.at(stage))) }
-  })
-
+  lines = under_way.map(it => Line { id: it.id, days: estimate_of(it.need).as_typed() })
   ticked = launches_to_clear(document.plan, carried).map(it => it.id)
   Draft { week: carried.start, lines, ticked }
-}
-
-fn Line.entered(self) -> Estimate? {
-  Estimate { design: try @days[0], build: try @days[1], test: try @days[2] }
 }
 
 // A row of the table. `at` is its place among the lines.
@@ -123,15 +118,10 @@ view WorkLeft(plan: Plan, edit lines: List<Line>) {
         line = @lines.get(entry.at) else return
         project = plan.project(line.id) else return
         if Skill.from_name(field) is some(stage) {
-          <input
-            class="days"
-            inputmode="decimal"
-            aria-label="{stage.label} days left in {project.name}"
-            value={edit @lines[entry.at].days[Int(stage)]}
-          />
+          <DaysField project={project} stage={stage} days={edit @lines[entry.at].days}/>
         } else if field == "name" {
           <span class="project"><Tag project={project}/><span>{project.name}</span></span>
-        } else if line.entered() is some(entered) {
+        } else if line.days.if_complete() is some(entered) {
           <Preview plan={plan} project={project.revised(entered, plan.start)}/>
         } else {
           <span class="danger">"Enter 0 to 9999 days, in tenths"</span>
@@ -139,6 +129,23 @@ view WorkLeft(plan: Plan, edit lines: List<Line>) {
       }
     </data_table.Table>
   </fieldset>
+}
+
+// A field can't be tied to a part that's looked up, so each stage names its own.
+view DaysField(project: Project, stage: Skill, edit days: TypedDays) {
+  name = "{stage.label} days left in {project.name}"
+
+  match stage {
+    :design => <input class="days" inputmode="decimal" aria-label={name} value={edit @days.design}/>
+    :build => <input class="days" inputmode="decimal" aria-label={name} value={edit @days.build}/>
+    :test => <input class="days" inputmode="decimal" aria-label={name} value={edit @days.test}/>
+  }
+}
+
+view Preview(plan: Plan, project: Project) {
+  <div class="preview" role="status" aria-label="Finish of {project.name}">
+    <Headline ending={ending_of(plan, project)} target={project.target}/>
+  </div>
 }
 
 view OldLaunches(carried: Plan, edit ticked: List<ProjectId>) {
@@ -163,10 +170,4 @@ view OldLaunches(carried: Plan, edit ticked: List<ProjectId>) {
       "{project.name} won’t be cleared, as it’s still painted in the weeks that stay."
     </p>
   }
-}
-
-view Preview(plan: Plan, project: Project) {
-  <div class="preview" role="status" aria-label="Finish of {project.name}">
-    <Headline ending={ending_of(plan, project)} target={project.target}/>
-  </div>
 }

@@ -120,11 +120,7 @@ fn explanation(holdup: Holdup, shortfall: Work) -> Text {
     :crowds_out(stage) => "The plan ends before {stage.activity} can start"
     :unfinished => {
       stages = Skill.all.filter(stage => shortfall.at(stage) > 0)
-      amounts = stages.map(stage => {
-        count = words.day_count(words.rounded_up(shortfall.at(stage)))
-        "{count} {stage.name}"
-      })
-
+      amounts = stages.map(stage => "{words.day_count_left(shortfall.at(stage))} {stage.name}")
       "Days left: {amounts.join(", ")}"
     }
   }

@@ -2,22 +2,19 @@ import unicode
 import widgets/toasts
 import ../document
 import ../painter
-import ../rules/estimate { Estimate, estimate_of }
-import ../rules/plan { Color, Days, PersonId, PlanDate, Project }
+import ../rules/estimate { Estimate, TypedDays, estimate_of }
+import ../rules/plan { Color, PersonId, PlanDate, Project }
 import ./forms { FormDialog, Tick, Ticks }
 
 pub view ProjectForm(project: Project?) {
-  live shown = project.map(it => estimate_of(it.need))
   var name: Text = project?.name else ""
   var color: Color = project?.color else document.plan.least_used_color()
-  var design: Days? = @shown?.design
-  var build: Days? = @shown?.build
-  var testing: Days? = @shown?.test
+  var days = project.map(it => estimate_of(it.need).as_typed()) else TypedDays {}
   var target: PlanDate? = project?.target
   var veterans: List<PersonId> = project.map(it => document.plan.veterans_of(it.id)) else []
 
   fn save() {
-    entered = Estimate { design: @design else 0, build: @build else 0, test: @testing else 0 }
+    entered = @days.with_blanks_as_zero()
     base = match project {
       some(existing) => existing.revised(entered, document.plan.start)
       none => Project {
@@ -39,7 +36,7 @@ pub view ProjectForm(project: Project?) {
 
   <FormDialog
     title={if project is none { "New project" } else { "Edit project" }}
-    problem={problem_with(@name, [@design, @build, @testing], project?.launched is not none)}
+    problem={problem_with(@name, @days.with_blanks_as_zero(), project?.launched is not none)}
     on.save={save()}
   >
     view extra_button() {
@@ -51,11 +48,13 @@ pub view ProjectForm(project: Project?) {
     <fieldset>
       <div class="needs">
         <label>
-          "Design days" <input inputmode="decimal" placeholder="0" value={edit @design}/>
+          "Design days" <input inputmode="decimal" placeholder="0" value={edit @days.design}/>
         </label>
-        <label>"Build days" <input inputmode="decimal" placeholder="0" value={edit @build}/></label>
         <label>
-          "Test days" <input inputmode="decimal" placeholder="0" value={edit @testing}/>
+          "Build days" <input inputmode="decimal" placeholder="0" value={edit @days.build}/>
+        </label>
+        <label>
+          "Test days" <input inputmode="decimal" placeholder="0" value={edit @days.test}/>
         </label>
       </div>
       <small class="muted">"Count days of one person at full pace. A cell is 2.5 of them."</small>
@@ -90,9 +89,9 @@ view Colors(edit chosen: Color) {
   </fieldset>
 }
 
-fn problem_with(name: Str, needs: [Days?], has_launched: Bool) -> Text? {
+fn problem_with(name: Str, entered: Estimate, has_launched: Bool) -> Text? {
   if unicode.trim(name).is_empty() { return "Give the project a name." }
-  if not has_launched and needs.all(days => (days else 0) == 0) {
+  if not has_launched and entered.work().total() == 0 {
     return "Enter some days for at least one stage."
   }
 

@@ -51,6 +51,15 @@ test "days that aren't a valid amount aren't saved as none" {
   }
 }
 
+test "days that aren't valid stay in their field while another stage's are typed" {
+  tab = open_plan(worked_plan())
+  tab.click("Edit Alpha")
+  tab.type("Build days", "lots")
+  tab.type("Test days", "3")
+  tab.click("Save")
+  expect tab.value("Build days") == "lots" and saved_plan(tab) == worked_plan()
+}
+
 test "days of work are shown rounded up, and keep their minutes unless they're changed" {
   var plan = worked_plan()
   plan.put_project(Project {
