@@ -3,7 +3,7 @@ import widgets/shortcuts { Command }
 import ./dialogs
 import ./document
 import ./painter { Brush }
-import ./rules/plan { Project }
+import ./rules/project { Project }
 
 pub type Order = choose(Brush) | toggle_splitting | undo | redo | help
 

@@ -1,8 +1,8 @@
 import test_tabs { css }
 import ./pages { cell_at, open_plan, saved_paint, worked_plan }
 import ./rules/assumptions
+import ./rules/estimate { Days }
 import ./rules/fixtures { hire, plan_needing }
-import ./rules/plan { Days }
 
 with test_tabs
 

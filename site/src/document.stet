@@ -2,7 +2,8 @@
 import storage
 import extra/undo
 import ./rules/assumptions { Assumptions }
-import ./rules/plan { Plan, PlanDate }
+import ./rules/calendar { PlanDate }
+import ./rules/plan { Plan }
 import ./rules/sample { sample_plan }
 import ./today
 

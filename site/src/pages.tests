@@ -2,8 +2,9 @@
 import json
 import test_tabs { BrowserTab, css, open_blank_tab }
 import ./rules/cell { ProjectId }
+import ./rules/estimate { Days }
 import ./rules/fixtures { hire, paint_of, plan_needing }
-import ./rules/plan { Days, Plan }
+import ./rules/plan { Plan }
 
 // Worked out by hand, in days:
 //

@@ -2,8 +2,7 @@
 import locale
 import time { Date }
 import unicode
-import ./rules/calendar
-import ./rules/plan { PlanDate }
+import ./rules/calendar { PlanDate }
 import ./rules/work { Minutes, minutes_a_day, tenths_to_cover }
 
 fn as_decimal(tenths: Int) -> Text {

@@ -1,7 +1,9 @@
 // The grid's half weeks as dates. A first half ends at midday on Wednesday, and a second on Friday.
 import time { Date }
 import ./definition { end_of_half }
-import ./plan { PlanDate }
+
+pub type Weeks = Int where 1 <= it <= 52, "Plan for 1 to 52 weeks."
+pub type PlanDate = Date where 2000 <= it.year <= 2999, "Choose a year from 2000 to 2999."
 
 // This and `last_day` are inline, so that the prover sees that the forecast's dates can't panic.
 inline fn day_of(start: PlanDate, days: Int) -> Date {

@@ -1,7 +1,7 @@
 // Moving a plan on to a later week, with the work that's left and the practice that's been gained.
 import time
 import ./burndown { Burndown, burn_down_rows, follows }
-import ./calendar
+import ./calendar { PlanDate }
 import ./cell { ProjectId }
 import ./definition {
   Job, effort_at, finish_day, finish_of, job_of, left_at, painted, practice_at, team_effort,
@@ -10,7 +10,8 @@ import ./definition {
 import ./ending { ending_of }
 import ./estimate { Estimate, estimate_of }
 import ./forecast { Forecast, is_forecast_of, predict, share_follows, share_is_fair }
-import ./plan { Plan, PlanDate, Project, Remembered, is_shifted }
+import ./plan { Plan, is_shifted }
+import ./project { Project, Remembered }
 import ./work { amount }
 
 part proofs/carry

@@ -1,8 +1,10 @@
 // What the forecast has to be, defined from the plan alone. None of this runs, and it calls none of
 // the code that does. The claims in the other files say that the code gives just these answers.
 import ./assumptions { Assumptions }
+import ./calendar { PlanDate }
 import ./cell { ProjectId }
-import ./plan { Plan, PlanDate, Project, Row }
+import ./plan { Plan, Row }
+import ./project { Project }
 import ./step { has_ready_skill, is_ready }
 import ./work { Skill, Work, amount }
 

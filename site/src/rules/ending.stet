@@ -3,7 +3,8 @@ import time { Date }
 import ./burndown { Burndown, burn_down, follows }
 import ./calendar
 import ./definition { end_of_half, finish_of, job_of, left_at }
-import ./plan { Plan, Project }
+import ./plan { Plan }
+import ./project { Project }
 import ./work { Work }
 
 pub type Ending =

@@ -1,6 +1,10 @@
 // A project's work as the forms show it and take it, in tenths of a day.
-import ./plan { Days, Need }
-import ./work { Minutes, Skill, Work, minutes_a_tenth, tenths_to_cover }
+import ./work { Minutes, Skill, Work, minutes_a_day, minutes_a_tenth, tenths_to_cover }
+
+pub type Days = Decimal(1) where 0 <= it <= 9999, "Enter 0 to 9999 days."
+
+// No stage takes more days than a form can show.
+pub type Need = Work where max(it.design, max(it.build, it.test)) <= 9999 * minutes_a_day
 
 pub data Estimate { design: Days, build: Days, test: Days }
 

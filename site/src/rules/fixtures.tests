@@ -2,8 +2,11 @@
 import json
 import time
 import ./assumptions { Assumptions }
+import ./calendar { PlanDate, Weeks }
 import ./cell { ProjectId }
-import ./plan { Days, Person, Plan, PlanDate, Project, Weeks }
+import ./estimate { Days }
+import ./plan { Person, Plan }
+import ./project { Project }
 import ./work { Skill, Work }
 
 pub fn date(text: Str) -> PlanDate { time.Date.parse(text) else panic("that isn't a date") }

@@ -7,9 +7,10 @@ import ./cell { Cell, ProjectId }
 import ./definition { job_of, left_at }
 import ./ending { Ending, ending_from, is_ending_of }
 import ./holdup { Holdup, find_holdup, holds_up }
-import ./plan { Plan, Project }
+import ./plan { Plan }
+import ./project { Project }
 import ./step { is_fair, is_too_early }
-import ./work { Work, amount, minutes_a_cell }
+import ./work { Work, minutes_a_cell }
 
 // Only a project that has launched has no holdup.
 pub data Outlook { project: Project, burndown: Burndown, ending: Ending, holdup: Holdup? }

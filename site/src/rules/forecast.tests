@@ -1,8 +1,8 @@
 import ./assumptions { Assumptions }
+import ./calendar { Weeks }
 import ./carry { carried_to, correct }
 import ./estimate { Estimate }
 import ./fixtures { Sketch, date, hire, plan_needing }
-import ./plan { Weeks }
 import ./sample { sample_plan }
 import ./work { Skill }
 

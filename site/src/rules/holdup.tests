@@ -1,6 +1,6 @@
 import ./assumptions { Assumptions }
+import ./estimate { Days }
 import ./fixtures { Sketch, hire, plan_needing }
-import ./plan { Days }
 
 fn holdup_of(plan: Plan) -> Holdup {
   project = plan.projects[0]

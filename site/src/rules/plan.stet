@@ -1,88 +1,12 @@
 // Everything that the product lead has entered. The forecast is worked out from this alone.
 import json { Json }
-import time
 import ./assumptions { Assumptions }
-import ./calendar
+import ./calendar { PlanDate, Weeks }
 import ./cell { Cell, Dab, ProjectId }
-import ./estimate { Estimate, is_revision }
-import ./work { Minutes, Skill, Work, amount, minutes_a_day, work_before }
+import ./project { Color, Project }
+import ./work { Minutes, Skill }
 
 pub type PersonId = Int
-pub type Weeks = Int where 1 <= it <= 52, "Plan for 1 to 52 weeks."
-pub type Days = Decimal(1) where 0 <= it <= 9999, "Enter 0 to 9999 days."
-pub type PlanDate = time.Date where 2000 <= it.year <= 2999, "Choose a year from 2000 to 2999."
-
-pub type Color = blue | orange | green | violet | pink | teal | gold | brown | slate
-pub Color is Json
-
-// No stage takes more days than a form can show.
-pub type Need = Work where max(it.design, max(it.build, it.test)) <= 9999 * minutes_a_day
-
-// What the forecast said just before the latest carry.
-pub data Remembered is Json { finish: time.Date? = none }
-
-// `need` is the work that's left as the plan begins. A project has launched just if there's none.
-pub data Project {
-  key id: ProjectId,
-  name: Text,
-  color: Color,
-  need: Need,
-  target: PlanDate? = none,
-  launched: time.Date? = none,
-  remembered: Remembered? = none,
-} where (launched is none) == (need.design > 0 or need.build > 0 or need.test > 0)
-
-pub Project is Json {
-  version = 2
-
-  fn upgrade(take old: ProjectV1) -> Project {
-    days = Estimate { design: old.design_days, build: old.build_days, test: old.test_days }
-    Project { id: old.id, name: old.name, color: old.color, need: days.work(), target: old.target }
-  }
-}
-
-// A project as older plans have it, in tenths of a day.
-data ProjectV1 {
-  key id: ProjectId,
-  name: Text,
-  color: Color,
-  design_days: Days,
-  build_days: Days,
-  test_days: Days,
-  target: PlanDate? = none,
-} where design_days > 0 or build_days > 0 or test_days > 0
-
-pub ProjectV1 is Json
-
-// With no work left, it launches on `last_day`, unless it already has. Any work reopens it.
-pub fn Project.needing(self, need: Need, last_day: time.Date) -> Project {
-  claim result == Project { ..self, need, launched: result.launched }
-  claim if amount(need) == 0 { result.launched == (@launched else last_day) }
-
-  Project { ..self, need, launched: if need.total() == 0 { @launched else last_day } else { none } }
-}
-
-// The project with the days that were entered in a form, for a plan that begins on `start`.
-pub fn Project.revised(self, entered: Estimate, start: PlanDate) -> Project {
-  claim result == @needing(result.need, calendar.friday_before(start))
-  claim is_revision(result.need, @need, entered)
-
-  @needing(estimate.revised(@need, entered), calendar.friday_before(start))
-}
-
-// The same project with just the stages that come before this one, if they need any work.
-pub fn Project.before(self, stage: Skill) -> Project? {
-  spec earlier = work_before(stage, @need)
-  claim if result is some(part) {
-    part.id == @id and part.need == earlier
-  } else {
-    amount(earlier) == 0
-  }
-
-  build = if stage == :test { @need.build } else { 0 }
-  if stage == :design or (@need.design == 0 and build == 0) { return none }
-  Project { ..self, need: Work { ..@need, build, test: 0 } }
-}
 
 // A person is a newcomer to every project that isn't in `knows`.
 pub data Person is Json {

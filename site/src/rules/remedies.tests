@@ -1,5 +1,5 @@
-import ./fixtures { Sketch, hire, paint_of, plan_needing, with_practice }
 import ./assumptions
+import ./fixtures { Sketch, hire, paint_of, plan_needing, with_practice }
 
 test "filling goes stage by stage, round other work, and prefers people who know the project" {
   var plan = plan_needing([(5, 2.5, 2.5), (0, 9, 0)])

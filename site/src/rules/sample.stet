@@ -1,7 +1,9 @@
 // The plan that a first visit opens with. It has some of each kind of trouble to put right.
+import ./calendar { PlanDate }
 import ./cell { Dab, ProjectId }
-import ./estimate { Estimate }
-import ./plan { Days, Person, Plan, PlanDate, Project }
+import ./estimate { Days, Estimate }
+import ./plan { Person, Plan }
+import ./project { Project }
 import ./work { Skill }
 
 const pots = 1

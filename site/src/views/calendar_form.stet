@@ -1,5 +1,5 @@
 import ../document
-import ../rules/plan { PlanDate, Weeks }
+import ../rules/calendar { PlanDate, Weeks }
 import ./forms { FormDialog }
 
 pub view CalendarForm() {

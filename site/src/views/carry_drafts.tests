@@ -3,8 +3,9 @@ import random
 import test_tabs { BrowserTab, css, open_tab }
 import ../pages { open_plan, pick_from_menu, saved_plan, verdict, worked_plan }
 import ../rules/carry { carried_to }
+import ../rules/estimate { Days }
 import ../rules/fixtures { date, days_of, hire, plan_needing }
-import ../rules/plan { Days, Plan }
+import ../rules/plan { Plan }
 import ./carry_helpers {
   begin_carry, choose_day, figures, lane_names, previews, save_carry, to_clear,
 }

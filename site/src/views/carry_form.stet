@@ -2,13 +2,14 @@
 import fields
 import extra/data_table { column }
 import ../document
-import ../rules/calendar
+import ../rules/calendar { PlanDate }
 import ../rules/carry { carried_to, correct }
 import ../rules/cell { ProjectId }
 import ../rules/clearing { clear_launches, launches_still_painted, launches_to_clear }
 import ../rules/ending { ending_of }
 import ../rules/estimate { TypedDays, estimate_of }
-import ../rules/plan { Plan, PlanDate, Project }
+import ../rules/plan { Plan }
+import ../rules/project { Project }
 import ../rules/work { Skill }
 import ../today
 import ../words

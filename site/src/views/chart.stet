@@ -2,9 +2,8 @@
 import icons { Icon }
 import ../document
 import ../rules/burndown { Burndown, Span }
-import ../rules/calendar
+import ../rules/calendar { PlanDate }
 import ../rules/forecast { Outlook }
-import ../rules/plan { PlanDate }
 import ../rules/work { Work }
 import ../words
 import ./movement { earlier_finish }

@@ -1,7 +1,9 @@
 import test_tabs { css }
 import ../pages { landscape, open_plan, print_on, upright, worked_plan }
+import ../rules/calendar { Weeks }
 import ../rules/fixtures { date, hire, plan_needing }
-import ../rules/plan { Plan, Project, Weeks }
+import ../rules/plan { Plan }
+import ../rules/project { Project }
 
 with test_tabs
 

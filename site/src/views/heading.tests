@@ -1,8 +1,9 @@
 import json
 import test_tabs { BrowserTab, css }
 import ../pages { landscape, open_plan, print_on, upright }
+import ../rules/calendar { Weeks }
 import ../rules/fixtures { date, hire, plan_needing }
-import ../rules/plan { Plan, Weeks }
+import ../rules/plan { Plan }
 import ../rules/sample { sample_plan }
 
 with test_tabs

@@ -6,7 +6,7 @@ import ../painter
 import ../rules/calendar
 import ../rules/forecast { Outlook }
 import ../rules/holdup { Holdup, Prospect }
-import ../rules/plan { Project, Remembered }
+import ../rules/project { Project, Remembered }
 import ../rules/work { Skill, Work }
 import ../words
 import ./heading { Heading }

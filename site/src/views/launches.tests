@@ -2,8 +2,8 @@ import test_tabs { css }
 import ../pages { cell_at, nearly_designed_plan, open_plan, slow_design_plan, verdict, worked_plan }
 import ../rules/assumptions { Assumptions }
 import ../rules/carry { carried_to }
+import ../rules/estimate { Days }
 import ../rules/fixtures { date, hire, plan_needing }
-import ../rules/plan { Days }
 import ../rules/sample { sample_plan }
 
 with test_tabs

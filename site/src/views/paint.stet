@@ -1,6 +1,6 @@
 // How time is drawn, wherever it appears.
 import ../rules/account { Account }
-import ../rules/plan { Project }
+import ../rules/project { Project }
 import ../words
 
 pub type Texture = productive | overhead | waiting | unused

@@ -2,8 +2,10 @@ import unicode
 import widgets/toasts
 import ../document
 import ../painter
+import ../rules/calendar { PlanDate }
 import ../rules/estimate { Estimate, TypedDays, estimate_of }
-import ../rules/plan { Color, PersonId, PlanDate, Project }
+import ../rules/plan { PersonId }
+import ../rules/project { Color, Project }
 import ./forms { FormDialog, Tick, Ticks }
 
 pub view ProjectForm(project: Project?) {

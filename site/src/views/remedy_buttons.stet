@@ -3,10 +3,11 @@ import widgets/toasts
 import ../document
 import ../presses
 import ../rules/burndown { Burndown, burn_down }
-import ../rules/calendar
+import ../rules/calendar { PlanDate }
 import ../rules/ending { ending_from }
 import ../rules/forecast { Forecast }
-import ../rules/plan { Plan, PlanDate, Project }
+import ../rules/plan { Plan }
+import ../rules/project { Project }
 import ../rules/remedies
 import ../words
 
