@@ -1,6 +1,7 @@
 // Which dialog is open.
 import ./document
-import ./rules/plan { Person, Plan }
+import ./rules/person { Person }
+import ./rules/plan { Plan }
 import ./rules/project { Project }
 
 // A plan to put in place of the present one, and anything to say once that's done.

@@ -5,7 +5,8 @@ import ./cell { Cell, ProjectId }
 import ./definition {
   Job, discounted, effort_at, finish_of, left_at, painted, practice_at, team_effort, undivided,
 }
-import ./plan { Person, Plan, Row, max_practice }
+import ./person { Person, Row, max_practice }
+import ./plan { Plan }
 import ./project { Project }
 import ./step {
   Offer, Step, burns_only_ready_work, has_ready_skill, is_fair, is_ready, ready_effort, ready_work,

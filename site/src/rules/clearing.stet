@@ -6,7 +6,8 @@ import ./carry {
 import ./cell { ProjectId }
 import ./definition { job_of }
 import ./forecast { Forecast, is_forecast_of, predict }
-import ./plan { Person, Plan, Row, lose_only }
+import ./person { Person, Row }
+import ./plan { Plan, lose_only }
 import ./project { Project }
 
 part proofs/clearing

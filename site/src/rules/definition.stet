@@ -3,7 +3,8 @@
 import ./assumptions { Assumptions }
 import ./calendar { PlanDate }
 import ./cell { ProjectId }
-import ./plan { Plan, Row }
+import ./person { Row }
+import ./plan { Plan }
 import ./project { Project }
 import ./step { has_ready_skill, is_ready }
 import ./work { Skill, Work, amount }

@@ -5,7 +5,8 @@ import ./assumptions { Assumptions }
 import ./calendar { PlanDate, Weeks }
 import ./cell { ProjectId }
 import ./estimate { Days }
-import ./plan { Person, Plan }
+import ./person { Person }
+import ./plan { Plan }
 import ./project { Project }
 import ./work { Skill, Work }
 

@@ -5,7 +5,8 @@ import ./definition {
   Job, effort_at, finish_of, help, job_of, keep_step, left_at, practice_at, work_never_grows,
   team_effort,
 }
-import ./plan { Person, Plan, Row }
+import ./person { Person, Row }
+import ./plan { Plan }
 import ./project { Project }
 import ./step { is_ready }
 import ./work { Minutes, Skill, amount, work_before }

@@ -1,4 +1,5 @@
 import ./fixtures { hire, paint_of, plan_needing, with_practice }
+import ./person { max_practice }
 
 fn small_plan() -> Plan {
   var plan = plan_needing([(5, 5, 5), (0, 2.5, 0)])

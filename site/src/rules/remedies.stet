@@ -6,7 +6,8 @@ import ./definition {
   team_effort, undivided, work_never_grows,
 }
 import ./forecast { Forecast, Share, early_share_waits, is_forecast_of, predict, share_follows }
-import ./plan { Plan, Row, differ_only_in_cells, is_repainted }
+import ./person { Row }
+import ./plan { Plan, differ_only_in_cells, is_repainted }
 import ./project { Project }
 import ./step { has_ready_skill, is_ready, is_too_early, ready_work }
 import ./work { Skill, Work, minutes_a_cell }

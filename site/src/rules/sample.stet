@@ -2,7 +2,8 @@
 import ./calendar { PlanDate }
 import ./cell { Dab, ProjectId }
 import ./estimate { Days, Estimate }
-import ./plan { Person, Plan }
+import ./person { Person }
+import ./plan { Plan }
 import ./project { Project }
 import ./work { Skill }
 

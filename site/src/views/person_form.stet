@@ -2,7 +2,7 @@ import unicode
 import widgets/toasts
 import ../document
 import ../rules/cell { ProjectId }
-import ../rules/plan { Person, Row }
+import ../rules/person { Person, Row }
 import ../rules/work { Skill }
 import ../words
 import ./forms { FormDialog, Tick, Ticks }

@@ -4,7 +4,7 @@ import ../document
 import ../painter
 import ../rules/calendar { PlanDate }
 import ../rules/estimate { Estimate, TypedDays, estimate_of }
-import ../rules/plan { PersonId }
+import ../rules/person { PersonId }
 import ../rules/project { Color, Project }
 import ./forms { FormDialog, Tick, Ticks }
 

@@ -8,7 +8,7 @@ import ../painter
 import ../rules/account { Account }
 import ../rules/cell { Cell }
 import ../rules/forecast { Forecast, Share }
-import ../rules/plan { Person, Row }
+import ../rules/person { Person, Row }
 import ./heading { Heading }
 import ./legend { Legend }
 import ./paint { Fill }
