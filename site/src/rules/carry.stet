@@ -36,7 +36,7 @@ pub fn carried_to(plan: Plan, date: PlanDate) -> Plan {
   }
 
   proof carrying_moves_no_ending(plan, carried, weeks)
-  proof carrying_keeps_minutes(plan, carried, gone, predict(plan), predict(carried))
+  proof continuing_keeps_minutes(plan, carried, gone, predict(plan), predict(carried))
   carried
 }
 

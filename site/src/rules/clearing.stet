@@ -1,11 +1,11 @@
 // Clearing old launches in a carry. Here `carried` is what `carried_to` made of the plan `before`.
 import time { Date }
 import ./carry {
-  ends_as_before, finish_moves_up, has_same_minutes, keeps_minutes, share_keeps_minutes, takes_up,
+  continues, continuing_keeps_minutes, ends_as_before, finish_moves_up, keeps_minutes, takes_up,
 }
 import ./cell { ProjectId }
 import ./definition { job_of }
-import ./forecast { Forecast, is_forecast_of, predict }
+import ./forecast { predict }
 import ./person { Person, Row }
 import ./plan { Plan, lose_only }
 import ./project { Project }
@@ -68,7 +68,8 @@ pub fn clear_launches(edit carried: Plan, before: Plan, ticked: [ProjectId]) {
   }
 
   proof clearing_moves_no_ending(was, carried, ids)
-  proof clearing_keeps_minutes(was, carried, ids, predict(was), predict(carried))
+  proof clearing_continues(was, carried, ids)
+  proof continuing_keeps_minutes(was, carried, 0, predict(was), predict(carried))
 }
 
 // The plan has lost just these projects, and what people knew of them. Every cell is as it was.

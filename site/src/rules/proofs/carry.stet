@@ -118,7 +118,7 @@ proof fn carrying_moves_no_ending(before: Plan, after: Plan, weeks: Int) {
 }
 
 // The share belongs to `project` in the plan before, which is `successor` in the plan after.
-pub proof fn share_keeps_minutes(
+proof fn share_keeps_minutes(
   before: Plan,
   after: Plan,
   project: Project,
@@ -151,14 +151,28 @@ pub proof fn share_keeps_minutes(
   share_is_fair(now, after, successor, row, half, at)
 }
 
-proof fn carrying_keeps_minutes(
+// The grid has moved on by `gone` half weeks, and each project that's still in the plan takes up
+// from there. That's so of a carry, and of clearing launches, where no weeks have gone.
+pub spec fn continues(before: Plan, after: Plan, gone: Int) -> Bool {
+  after.weeks == before.weeks
+    and after.rows.size == before.rows.size
+    and (every at, row in before.rows { is_shifted(row.cells, after.rows[at].cells, gone) })
+    and every successor in after.projects {
+      any project in before.projects {
+        takes_up(job_of(before, project), job_of(after, successor), gone)
+      }
+    }
+}
+
+pub proof fn continuing_keeps_minutes(
   before: Plan,
   after: Plan,
   gone: Int,
   was: Forecast,
   now: Forecast,
 ) {
-  require is_carried(before, after, gone) and gone >= 0
+  // If the whole grid has gone, there's no cell to compare.
+  require gone >= before.weeks * 2 or (gone >= 0 and continues(before, after, gone))
   require is_forecast_of(was, before) and is_forecast_of(now, after)
   claim keeps_minutes(was, now, gone)
 
@@ -168,9 +182,8 @@ proof fn carrying_keeps_minutes(
     prove every at in 0..before.rows[row].cells[gone + half].projects.size {
       now.cells[row][half][at].account == was.cells[row][gone + half][at].account
     } by {
-      id = before.rows[row].cells[gone + half].projects[at]
-      if before.projects.find_where(it => it.id == id) is some(place) {
-        (project, successor) = (before.projects[place], after.projects[place])
+      id = after.rows[row].cells[half].projects[at]
+      if before.project(id) is some(project) and after.project(id) is some(successor) {
         share_keeps_minutes(before, after, project, successor, gone, was, now, row, half, at)
       }
     }

@@ -50,44 +50,21 @@ proof fn one_more_is_cleared(
   prove every at, row in first.rows { after.rows[at].cells == row.cells }
 }
 
-proof fn job_is_kept(before: Plan, after: Plan, ids: [ProjectId], project: Project) {
-  require is_cleared(before, after, ids) and after.projects.has(project)
-  claim before.projects.has(project)
-  claim takes_up(job_of(before, project), job_of(after, project), 0)
+// What's left is each project's same job, taken up no half weeks later.
+proof fn clearing_continues(before: Plan, after: Plan, ids: [ProjectId]) {
+  require is_cleared(before, after, ids)
+  claim continues(before, after, 0)
+
+  prove every project in after.projects {
+    before.projects.has(project) and takes_up(job_of(before, project), job_of(after, project), 0)
+  }
 }
 
-// What's left is each project's same job, taken up no half weeks later.
 proof fn clearing_moves_no_ending(before: Plan, after: Plan, ids: [ProjectId]) {
   require is_cleared(before, after, ids)
   claim every project in after.projects { ends_as_before(before, project, after, project) }
 
   prove every project in after.projects { ends_as_before(before, project, after, project) } by {
     finish_moves_up(job_of(before, project), job_of(after, project), 0, before.weeks * 2)
-  }
-}
-
-proof fn clearing_keeps_minutes(
-  before: Plan,
-  after: Plan,
-  ids: [ProjectId],
-  was: Forecast,
-  now: Forecast,
-) {
-  require is_cleared(before, after, ids)
-  require is_forecast_of(was, before) and is_forecast_of(now, after)
-  claim keeps_minutes(was, now, 0)
-
-  prove every row in 0..before.rows.size {
-    every half in 0..before.weeks * 2 { has_same_minutes(was, now, 0, row, half) }
-  } by {
-    prove every at in 0..before.rows[row].cells[half].projects.size {
-      now.cells[row][half][at].account == was.cells[row][half][at].account
-    } by {
-      id = after.rows[row].cells[half].projects[at]
-      if after.projects.first_where(it => it.id == id) is some(project) {
-        job_is_kept(before, after, ids, project)
-        share_keeps_minutes(before, after, project, project, 0, was, now, row, half, at)
-      }
-    }
   }
 }
