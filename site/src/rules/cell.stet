@@ -36,8 +36,8 @@ pub fn Cell.share(self, project: ProjectId) -> Minutes {
 }
 
 pub fn Cell.dabbed(self, dab: Dab) -> Cell {
-  // Only the eraser takes away someone's time off.
-  claim if @is_off and dab != :erase { result.is_off }
+  // Only its own brush gives someone time off, and only the eraser takes it away.
+  claim result.is_off == (dab == :time_off or (@is_off and dab != :erase))
 
   // Splitting never pushes a project out.
   claim if dab is :split(_) {
@@ -45,7 +45,6 @@ pub fn Cell.dabbed(self, dab: Dab) -> Cell {
   }
 
   claim every id in result.projects { @projects.has(id) or dab == :fill(id) or dab == :split(id) }
-  claim result.is_off == (dab == :time_off or (@is_off and dab != :erase))
   claim match dab {
     :erase | :time_off => result.projects.is_empty()
     :fill(id) => @is_off or result.projects == [id]

@@ -130,15 +130,6 @@ fn best_free_row(plan: Plan, project: ProjectId, stage: Skill, half: Size) -> Si
     }
   }
 
-  // Only a carry gives anyone practice, and until then the choice goes by cells, as it always did.
-  claim if result is some(at) and (every row in plan.rows { row.practice.is_empty() }) {
-    every other, row in plan.rows {
-      if is_available(row, stage, half) {
-        rank_by_cells(plan.rows[at], at, project) >= rank_by_cells(row, other, project)
-      }
-    }
-  }
-
   var free = List<Size>()
   for at, row in plan.rows {
     invariant every earlier in 0..at {
@@ -164,10 +155,6 @@ spec fn is_available(row: Row, stage: Skill, half: Int) -> Bool {
 spec fn rank(row: Row, at: Int, id: ProjectId) -> (Bool, Int, Int) {
   minutes = (row.practice.get(id) else 0) + 1200 * row.cells.count(cell => cell.projects.has(id))
   (row.person.knows.has(id), minutes, -at)
-}
-
-spec fn rank_by_cells(row: Row, at: Int, id: ProjectId) -> (Bool, Int, Int) {
-  (row.person.knows.has(id), row.cells.count(cell => cell.projects.has(id)), -at)
 }
 
 // Someone who knows the project comes first, and then whoever has the most time on it. A split cell

@@ -35,7 +35,9 @@ test "no amount of practice comes before knowing the project" {
   expect [0, 1].map(row => paint_of(plan, row)) == [". . . . . . . .", "1 . . . . . . ."]
 }
 
-// Fill the gap, written plainly, as it was before it counted carried practice.
+// A plain model of Fill the gap, for plans in which nobody has carried practice. It paints the
+// earliest opening first, and prefers someone who knows the project, then whoever has the most
+// cells of it, and then the upper row.
 fn filled_without_practice(take plan: Plan, project: Project) -> Plan {
   loop {
     burndown = burn_down(plan, project)
@@ -57,7 +59,7 @@ fn filled_without_practice(take plan: Plan, project: Project) -> Plan {
   }
 }
 
-test "in a plan that was never carried, filling paints what it always did" (sketch: Sketch) {
+test "with no carried practice, filling paints just what a plain model does" (sketch: Sketch) {
   before = sketch.plan()
   for project in before.projects {
     var after = copy before

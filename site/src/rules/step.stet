@@ -51,13 +51,10 @@ pub fn take_step(before: Work, offers: [Offer]) -> Step {
     is_fair(result.accounts[at], offers[at].share, offers[at].skills, before)
   }
 
-  claim every at in 0..offers.size { has_true_overhead(result.accounts[at], offers[at], before) }
+  claim every at in 0..offers.size { has_true_totals(result.accounts[at], offers[at], before) }
 
   // Effort that could be used is never thrown away.
   claim spends(result, offers)
-  claim if before.open_stage() is some(stage) {
-    result.after.at(stage) == max(0, before.at(stage) - offers.sum(it => effort_for(it, stage)))
-  }
 
   stage = before.open_stage() else return Step {
     before,
@@ -103,10 +100,6 @@ pub spec fn ready_work(left: Work) -> Int {
   if left.design > 0 { left.design } else if left.build > 0 { left.build } else { left.test }
 }
 
-spec fn effort_for(offer: Offer, stage: Skill) -> Int {
-  if offer.skills.has(stage) { offer.effort } else { 0 }
-}
-
 // The account covers the whole share. All of it is wasted unless the person can do the stage
 // that's ready, and it's put down to the true cause.
 pub spec fn is_fair(account: Account, share: Int, skills: [Skill], left: Work) -> Bool {
@@ -122,12 +115,11 @@ pub spec fn is_fair(account: Account, share: Int, skills: [Skill], left: Work) -
     }
 }
 
-// Someone who works pays just what the discounts took, and it all counts as overhead.
-spec fn has_true_overhead(account: Account, offer: Offer, left: Work) -> Bool {
+// All that the discounts take from someone who works counts as overhead, and all of anyone else's
+// share counts as wasted. `spends` gives the parts, and this says which total they go to.
+spec fn has_true_totals(account: Account, offer: Offer, left: Work) -> Bool {
   if has_ready_skill(offer.skills, left) {
-    account.switching == offer.share - offer.focused
-      and account.learning == offer.focused - offer.effort
-      and account.overhead() == offer.share - offer.effort
+    account.overhead() == offer.share - offer.effort
   } else {
     account.wasted() == offer.share
   }
