@@ -79,7 +79,7 @@ pub fn press(event: PointerEvent, row: Size) {
   if event.button != 0 or is_second_finger { return }
   spot = spot_under(event, row)
   @last_spot = spot
-  if not presses.may_paint { return }
+  if not presses.may_change_cells { return }
   @open_stroke = Stroke { anchor: spot, head: spot, pointer: event.id, forces_split: event.shift }
 }
 

@@ -8,17 +8,22 @@ const double_click_pixels = 30.0
 // A glide's last moves are far apart, so the page isn't still until it has rested for this long.
 const settling_time = 200ms
 
-// A second half is that of a double click whose first half closed something.
-type Purpose = deliberate | closing | second_half | stopping
+type Purpose =
+  | deliberate
+  | incidental   // It closes a popup or stops a scroll. It changes no cell, but other buttons work.
+  | second_half  // It ends a double click whose first half closed something, and does nothing.
 
-// What the latest press is for, and what it could close.
 var purpose = Purpose.deliberate
-var closable: Element? = none
+
+// The toast that the latest press landed on, and the dialog, menu or panel that was open then.
+var pressed_toast: Element? = none
+var open_popup: Element? = none
 
 // The end of a click, for as long as it could still become a double click.
 var first_half: browser.PointerEvent? = none
 
-pub live may_paint = @purpose == :deliberate
+// Whether the latest press may make a stroke, fill a gap or free wasted cells.
+pub live may_change_cells = @purpose == :deliberate
 
 // These hear each event before anything else does, and so before a press has closed anything.
 task follow_presses {
@@ -43,15 +48,12 @@ fn begin_press(event: browser.PointerEvent) {
     return
   }
 
-  popup = document.query_selector("dialog, [role=dialog], [role=menu]")
-  @closable = event.target_element?.closest(".toast") else popup
-  @purpose = if popup is not none {
-    :closing
-  } else if settle.running and event.pointer_type != "mouse" {
-    :stopping
-  } else {
-    :deliberate
-  }
+  @pressed_toast = event.target_element?.closest(".toast")
+  @open_popup = document.query_selector("dialog, [role=dialog], [role=menu]")
+
+  // A finger or a pen stops a gliding page by touching it, and can't aim at a moving cell.
+  stops_scroll = settle.running and event.pointer_type != "mouse"
+  @purpose = if @open_popup is not none or stops_scroll { :incidental } else { :deliberate }
 }
 
 fn end_press(event: browser.PointerEvent) {
@@ -66,10 +68,18 @@ action expect_second_half(event: browser.PointerEvent) {
   @first_half = none
 }
 
+// Quick clicks all count, unless the first closed something and uncovered what was behind it.
 fn is_second_half(event: browser.PointerEvent) -> Bool {
   first = @first_half else return false
-  if @closable?.is_connected != false { return false }
-  (event.client_x - first.client_x).hypot(event.client_y - first.client_y) <= double_click_pixels
+  distance = (event.client_x - first.client_x).hypot(event.client_y - first.client_y)
+  latest_press_closed_something() and distance <= double_click_pixels
+}
+
+// A press on a toast can close that toast, and any other can close the popup. Whatever has closed
+// is no longer connected to the page.
+fn latest_press_closed_something() -> Bool {
+  if @pressed_toast is some(toast) { return not toast.is_connected }
+  @open_popup is some(popup) and not popup.is_connected
 }
 
 fn drop_if_second_half(event: MouseEvent) {
@@ -78,6 +88,7 @@ fn drop_if_second_half(event: MouseEvent) {
   event.stop_propagation()
 }
 
+// This is running for as long as the page may still be scrolling.
 action settle() {
   restart if running
 

@@ -18,7 +18,7 @@ pub view FillButton(project: Project) {
 }
 
 fn fill(project: Project) {
-  if not presses.may_paint { return }
+  if not presses.may_change_cells { return }
   before = document.plan.painted_cells()
   document.change(plan => remedies.fill_shortfall(edit plan, project.id))
   added = document.plan.painted_cells() - before
@@ -59,7 +59,7 @@ pub view FreeButton(forecast: Forecast) {
 }
 
 fn free(count: Int, kept: Int) {
-  if not presses.may_paint { return }
+  if not presses.may_change_cells { return }
   document.change(plan => remedies.free_wasted_cells(edit plan))
   freed = "Freed {count.with_noun("cell", "cells")}. No finish date moved."
   if kept == 0 {
