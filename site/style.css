@@ -86,25 +86,37 @@ dialog:has(.carry-week) { width: 50rem }
 @media print {
   .board { --lead: 9rem; --trail: 13rem; --least-cell: 0px }
 
-  /* The weeks shrink to fit the paper, whose width only CSS knows. A date runs on over as many of
-     them as it needs, and gets either all of its room or none. */
+  /* The weeks shrink to fit the paper, so their dates may not all fit. Only CSS knows the paper's
+     width, so it's here that a week is given either a whole date's room, or none. A week is dated if
+     it's the first of a step, and its date would end within the axis. With weeks of 20px, a step is
+     three weeks, and weeks 0, 3, 6 and so on are dated. */
   .axis { container-type: inline-size }
 
   .axis span {
     --date-width: 46px;
-    --week-width: calc(200cqw / var(--halves));
+    --axis-width: 100cqw;
+    --week-width: calc(var(--axis-width) / var(--weeks));
+    --left-edge: calc(var(--week) * var(--week-width));
+
+    /* A step is the fewest whole weeks that hold a date. */
     --step: round(up, var(--date-width), var(--week-width));
 
-    /* Each of these is either more than a date needs, or else nothing or less. */
-    --room-on-step: calc((var(--week-width) - mod((var(--week) + 0.5) * var(--week-width), var(--step))) * 1000);
-    --room-to-end: round(down, 100cqw - var(--week) * var(--week-width), var(--date-width));
-    --room: clamp(0px, min(var(--room-on-step), var(--room-to-end)), var(--date-width));
+    /* This is half a week in a step's first week, and over a week in any other. It's measured to the
+       week's middle, since a rounding error could put its edge in the step before. */
+    --into-step: mod(var(--left-edge) + var(--week-width) / 2, var(--step));
+
+    /* There's no `if` for lengths, so each condition is rounded to a whole number of dates. That's
+       at least one date if it holds, and none or fewer if it doesn't. */
+    --room-if-first: round(up, var(--week-width) - var(--into-step), var(--date-width));
+    --room-if-fits: round(down, var(--axis-width) - var(--left-edge), var(--date-width));
+    --room: clamp(0px, min(var(--room-if-first), var(--room-if-fits)), var(--date-width));
 
     container-type: inline-size;
     width: var(--room);
     padding-left: min(2px, var(--room));
   }
 
+  /* A date that has no room is removed, and not just clipped. */
   @container (width < 1px) {
     .axis time { display: none }
   }

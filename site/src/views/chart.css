@@ -59,10 +59,9 @@ polyline { fill: none; stroke: var(--paint); stroke-width: 2; stroke-linecap: ro
 .target span { position: absolute; right: 3px; padding-inline: 3px; border-radius: 3px; background: var(--card); color: var(--muted-foreground); font-size: 11px; white-space: nowrap }
 
 @media screen {
-  .target.near-start span { right: auto; left: 3px }
+  .target.label-right-on-screen span { right: auto; left: 3px }
 }
 
-/* On paper a week may be only a few pixels wide, so a label takes the side that has more room. */
 @media print {
-  .target.first-half span { right: auto; left: 3px }
+  .target.label-right-in-print span { right: auto; left: 3px }
 }

@@ -9,6 +9,9 @@ import ../words
 import ./movement { earlier_finish }
 import ./today_marks { TodayLine }
 
+// On the screen a half week has a least width, so a target's label always fits in this many.
+const label_halves = 4.0
+
 pub view Chart(outlook: Outlook) {
   burndown = outlook.burndown
   halves = burndown.steps.size
@@ -49,12 +52,19 @@ pub view Chart(outlook: Outlook) {
   </div>
 }
 
+// The label is to the left of its line, unless it might not fit there. On paper a week may be only
+// a few pixels wide, so there it takes the side that has more room.
 view Target(date: PlanDate) {
   at = calendar.position(document.plan.start, date)
+  halves = F64(document.plan.halves())
 
-  if 0.0 < at <= F64(document.plan.halves()) {
-    is_early = at < F64(document.plan.weeks)
-    <div class="target" class.near-start={at < 4.0} class.first-half={is_early} style.--from={at}>
+  if 0.0 < at <= halves {
+    <div
+      class="target"
+      class.label-right-on-screen={at < label_halves}
+      class.label-right-in-print={at < halves / 2.0}
+      style.--from={at}
+    >
       <span>"Target {words.short_date(date)}"</span>
     </div>
   }

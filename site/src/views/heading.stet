@@ -12,7 +12,7 @@ pub view Heading(title: Str, add_label: Str, trail: Str, on.add) {
         <Icon name={icons.plus}/><span class="wide-only">"Add"</span>
       </button>
     </div>
-    <div class="axis" aria-hidden="true">
+    <div class="axis" aria-hidden="true" style.--weeks={document.plan.weeks}>
       for week in 0..document.plan.weeks {
         monday = calendar.week_start(document.plan.start, week)
         <span style.--week={week}><time>{words.short_date(monday)}</time></span>
