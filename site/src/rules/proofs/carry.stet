@@ -109,7 +109,6 @@ proof fn carrying_moves_no_ending(before: Plan, after: Plan, weeks: Int) {
   } by {
     (was, now) = (job_of(before, before.projects[at]), job_of(after, after.projects[at]))
     finish_moves_up(was, now, min(weeks * 2, halves), halves)
-    prove is_brought_forward(before, was.project, now.project, min(weeks * 2, halves))
 
     prove finish_day(after, now.project) == finish_day(before, was.project) by {
       if was.project.launched is not none { work_never_grows(was, 0, min(weeks * 2, halves)) }
